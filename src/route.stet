@@ -1,0 +1,100 @@
+// The surveyed route, and how it's read from CSV.
+import csv
+
+// These ranges are far beyond any road's, and keep every total exact.
+pub const max_position = 100_000_000
+pub const max_volume = 1_000_000_000
+
+// Yards along the road.
+pub type Position = Int where 0 <= it <= max_position
+
+// Cubic yards at one station.
+pub type Volume = Int where 0 <= it <= max_volume
+
+// A height in any unit, which is only drawn.
+pub type Elevation = F64 where -1e9 <= it <= 1e9, "must be within a billion of 0"
+
+pub data Station {
+  position: Position,
+  cut: Volume = 0,   // As it lies in the ground.
+  fill: Volume = 0,  // Packed.
+  ground: Elevation? = none,
+  grade: Elevation? = none,  // The height of the finished road.
+  is_impassable: Bool = false,
+  name: Text = "",
+}
+
+pub data Route { stations: List<Station> }
+  where stations.size > 0,
+    every i in 1..stations.size { stations[i - 1].position < stations[i].position }
+
+pub type Problem =
+  | not_text
+  | no_stations
+  | unknown_column(Text)
+  | out_of_order(line: Int, position: Int, previous: Int)
+
+pub Problem is Shown {
+  fn text(self) -> Text {
+    match self {
+      :not_text => "the route isn't UTF-8 text"
+      :no_stations => "the route has no stations"
+      :unknown_column(name) =>
+        "unknown column \"{name}\" (the columns are {csv.column_names<Row>().join(", ")})"
+      :out_of_order(line, position, previous) =>
+        "line {line}: stations must increase, but {position} follows {previous}"
+    }
+  }
+}
+
+data Row {
+  station: Position,
+  cut: Volume?,
+  fill: Volume?,
+  ground: Elevation?,
+  grade: Elevation?,
+  impassable: Bool?,
+  name: Text?,
+}
+
+Row is csv.Csv
+
+// A blank cell means no soil, no barrier or no name.
+fn Row.to_station(self) -> Station {
+  Station {
+    position: @station,
+    cut: @cut else 0,
+    fill: @fill else 0,
+    ground: @ground,
+    grade: @grade,
+    is_impassable: @impassable else false,
+    name: @name else "",
+  }
+}
+
+pub fn parse(input: [u8]) -> Route {
+  text = input.utf8() else fail Problem.not_text
+  var reader = csv.named_reader(text, ',')
+  reader.rename_columns(name => name.trim().lower_ascii())
+
+  // If unknown columns were ignored, a heading of "impassible" would send trucks across a river.
+  for name in reader.names {
+    if not csv.column_names<Row>().has(name) { fail Problem.unknown_column(name) }
+  }
+
+  optional = ["ground", "grade", "impassable", "name"]
+  options = csv.RecordOptions { allow_missing: optional, trim_cells: true }
+  var stations = List<Station>()
+  while reader.next() {
+    if reader.row.all(cell => cell.is_blank()) { continue }
+    station = reader.decode<Row>(options).to_station()
+    if stations.last() is some(previous) and previous.position >= station.position {
+      fail Problem.out_of_order(reader.line, station.position, previous.position)
+    }
+
+    stations.push(station)
+  }
+
+  if stations.is_empty() { fail Problem.no_stations }
+  Route { stations }
+}

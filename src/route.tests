@@ -1,0 +1,52 @@
+const every_column = """
+  station,cut,fill,ground,grade,impassable,name
+  0,120,5,101.5,100,no,
+  50,,,,,yes,"Mill Creek, east"
+  """
+
+fn complaint(input: [u8]) -> Text {
+  _ = parse(input) catch e { return "{e}" }
+  "accepted"
+}
+
+test "every column is read, and blank cells hold nothing" {
+  expect parse(every_column).stations == [
+    Station { position: 0, cut: 120, fill: 5, ground: 101.5, grade: 100.0 },
+    Station { position: 50, is_impassable: true, name: "Mill Creek, east" },
+  ]
+}
+
+test "a spreadsheet's capitals, spaces, line endings and blank rows are accepted" {
+  expect parse("\u{feff}Fill, Station ,CUT\r\n1, 2 ,3\r\n,,\r\n").stations
+    == [Station { position: 2, cut: 3, fill: 1 }]
+}
+
+test "a misspelled barrier is refused, and not ignored" {
+  expect parse("station,cut,fill,impassible\n0,0,0,yes") fails Problem.unknown_column("impassible")
+  expect complaint("station,cut,fill,impassable\n0,0,0,river")
+    == "impassable: must be true or false, on line 2"
+}
+
+test "stations must increase" {
+  expect complaint("station,cut,fill\n9,0,0\n5,0,0")
+    == "line 3: stations must increase, but 5 follows 9"
+  expect complaint("station,cut,fill\n9,0,0\n9,0,0")
+    == "line 3: stations must increase, but 9 follows 9"
+}
+
+test "a route that can't be used says why" {
+  expect complaint(each("", "station,cut,fill\n")) == "the route has no stations"
+  expect complaint([0xff]) == "the route isn't UTF-8 text"
+  expect complaint("station,cut\n0,1") == "fill: there's no column with this name, on line 2"
+  expect complaint("station,cut,fill\n0,-1,0") == "cut: must be 0 to 1000000000, on line 2"
+  expect complaint("station,cut,fill\n0,1.5,0") == "cut: must be a whole number, on line 2"
+  expect complaint("station,cut,fill,ground\n0,1,0,1e300")
+    == "ground: must be within a billion of 0, on line 2"
+}
+
+test "damaged input is read or refused, with no panic" (position: u16, new_byte: u8?) {
+  var input = copy every_column.bytes
+  index = Int(position) % input.size
+  if new_byte is some(byte) { input[index] = byte } else { input.truncate(index) }
+  expect not complaint(input).is_empty()
+}

@@ -1,0 +1,66 @@
+// A haul is one loop of the running surplus above or below a balance line: an unbroken run of road
+// on which soil all goes the same way.
+import ./route { Station }
+
+// Ahead is toward the higher stations.
+pub table Direction | sign: Int {
+  ahead             | 1
+  back              | -1
+}
+
+pub data Haul {
+  first: Size,  // The index of the station at its low end, whichever way it goes.
+  last: Size,
+  direction: Direction,
+  volume: Int,  // The packed cubic yards that are picked up along it.
+  work: i128,   // The sum of the yards that each of those is carried.
+}
+
+// Returns the index of the first station that it takes soil from.
+pub fn Haul.origin(self) -> Size {
+  if @direction is :ahead { @first } else { @last }
+}
+
+// Returns the index of the last station that it brings soil to.
+pub fn Haul.destination(self) -> Size {
+  if @direction is :ahead { @last } else { @first }
+}
+
+// Returns how far a cubic yard goes on average, to the nearest yard.
+pub fn Haul.average_distance(self) -> Int {
+  Int(@work.div_round(@volume, :half_up) else panic("a haul carries some soil"))
+}
+
+// `loads` has what's carried from each station to the next, which is negative if it goes back.
+pub fn find(stations: [Station], loads: [Int]) -> List<Haul> {
+  require loads.size + 1 == stations.size
+
+  var hauls = List<Haul>(), first: Size = 0
+  while first < loads.size {
+    if loads[first] == 0 {
+      first += 1
+      continue
+    }
+
+    haul = follow(stations, loads, first)
+    hauls.push(haul)
+    first = haul.last
+  }
+
+  hauls
+}
+
+// Returns the haul whose low end is at `first`.
+fn follow(stations: [Station], loads: [Int], first: Size) -> Haul {
+  direction: Direction = if loads[first] > 0 { :ahead } else { :back }
+  var last = first, volume = 0, work: i128 = 0, previous = 0
+  while last < loads.size and loads[last].sign() == direction.sign {
+    load = loads[last].abs()
+    volume += max(load - previous, 0)
+    work += i128(load) * (stations[last + 1].position - stations[last].position)
+    previous = load
+    last += 1
+  }
+
+  Haul { first, last, direction, volume, work }
+}

@@ -2,14 +2,30 @@
 import cli
 import io
 import system
+import ./estimate { Estimate }
+import ./prices { HaulPrice, Price, Prices }
+import ./report
 import ./route
+import ./shrinkage { Shrinkage }
 
 // Plans the cheapest way to move soil along a road.
 data Options {
-  route: cli.File?,  // a CSV file of station,cut,fill, or else standard input
+  route: cli.File?,       // a CSV file of station,cut,fill, or else standard input
+  haul: HaulPrice,        // dollars to carry a packed cubic yard one yard
+  dump: Price,            // dollars to dump a packed cubic yard
+  buy: Price,             // dollars to buy a packed cubic yard, delivered
+  dig: Price = 0,         // dollars to dig a cubic yard out of the ground
+  shrink: Shrinkage = 0,  // the percentage of its volume that soil loses when it's packed
 }
 
-Options is cli.Cli { route as "ROUTE" }
+Options is cli.Cli {
+  route as "ROUTE",
+  haul as "--haul PRICE",
+  dump as "--dump PRICE",
+  buy as "--buy PRICE",
+  dig as "--dig PRICE",
+  shrink as "--shrink PERCENT"
+}
 
 // The ways that a run can fail. Each one holds the message for the user.
 type Failure = invalid_route(Text) | cannot_start(Text) | write_failed(Text)
@@ -20,9 +36,9 @@ fn run(options: Options) {
   }
 
   road = route.parse(input) catch e { fail Failure.invalid_route("{e}") }
-  io.with_stdout(add => add("{road.stations.size.with_noun("station", "stations")}\n")) catch e {
-    fail Failure.write_failed("{e}")
-  }
+  rates = Prices { dig: options.dig, haul: options.haul, dump: options.dump, buy: options.buy }
+  job = Estimate(road, options.shrink, rates)
+  io.with_stdout(add => add(report.write(job))) catch e { fail Failure.write_failed("{e}") }
 }
 
 // Prints the message on standard error, with any control characters escaped, and returns the code.

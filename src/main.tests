@@ -1,31 +1,80 @@
 // These tests run the real main on a simulated machine.
 import server/scenarios { CommandResult, run_command, start_command }
 
-const road = "station,cut,fill\n0,1000,0\n100,0,500\n900,0,600\n"
+const road = "station,cut,fill\n0,1000,0\n100,0,300\n200,0,200\n900,0,600\n950,100,0\n"
+const rates = "--haul 0.01 --dump 2 --buy 3"
+
+// This was worked out by hand.
+const road_report = """
+  Hauling pays for up to 500 yd.
+
+  Haul  Direction  From   To   Volume  Average     Cost
+  H1    ahead         0  200  500 yd³   140 yd  $700.00
+  H2    back        950  900   90 yd³    50 yd   $45.00
+
+        Station   Volume
+  Dump        0  400 yd³
+  Buy       900  510 yd³
+
+  1,100 yd³ of cut shrinks by 10% when it's packed.
+  990 yd³ dug + 510 yd³ bought = 1,100 yd³ placed + 400 yd³ dumped
+
+  Digging  $4,400.00
+  Hauling    $745.00
+  Dumping    $800.00
+  Buying   $1,530.00
+  Total    $7,475.00
+
+  """
 
 fn with_tool(scene: fn()) {
   scenarios.run(main, autostart: false, files: [("road.csv", road)], scene)
 }
 
-test "the route comes from a file or from standard input" with scenarios {
+test "the report for a route in a file or on standard input" with scenarios {
   with_tool(() => {
-    expect run_command("road.csv") == CommandResult { stdout: "3 stations\n" }
-    expect run_command("", input: road) == CommandResult { stdout: "3 stations\n" }
+    options = "{rates} --dig 4 --shrink 10"
+    expect run_command("road.csv {options}") == CommandResult { stdout: road_report }
+    expect run_command(options, input: road) == CommandResult { stdout: road_report }
+  })
+}
+
+test "a route with nothing to move says so" with scenarios {
+  with_tool(() => {
+    printed = run_command(rates, input: "station,cut,fill\n0,5,5").stdout
+    expect printed.contains("Nothing is hauled.\n\nNothing is dumped or bought.\n")
+    expect printed.ends_with("Total    $0.00\n")
   })
 }
 
 test "a bad route exits with 1, and a missing one with 2" with scenarios {
   with_tool(() => {
-    expect run_command("", input: "")
+    expect run_command(rates, input: "")
       == CommandResult { exit_code: 1, stderr: "masshaul: the route has no stations\n" }
-    expect run_command("x")
+    expect run_command("x {rates}")
       == CommandResult { exit_code: 2, stderr: "masshaul: \"x\": no such file or folder\n" }
+  })
+}
+
+test "a price or a shrinkage that's missing or out of range is refused" with scenarios {
+  (options, culprit) = each(
+    ("--dump 2 --buy 3", "--haul"),
+    ("--haul 0 --dump 2 --buy 3", "--haul"),
+    ("--haul 0.00015 --dump 2 --buy 3", "--haul"),
+    ("--haul 1 --dump -2 --buy 3", "--dump"),
+    ("--haul 1 --dump 2 --buy 1000001", "--buy"),
+    ("--haul 1 --dump 2 --buy 3 --shrink 100", "--shrink"),
+  )
+  with_tool(() => {
+    refusal = run_command("road.csv {options}")
+    expect refusal.exit_code == 2 and refusal.stdout == ""
+    expect refusal.stderr.lines()[0].contains(culprit)
   })
 }
 
 test "a reader that goes away ends the tool with 141" with scenarios {
   with_tool(() => {
-    process = start_command("road.csv")
+    process = start_command("road.csv {rates}")
     process.close_output()
     expect process.wait_for_exit(1m) == 141
   })

@@ -18,12 +18,14 @@ expect_text() {
   grep -qF -- "$2" "$1" || { echo "expected '$2' in $1, but got: $(cat "$1")"; exit 1; }
 }
 
-printf 'station,cut,fill\n0,1000,0\n100,0,500\n' > in
-echo '2 stations' > expected
-expect_exit 0 "$PROGRAM" in
-diff expected out
+rates='--haul 0.01 --dump 2 --buy 3'
 
-expect_exit 2 "$PROGRAM" missing
+printf 'station,cut,fill\n0,1000,0\n100,0,500\n' > road.csv
+expect_exit 0 "$PROGRAM" road.csv $rates
+expect_text out '1,000 yd³ dug + 0 yd³ bought = 500 yd³ placed + 500 yd³ dumped'
+expect_text out 'Total    $1,500.00'
+
+expect_exit 2 "$PROGRAM" missing $rates
 expect_text err 'no such file or folder'
 
 expect_exit 0 "$PROGRAM" --help

@@ -1,0 +1,73 @@
+// Writes an estimate as plain text.
+import unicode
+import ./estimate { Estimate }
+
+pub fn write(job: Estimate) -> Text {
+  [haul_table(job), dump_and_buy_table(job), soil_balance(job), cost_table(job)].join("\n")
+}
+
+fn haul_table(job: Estimate) -> Text {
+  limit = "Hauling pays for up to {job.rates.longest_haul().with_commas()} yd.\n"
+  if job.plan.hauls.is_empty() { return "{limit}Nothing is hauled.\n" }
+
+  var rows: List<List<Text>> = [["Haul", "Direction", "From", "To", "Volume", "Average", "Cost"]]
+  for index, haul in job.plan.hauls {
+    rows.push([
+      "H{index + 1}",
+      haul.direction.name,
+      job.stations[haul.origin()].position.with_commas(),
+      job.stations[haul.destination()].position.with_commas(),
+      cubic_yards(haul.volume),
+      "{haul.average_distance().with_commas()} yd",
+      "{job.haul_cost(haul)}",
+    ])
+  }
+
+  "{limit}\n{unicode.format_table(rows, [:left, :left, :right, :right, :right, :right, :right])}"
+}
+
+fn dump_and_buy_table(job: Estimate) -> Text {
+  if job.totals.dumped == 0 and job.totals.bought == 0 { return "Nothing is dumped or bought.\n" }
+
+  var rows: List<List<Text>> = [["", "Station", "Volume"]]
+  for at, station in job.stations {
+    for (action, volume) in [("Dump", job.plan.dumped[at]), ("Buy", job.plan.bought[at])] {
+      if volume > 0 {
+        rows.push([action, station.position.with_commas(), cubic_yards(volume)])
+      }
+    }
+  }
+
+  unicode.format_table(rows, [:left, :right, :right])
+}
+
+fn soil_balance(job: Estimate) -> Text {
+  """
+    {cubic_yards(job.totals.cut)} of cut shrinks by {shrinkage_percent(job)} when it's packed.
+    {balance_equation(job)}
+
+    """
+}
+
+fn cost_table(job: Estimate) -> Text {
+  costs = job.costs()
+  rows: List<List<Text>> = [
+    ["Digging", "{costs.digging}"],
+    ["Hauling", "{costs.hauling}"],
+    ["Dumping", "{costs.dumping}"],
+    ["Buying", "{costs.buying}"],
+    ["Total", "{costs.total()}"],
+  ]
+
+  unicode.format_table(rows, [:left, :right])
+}
+
+pub fn balance_equation(job: Estimate) -> Text {
+  totals = job.totals
+  sources = "{cubic_yards(totals.dug)} dug + {cubic_yards(totals.bought)} bought"
+  "{sources} = {cubic_yards(totals.placed)} placed + {cubic_yards(totals.dumped)} dumped"
+}
+
+pub fn shrinkage_percent(job: Estimate) -> Text { "{job.loss.text().without_trailing_zeros()}%" }
+
+pub fn cubic_yards(volume: Int) -> Text { "{volume.with_commas()} yd³" }

@@ -2,6 +2,7 @@
 import cli
 import io
 import system
+import ./diagram/sheet
 import ./estimate { Estimate }
 import ./prices { HaulPrice, Price, Prices }
 import ./report
@@ -16,6 +17,7 @@ data Options {
   buy: Price,             // dollars to buy a packed cubic yard, delivered
   dig: Price = 0,         // dollars to dig a cubic yard out of the ground
   shrink: Shrinkage = 0,  // the percentage of its volume that soil loses when it's packed
+  svg: cli.FileOrDash?,   // where to save the diagram, or - to print it in place of the report
 }
 
 Options is cli.Cli {
@@ -30,7 +32,25 @@ Options is cli.Cli {
 // The ways that a run can fail. Each one holds the message for the user.
 type Failure = invalid_route(Text) | cannot_start(Text) | write_failed(Text)
 
+fn would_overwrite_route(options: Options) -> Bool {
+  input = options.route else return false
+  output = options.svg?.path() else return false
+  io.is_same_file(input.path(), output)
+}
+
+fn write_results(job: Estimate, svg: cli.FileOrDash?) {
+  if svg is some(target) {
+    io.save_or_print(target.path(), add => add(sheet.draw(job)))
+    if target.path() is none { return }
+  }
+
+  io.with_stdout(add => add(report.write(job)))
+}
+
 fn run(options: Options) {
+  is_overwrite = would_overwrite_route(options) catch e { fail Failure.cannot_start("{e}") }
+  if is_overwrite { fail Failure.cannot_start("--svg would overwrite the route") }
+
   input = io.reader_or_stdin(options.route?.path()).read_all() catch e {
     fail Failure.cannot_start("{e}")
   }
@@ -38,7 +58,7 @@ fn run(options: Options) {
   road = route.parse(input) catch e { fail Failure.invalid_route("{e}") }
   rates = Prices { dig: options.dig, haul: options.haul, dump: options.dump, buy: options.buy }
   job = Estimate(road, options.shrink, rates)
-  io.with_stdout(add => add(report.write(job))) catch e { fail Failure.write_failed("{e}") }
+  write_results(job, options.svg) catch e { fail Failure.write_failed("{e}") }
 }
 
 // Prints the message on standard error, with any control characters escaped, and returns the code.

@@ -1,5 +1,5 @@
 // These tests run the real main on a simulated machine.
-import server/scenarios { CommandResult, run_command, start_command }
+import server/scenarios { CommandResult, read_file, run_command, start_command }
 
 const road = "station,cut,fill\n0,1000,0\n100,0,300\n200,0,200\n900,0,600\n950,100,0\n"
 const rates = "--haul 0.01 --dump 2 --buy 3"
@@ -77,5 +77,29 @@ test "a reader that goes away ends the tool with 141" with scenarios {
     process = start_command("road.csv {rates}")
     process.close_output()
     expect process.wait_for_exit(1m) == 141
+  })
+}
+
+test "the diagram is saved beside the report, or printed in its place" with scenarios {
+  with_tool(() => {
+    command = "road.csv {rates} --dig 4 --shrink 10 --svg"
+    expect run_command("{command} road.svg") == CommandResult { stdout: road_report }
+    saved = read_file("road.svg") else panic("the diagram was saved")
+    expect saved.starts_with("<svg ") and saved.contains("$7,475.00")
+    expect run_command("{command} -") == CommandResult { stdout: saved }
+  })
+}
+
+test "the diagram can't replace the route" with scenarios {
+  with_tool(() => {
+    expect run_command("road.csv {rates} --svg ./road.csv")
+      == CommandResult { exit_code: 2, stderr: "masshaul: --svg would overwrite the route\n" }
+    expect read_file("road.csv") == road
+  })
+}
+
+test "a diagram that can't be saved exits with 3" with scenarios {
+  with_tool(() => {
+    expect run_command("road.csv {rates} --svg nowhere/road.svg").exit_code == 3
   })
 }

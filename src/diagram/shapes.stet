@@ -1,0 +1,29 @@
+// SVG elements. Each takes the name of a class in style.html.
+import markup
+
+// In pixels, from the top left.
+pub data Point { x: F64, y: F64 }
+
+pub fn Point.new(x: F64, y: F64) -> Point { Point { x, y } }
+
+fn pixels(value: F64) -> Text { "{(value * 10.0).round() / 10.0}" }
+
+pub fn point_list(points: [Point]) -> Text {
+  points.map(point => "{pixels(point.x)},{pixels(point.y)}").join(" ")
+}
+
+pub fn line(class: Str, points: [Point]) -> Html {
+  "<polyline class='{class}' points='{point_list(points)}'/>\n"
+}
+
+pub fn area(class: Str, points: [Point]) -> Html {
+  "<polygon class='{class}' points='{point_list(points)}'/>\n"
+}
+
+pub fn rectangle(class: Str, from: Point, to: Point) -> Html {
+  area(class, [from, Point(to.x, from.y), to, Point(from.x, to.y)])
+}
+
+pub fn text(class: Str, at: Point, words: Str) -> Html {
+  "<text class='{class}' x='{pixels(at.x)}' y='{pixels(at.y)}'>{words}</text>\n"
+}

@@ -1,0 +1,76 @@
+// Draws an estimate as one SVG sheet.
+import markup
+import ../estimate { Estimate }
+import ../report
+import ./axes { left, right, sheet_width }
+import ./mass_curve
+import ./shapes { Point }
+
+const style: Html = embed "style.html"
+
+const curve_top = 150.0
+const curve_bottom = 650.0
+
+pub fn draw(job: Estimate) -> Text {
+  height = 700
+  paper = shapes.rectangle("paper", Point(0.0, 0.0), Point(F64(sheet_width), F64(height)))
+  parts = Html.join([
+    style,
+    paper,
+    header(job),
+    mass_curve.draw(job, curve_top, curve_bottom),
+    legend(curve_top - 14.0),
+  ])
+  sheet: Html = """
+    <svg xmlns="http://www.w3.org/2000/svg" width="{sheet_width}" height="{height}" viewBox="0 0 {sheet_width} {height}">
+    <title>Earth hauling diagram</title>
+    {parts}</svg>
+
+    """
+  sheet.xml()
+}
+
+fn header(job: Estimate) -> Html {
+  costs = job.costs()
+  moving = "Digging {costs.digging} · Hauling {costs.hauling}"
+  trading = "Dumping {costs.dumping} · Buying {costs.buying}"
+  limit = "hauling pays for up to {job.rates.longest_haul().with_commas()} yd"
+  Html.join([
+    shapes.text("title", Point(left, 52.0), "Earth hauling diagram"),
+    shapes.text("note", Point(left, 78.0), report.balance_equation(job)),
+    shapes.text(
+      "note",
+      Point(left, 98.0),
+      "Soil shrinks by {report.shrinkage_percent(job)}, and {limit}",
+    ),
+    shapes.text("title end", Point(right, 52.0), "{costs.total()}"),
+    shapes.text("note end", Point(right, 78.0), moving),
+    shapes.text("note end", Point(right, 98.0), trading),
+  ])
+}
+
+// Each case is named after its class in style.html.
+table LegendKey | words: Str     | is_area: Bool | width: F64 {
+  ahead         | "Hauled ahead" | true          | 130.0
+  back          | "Hauled back"  | true          | 122.0
+  balance       | "Balance line" | false         | 120.0
+  dump          | "Dumped"       | false         | 100.0
+  buy           | "Bought"       | false         | 70.0
+}
+
+fn legend(y: F64) -> Html {
+  var out: Html = "", x = right
+  for key in reverse LegendKey.all {
+    x -= key.width
+    out.add(
+      if key.is_area {
+        shapes.rectangle(key.name, Point(x, y - 6.0), Point(x + 22.0, y + 6.0))
+      } else {
+        shapes.line(key.name, [Point(x, y), Point(x + 22.0, y)])
+      }
+    )
+    out.add(shapes.text("muted", Point(x + 28.0, y + 4.0), key.words))
+  }
+
+  out
+}

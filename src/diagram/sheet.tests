@@ -1,0 +1,61 @@
+import ../prices { Prices }
+import ../route
+
+// This has a dump, a haul ahead, a purchase and a haul back.
+const two_hauls = "station,cut,fill\n0,900,0\n100,0,300\n200,0,200\n900,0,600\n950,90,0\n"
+
+fn sheet_of(rows: Str) -> Text {
+  draw(Estimate(route.parse(rows), 0, Prices { haul: 0.01, dump: 2, buy: 3 }))
+}
+
+// Returns the points of each shape that has this class.
+fn shapes_of(svg: Str, class: Str) -> List<List<Point>> {
+  svg.lines().filter_map(line => {
+    points = try line.cut_text("class='{class}' points='").1
+    points.cut('\'').0.words().map(pair => {
+      numbers = pair.split(',').map(number => number.to_float() else panic("that's a coordinate"))
+      Point(numbers[0], numbers[1])
+    })
+  })
+}
+
+fn area_of(points: [Point]) -> F64 {
+  var twice = 0.0
+  for at, point in points {
+    next = points[(at + 1) % points.size]
+    twice += point.x * next.y - next.x * point.y
+  }
+
+  twice.abs() / 2.0
+}
+
+test "hauls ahead are shaded above their balance lines, and hauls back below" {
+  svg = sheet_of(two_hauls)
+  [ahead] = shapes_of(svg, "haul ahead") else panic("one haul goes ahead")
+  [back] = shapes_of(svg, "haul back") else panic("one haul goes back")
+  lines = shapes_of(svg, "balance")
+  expect lines.all(line => line[0].y == line[1].y)
+  expect ahead.all(point => point.y <= lines[0][0].y and lines[0][0].x <= point.x <= lines[0][1].x)
+  expect back.all(point => point.y >= lines[1][0].y and lines[1][0].x <= point.x <= lines[1][1].x)
+
+  // The hauls cost $700 and $45.
+  expect (area_of(back) / area_of(ahead) * 700.0).round() == 45.0
+}
+
+test "a dump rises at its station, and a purchase falls" {
+  svg = sheet_of(two_hauls)
+  (dump, purchase) = (shapes_of(svg, "dump")[0], shapes_of(svg, "buy")[0])
+  lines = shapes_of(svg, "balance")
+  expect dump[1].y < dump[0].y and dump[1] == lines[0][0]
+  expect purchase[1].y > purchase[0].y and purchase[1] == lines[1][0]
+}
+
+test "the curve stays in its panel" (volumes: List<(route.Volume, route.Volume)>) {
+  var rows = "station,cut,fill\n0,0,0\n"
+  for at, (cut, fill) in volumes { rows.add("{100 * at + 100},{cut},{fill}\n") }
+  svg = sheet_of(rows)
+  expect not svg.contains("NaN")
+  for point in shapes_of(svg, "curve")[0] {
+    expect left < point.x < right and curve_top < point.y < curve_bottom
+  }
+}

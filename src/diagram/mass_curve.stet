@@ -2,10 +2,14 @@
 //
 // Volumes sit at stations, so the curve is drawn in steps. That keeps each haul's shaded area in
 // exact proportion to its cost, and its width to its true reach, which a smoothed curve wouldn't.
+part annotations
+
 import markup
 import ../estimate { Estimate }
 import ../hauls { Haul }
+import ../report { cubic_yards }
 import ./axes { Panel }
+import ./labels { Callout, Label, Skyline }
 import ./shapes { Point }
 
 pub fn draw(job: Estimate, top: F64, bottom: F64) -> Html {
@@ -14,12 +18,13 @@ pub fn draw(job: Estimate, top: F64, bottom: F64) -> Html {
   var out = panel.frame("Running surplus, in packed yd³")
   out.add(panel.value_axis(10))
   for haul in job.plan.hauls { out.add(shading(job, panel, haul)) }
-  out.add(curve(job, panel))
+  out.add(shapes.line("curve", curve(job, panel)))
   for haul in job.plan.hauls {
     out.add(shapes.line("balance", balance_line(job, panel, haul)))
   }
 
   out.add(dumps_and_purchases(job, panel))
+  out.add(annotate(job, panel))
   out
 }
 
@@ -35,11 +40,11 @@ fn steps(job: Estimate, panel: Panel, first: Size, last: Size) -> List<Point> {
   corners
 }
 
-fn curve(job: Estimate, panel: Panel) -> Html {
+fn curve(job: Estimate, panel: Panel) -> List<Point> {
   last = job.stations.size - 1
   start = panel.point(job.stations[0], 0.0)
   end = panel.point(job.stations[last], F64(job.plan.surplus[last]))
-  shapes.line("curve", [start] + steps(job, panel, 0, last) + [end])
+  [start] + steps(job, panel, 0, last) + [end]
 }
 
 fn balance_line(job: Estimate, panel: Panel, haul: Haul) -> [Point; 2] {

@@ -27,3 +27,12 @@ pub fn rectangle(class: Str, from: Point, to: Point) -> Html {
 pub fn text(class: Str, at: Point, words: Str) -> Html {
   "<text class='{class}' x='{pixels(at.x)}' y='{pixels(at.y)}'>{words}</text>\n"
 }
+
+// Draws a level arrow, with its head at `to`.
+pub fn arrow(from: F64, to: F64, y: F64) -> Html {
+  neck = to + (from - to).clamp(-9.0, 9.0)
+  Html.join([
+    line("arrow", [Point(from, y), Point(neck, y)]),
+    area("arrowhead", [Point(to, y), Point(neck, y - 4.0), Point(neck, y + 4.0)]),
+  ])
+}

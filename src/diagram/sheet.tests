@@ -59,3 +59,19 @@ test "the curve stays in its panel" (volumes: List<(route.Volume, route.Volume)>
     expect left < point.x < right and curve_top < point.y < curve_bottom
   }
 }
+
+// Returns all the sheet's words, with a bar after each piece of text.
+fn words_of(svg: Str) -> Text {
+  svg.lines()
+    .filter_map(line => "{try (try line.strip_suffix("</text>")).cut_last('>').1}|")
+    .join("")
+}
+
+test "each haul has an arrow, a volume and an average distance" {
+  svg = sheet_of(two_hauls)
+  [ahead, back] = shapes_of(svg, "arrowhead") else panic("there are two hauls")
+  expect ahead[0].x > ahead[1].x and back[0].x < back[1].x
+  expect words_of(svg).contains(
+    each("H1|500 yd³|avg 140 yd|", "H2|90 yd³|avg 50 yd|", "Dump|400 yd³|", "Buy|510 yd³|")
+  )
+}

@@ -1,0 +1,87 @@
+// The arrows and labels on the hauls, dumps and purchases.
+part of mass_curve
+
+// A label that needs room outside the curve. Those for the largest volumes choose first.
+data Note { label: Label, target: Point, volume: Int }
+
+fn annotate(job: Estimate, panel: Panel) -> Html {
+  var out: Html = "", notes = List<Note>()
+  for index, haul in job.plan.hauls {
+    shape = measure(job, panel, haul)
+    out.add(shape.arrow(haul.direction))
+    label = haul_label(index, haul)
+    if shape.has_room_for(label) {
+      out.add(label.draw(Point((shape.from + shape.to) / 2.0, (shape.middle() + shape.base) / 2.0)))
+    } else {
+      notes.push(Note { label, target: shape.peak, volume: haul.volume })
+    }
+  }
+
+  notes.append(unbalanced_notes(job, panel, job.plan.dumped, "Dump"))
+  notes.append(unbalanced_notes(job, panel, job.plan.bought, "Buy"))
+  notes.sort_by_int(note => -note.volume)
+
+  var skyline = Skyline(panel, curve(job, panel))
+  callouts = notes.filter_map(note => skyline.call_out(note.label, note.target))
+  for callout in callouts { out.add(callout.leader) }
+  for callout in callouts { out.add(callout.words) }
+  out
+}
+
+fn haul_label(index: Size, haul: Haul) -> Label {
+  average = "avg {haul.average_distance().with_commas()} yd"
+  Label { class: "label", lines: ["H{index + 1}", cubic_yards(haul.volume), average] }
+}
+
+// A haul's loop, in pixels. From `from` to `to`, it's over two thirds as tall as at its peak.
+data LoopShape { base: F64, peak: Point, from: F64, to: F64 }
+
+fn measure(job: Estimate, panel: Panel, haul: Haul) -> LoopShape {
+  loads = job.plan.loads
+  offset =
+    loads[haul.first..haul.last].find_max_by(load => load.abs()) else panic("a haul has a load")
+  peak = haul.first + offset
+  var first = peak, last = peak + 1
+  while first > haul.first and 3 * loads[first - 1].abs() > 2 * loads[peak].abs() { first -= 1 }
+  while last < haul.last and 3 * loads[last].abs() > 2 * loads[peak].abs() { last += 1 }
+
+  peak_x = (panel.x(job.stations[peak]) + panel.x(job.stations[peak + 1])) / 2.0
+  LoopShape {
+    base: panel.up.at(F64(job.plan.levels[peak])),
+    peak: Point(peak_x, panel.up.at(F64(job.plan.surplus[peak]))),
+    from: panel.x(job.stations[first]),
+    to: panel.x(job.stations[last]),
+  }
+}
+
+fn LoopShape.middle(self) -> F64 { (@base + @peak.y) / 2.0 }
+
+// A label goes between the arrow and the balance line.
+fn LoopShape.has_room_for(self, label: Label) -> Bool {
+  @to - @from >= label.width() + 4.0 and (@middle() - @base).abs() >= label.height() + 6.0
+}
+
+fn LoopShape.arrow(self, direction: hauls.Direction) -> Html {
+  inset = (@to - @from) * 0.08
+  match direction {
+    :ahead => shapes.arrow(@from + inset, @to - inset, @middle())
+    :back => shapes.arrow(@to - inset, @from + inset, @middle())
+  }
+}
+
+// Returns one note for each run of neighboring stations that have some of `volumes`.
+fn unbalanced_notes(job: Estimate, panel: Panel, volumes: [Int], action: Str) -> List<Note> {
+  var notes = List<Note>(), first = 0
+  for run in volumes.chunks_by(volume => volume > 0) {
+    at = first + run.size / 2
+    first += run.size
+    volume = run.sum()
+    if volume == 0 { continue }
+
+    halfway = F64(job.plan.levels[at]) - F64(job.plan.dumped[at] - job.plan.bought[at]) / 2.0
+    label = Label { class: action.lower_ascii(), lines: [action, cubic_yards(volume)] }
+    notes.push(Note { label, target: panel.point(job.stations[at], halfway), volume })
+  }
+
+  notes
+}

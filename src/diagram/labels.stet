@@ -1,0 +1,112 @@
+// Finds room for labels above or below the curve, clear of it and of each other.
+import markup
+import ./axes { Panel, left, right, sheet_width }
+import ./shapes { Point }
+
+const line_height = 14.0
+const character_width = 6.6  // An estimate, since the viewer chooses the font.
+const clearance = 5.0
+
+// The first line is bold.
+pub data Label { class: Text, lines: List<Text> }
+
+pub fn Label.width(self) -> F64 {
+  longest = @lines.map(line => line.char_count()).max() else panic("a label has a line")
+  F64(longest) * character_width
+}
+
+pub fn Label.height(self) -> F64 { F64(@lines.size) * line_height }
+
+pub fn Label.draw(self, center: Point) -> Html {
+  var out: Html = ""
+  for index, line in @lines {
+    baseline = center.y - @height() / 2.0 + F64(index + 1) * line_height - 3.0
+    weight = if index == 0 { " bold" } else { "" }
+    out.add(shapes.text("{@class} middle{weight}", Point(center.x, baseline), line))
+  }
+
+  out
+}
+
+// The highest and lowest points that are taken in each column of pixels.
+pub type Skyline { panel: Panel, tops: List<F64>, bottoms: List<F64> }
+
+pub fn Skyline.new(panel: Panel, curve: [Point]) -> Skyline {
+  var skyline = Skyline {
+    panel,
+    tops: List.filled(sheet_width, panel.bottom()),
+    bottoms: List.filled(sheet_width, panel.top()),
+  }
+
+  for at in 1..curve.size { skyline.occupy(curve[at - 1], curve[at]) }
+  skyline
+}
+
+fn column(x: F64) -> Int { x.to_int_clamped(0, sheet_width - 1) }
+
+fn Skyline.occupy(edit self, from: Point, to: Point) {
+  for x in column(from.x)..=column(to.x) {
+    @tops[x] = min(@tops[x], min(from.y, to.y))
+    @bottoms[x] = max(@bottoms[x], max(from.y, to.y))
+  }
+}
+
+// Returns the centers at which the label would fit above and below all that's drawn near `x`.
+fn Skyline.openings(self, label: Label, x: F64) -> List<Point> {
+  (across, down) = (label.width() / 2.0 + clearance, label.height() / 2.0 + clearance)
+  if x - across < left or x + across > right { return [] }
+
+  var top = @panel.bottom(), bottom = @panel.top()
+  for at in column(x - across)..=column(x + across) {
+    top = min(top, @tops[at])
+    bottom = max(bottom, @bottoms[at])
+  }
+
+  [Point(x, top - down), Point(x, bottom + down)].filter(
+    center => @panel.top() + down <= center.y <= @panel.bottom() - down
+  )
+}
+
+// Takes the opening that's nearest to `target`, and returns its center, or none if there's no room.
+fn Skyline.reserve(edit self, label: Label, target: Point) -> Point? {
+  (across, down) = (label.width() / 2.0, label.height() / 2.0)
+  openings =
+    [0.0, -0.5, 0.5, -1.0, 1.0].flat_map(shift => @openings(label, target.x + shift * across))
+  center = try openings.min_by(point => (point.x - target.x).abs() + (point.y - target.y).abs())
+  @occupy(Point(center.x - across, center.y - down), Point(center.x + across, center.y + down))
+  center
+}
+
+// A label that has been placed, and the line from it to what it's about.
+pub data Callout { leader: Html, words: Html }
+
+pub fn Skyline.call_out(edit self, label: Label, target: Point) -> Callout? {
+  center = try @reserve(label, target)
+  edge = center.y + label.height() / if center.y < target.y { 2.0 } else { -2.0 }
+  Callout {
+    leader: shapes.line("leader", [target, Point(center.x, edge)]),
+    words: "<g class='halo'>{label.draw(center)}</g>\n",
+  }
+}
+
+type Across = Int where 200 <= it <= 400
+
+test "labels overlap neither the curve nor each other" (first: Across, rest: List<Across>) {
+  scale = axes.Scale { low: 0.0, high: 1.0, start: 400.0, end: 0.0 }
+  var skyline =
+    Skyline(Panel { across: scale, up: scale }, [Point(left, 200.0), Point(right, 200.0)])
+  label = Label { class: "", lines: ["H1", "500 yd³"] }
+  var placed = List<Point>()
+  for x in [first] + rest {
+    center = skyline.reserve(label, Point(F64(x), 200.0)) else continue
+    expect (center.y - 200.0).abs() > label.height() / 2.0
+    for other in placed {
+      expect (other.x - center.x).abs() > label.width()
+        or (other.y - center.y).abs() > label.height()
+    }
+
+    placed.push(center)
+  }
+
+  expect not placed.is_empty()
+}

@@ -84,6 +84,16 @@ pub fn Panel.value_axis(self, parts: Int) -> Html {
   out
 }
 
+pub fn Panel.barriers(self, stations: [Station]) -> Html {
+  var out: Html = ""
+  for station in stations {
+    if not station.is_impassable { continue }
+    out.add(shapes.line("barrier", [Point(@x(station), @top()), Point(@x(station), @bottom())]))
+  }
+
+  out
+}
+
 expect Scale { low: -130.0, high: 420.0, start: 0.0, end: 1.0 }.ticks(6)
   == [-100, 0, 100, 200, 300, 400]
 

@@ -17,6 +17,11 @@ pub fn Label.width(self) -> F64 {
 
 pub fn Label.height(self) -> F64 { F64(@lines.size) * line_height }
 
+fn Label.corners(self, center: Point) -> (Point, Point) {
+  (across, down) = (@width() / 2.0, @height() / 2.0)
+  (Point(center.x - across, center.y - down), Point(center.x + across, center.y + down))
+}
+
 pub fn Label.draw(self, center: Point) -> Html {
   var out: Html = ""
   for index, line in @lines {
@@ -38,9 +43,16 @@ pub fn Skyline.new(panel: Panel, curve: [Point]) -> Skyline {
     bottoms: List.filled(sheet_width, panel.top()),
   }
 
-  for at in 1..curve.size { skyline.occupy(curve[at - 1], curve[at]) }
+  skyline.avoid(curve)
   skyline
 }
+
+pub fn Skyline.avoid(edit self, curve: [Point]) {
+  for at in 1..curve.size { @occupy(curve[at - 1], curve[at]) }
+}
+
+// Keeps every label above the curve.
+pub fn Skyline.fill_below(edit self) { @bottoms = List.filled(sheet_width, @panel.bottom()) }
 
 fn column(x: F64) -> Int { x.to_int_clamped(0, sheet_width - 1) }
 
@@ -69,11 +81,12 @@ fn Skyline.openings(self, label: Label, x: F64) -> List<Point> {
 
 // Takes the opening that's nearest to `target`, and returns its center, or none if there's no room.
 fn Skyline.reserve(edit self, label: Label, target: Point) -> Point? {
-  (across, down) = (label.width() / 2.0, label.height() / 2.0)
+  across = label.width() / 2.0
   openings =
     [0.0, -0.5, 0.5, -1.0, 1.0].flat_map(shift => @openings(label, target.x + shift * across))
   center = try openings.min_by(point => (point.x - target.x).abs() + (point.y - target.y).abs())
-  @occupy(Point(center.x - across, center.y - down), Point(center.x + across, center.y + down))
+  (top_left, bottom_right) = label.corners(center)
+  @occupy(top_left, bottom_right)
   center
 }
 
@@ -82,10 +95,11 @@ pub data Callout { leader: Html, words: Html }
 
 pub fn Skyline.call_out(edit self, label: Label, target: Point) -> Callout? {
   center = try @reserve(label, target)
-  edge = center.y + label.height() / if center.y < target.y { 2.0 } else { -2.0 }
+  (top_left, bottom_right) = label.corners(center)
+  edge = if center.y < target.y { bottom_right.y } else { top_left.y }
   Callout {
     leader: shapes.line("leader", [target, Point(center.x, edge)]),
-    words: "<g class='halo'>{label.draw(center)}</g>\n",
+    words: Html.join([shapes.rectangle("backing", top_left, bottom_right), label.draw(center)]),
   }
 }
 

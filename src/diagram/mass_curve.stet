@@ -17,6 +17,7 @@ pub fn draw(job: Estimate, top: F64, bottom: F64) -> Html {
   panel = Panel(job.stations, values, top, bottom, 0.17)
   var out = panel.frame("Running surplus, in packed yd³")
   out.add(panel.value_axis(10))
+  out.add(panel.barriers(job.stations))
   for haul in job.plan.hauls { out.add(shading(job, panel, haul)) }
   out.add(shapes.line("curve", curve(job, panel)))
   for haul in job.plan.hauls {

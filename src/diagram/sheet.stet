@@ -4,22 +4,27 @@ import ../estimate { Estimate }
 import ../report
 import ./axes { left, right, sheet_width }
 import ./mass_curve
+import ./profile
 import ./shapes { Point }
 
 const style: Html = embed "style.html"
 
-const curve_top = 150.0
-const curve_bottom = 650.0
+const profile_top = 145.0
+const profile_bottom = 395.0
+const curve_top = 460.0
+const curve_bottom = 960.0
 
 pub fn draw(job: Estimate) -> Text {
-  height = 700
+  height = 1010
   paper = shapes.rectangle("paper", Point(0.0, 0.0), Point(F64(sheet_width), F64(height)))
   parts = Html.join([
     style,
     paper,
     header(job),
+    profile.draw(job, profile_top, profile_bottom),
     mass_curve.draw(job, curve_top, curve_bottom),
-    legend(curve_top - 14.0),
+    legend([:cut, :fill, :grade], profile_top - 14.0),
+    legend([:ahead, :back, :balance, :dump, :buy], curve_top - 14.0),
   ])
   sheet: Html = """
     <svg xmlns="http://www.w3.org/2000/svg" width="{sheet_width}" height="{height}" viewBox="0 0 {sheet_width} {height}">
@@ -51,6 +56,9 @@ fn header(job: Estimate) -> Html {
 
 // Each case is named after its class in style.html.
 table LegendKey | words: Str     | is_area: Bool | width: F64 {
+  cut           | "Cut"          | true          | 72.0
+  fill          | "Fill"         | true          | 70.0
+  grade         | "Road"         | false         | 58.0
   ahead         | "Hauled ahead" | true          | 130.0
   back          | "Hauled back"  | true          | 122.0
   balance       | "Balance line" | false         | 120.0
@@ -58,9 +66,9 @@ table LegendKey | words: Str     | is_area: Bool | width: F64 {
   buy           | "Bought"       | false         | 70.0
 }
 
-fn legend(y: F64) -> Html {
+fn legend(keys: [LegendKey], y: F64) -> Html {
   var out: Html = "", x = right
-  for key in reverse LegendKey.all {
+  for key in reverse keys {
     x -= key.width
     out.add(
       if key.is_area {

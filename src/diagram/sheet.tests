@@ -75,3 +75,25 @@ test "each haul has an arrow, a volume and an average distance" {
     each("H1|500 yd³|avg 140 yd|", "H2|90 yd³|avg 50 yd|", "Dump|400 yd³|", "Buy|510 yd³|")
   )
 }
+
+test "the ground is drawn above the curve, at the same stations" {
+  svg = sheet_of("station,cut,fill,ground,grade\n0,9,0,12,10\n50,0,0,,\n100,0,9,8,10")
+  (ground, grade) = (shapes_of(svg, "ground")[0], shapes_of(svg, "grade")[0])
+  expect ground[0].y < grade[0].y and grade[1].y < ground[1].y < curve_top
+  expect ground.map(point => point.x) == shapes_of(svg, "balance")[0].map(point => point.x)
+  expect not svg.contains("sketched")
+}
+
+test "with no heights, the ground is sketched with its cuts above the road" {
+  svg = sheet_of(two_hauls)
+  road = shapes_of(svg, "grade")[0][0].y
+  expect shapes_of(svg, "ground")[0].map(point => point.y < road)
+    == [true, false, false, false, true]
+  expect svg.contains("sketched from the volumes")
+}
+
+test "a barrier crosses both panels, and its name is escaped" {
+  svg = sheet_of("station,cut,fill,impassable,name\n0,9,0,,\n50,0,0,yes,<B&O>\u{1}\n100,0,9,,")
+  expect shapes_of(svg, "barrier").map(line => line[0].x) == [730.0, 730.0]
+  expect words_of(svg).contains("&lt;B&amp;O&gt;\u{fffd}|impassable|")
+}

@@ -19,8 +19,18 @@ polyline.buy { stroke: #11806a; stroke-width: 5 }
 text.dump { fill: #b03024 }
 text.buy { fill: #0d6e5b }
 .bold { font-weight: bold }
-.halo { stroke: #fff; stroke-width: 4; stroke-linejoin: round; paint-order: stroke }
+.backing { fill: #fff }
 .leader { stroke: #8d8578; stroke-width: 0.8 }
 .arrow { stroke: #2d2a26; stroke-width: 1.5 }
 .arrowhead { fill: #2d2a26 }
+.earth { fill: #e4dccb }
+.cut { fill: #c98f66 }
+.fill { fill: #a9c79a }
+.underground { clip-path: url(#underground) }
+.sky { clip-path: url(#sky) }
+.ground { stroke: #6e4f2f; stroke-width: 1.5 }
+.grade { stroke: #2d2a26; stroke-width: 2.5 }
+.reach { stroke: #6b645a; stroke-width: 0.7 }
+polyline.barrier { stroke: #a3216f; stroke-width: 1.5; stroke-dasharray: 6 4; opacity: 0.6 }
+text.barrier { fill: #a3216f }
 </style>

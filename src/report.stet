@@ -6,23 +6,30 @@ pub fn write(job: Estimate) -> Text {
   [haul_table(job), dump_and_buy_table(job), soil_balance(job), cost_table(job)].join("\n")
 }
 
+pub const haul_headings: List<Text> = [
+  "Haul", "Direction", "From", "To", "Volume", "Average", "Cost",
+]
+
+pub fn haul_name(index: Size) -> Text { "H{index + 1}" }
+
+pub fn haul_cells(job: Estimate, index: Size) -> List<Text> {
+  haul = job.plan.hauls[index]
+  [
+    haul_name(index),
+    haul.direction.name,
+    job.stations[haul.origin()].position.with_commas(),
+    job.stations[haul.destination()].position.with_commas(),
+    cubic_yards(haul.volume),
+    "{haul.average_distance().with_commas()} yd",
+    "{job.haul_cost(haul)}",
+  ]
+}
+
 fn haul_table(job: Estimate) -> Text {
   limit = "Hauling pays for up to {job.rates.longest_haul().with_commas()} yd.\n"
   if job.plan.hauls.is_empty() { return "{limit}Nothing is hauled.\n" }
 
-  var rows: List<List<Text>> = [["Haul", "Direction", "From", "To", "Volume", "Average", "Cost"]]
-  for index, haul in job.plan.hauls {
-    rows.push([
-      "H{index + 1}",
-      haul.direction.name,
-      job.stations[haul.origin()].position.with_commas(),
-      job.stations[haul.destination()].position.with_commas(),
-      cubic_yards(haul.volume),
-      "{haul.average_distance().with_commas()} yd",
-      "{job.haul_cost(haul)}",
-    ])
-  }
-
+  rows = [haul_headings] + List.filled_by(job.plan.hauls.size, index => haul_cells(job, index))
   "{limit}\n{unicode.format_table(rows, [:left, :left, :right, :right, :right, :right, :right])}"
 }
 

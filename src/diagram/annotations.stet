@@ -30,7 +30,7 @@ fn annotate(job: Estimate, panel: Panel) -> Html {
 
 fn haul_label(index: Size, haul: Haul) -> Label {
   average = "avg {haul.average_distance().with_commas()} yd"
-  Label { class: "label", lines: ["H{index + 1}", cubic_yards(haul.volume), average] }
+  Label { class: "label", lines: [haul_name(index), cubic_yards(haul.volume), average] }
 }
 
 // A haul's loop, in pixels. From `from` to `to`, it's over two thirds as tall as at its peak.

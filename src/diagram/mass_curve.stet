@@ -7,7 +7,7 @@ part annotations
 import markup
 import ../estimate { Estimate }
 import ../hauls { Haul }
-import ../report { cubic_yards }
+import ../report { cubic_yards, haul_name }
 import ./axes { Panel }
 import ./labels { Callout, Label, Skyline }
 import ./shapes { Point }

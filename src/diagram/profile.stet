@@ -2,6 +2,7 @@
 import markup
 import ../estimate { Estimate }
 import ../hauls { Haul }
+import ../report { haul_name }
 import ../route { Station }
 import ./axes { Panel }
 import ./labels { Label, Skyline }
@@ -94,7 +95,7 @@ fn reach(stations: [Station], panel: Panel, index: Size, haul: Haul) -> Html {
     Point(tail, y + 9.0),
   ]
   var out = shapes.area("reach {haul.direction.name}", corners)
-  label = Label { class: "label", lines: ["H{index + 1}"] }
+  label = Label { class: "label", lines: [haul_name(index)] }
   if (tail - neck).abs() > label.width() { out.add(label.draw(Point((tail + neck) / 2.0, y))) }
   out
 }

@@ -5,6 +5,7 @@ import ../report
 import ./axes { left, right, sheet_width }
 import ./mass_curve
 import ./profile
+import ./schedule
 import ./shapes { Point }
 
 const style: Html = embed "style.html"
@@ -13,9 +14,10 @@ const profile_top = 145.0
 const profile_bottom = 395.0
 const curve_top = 460.0
 const curve_bottom = 960.0
+const schedule_top = 1020
 
 pub fn draw(job: Estimate) -> Text {
-  height = 1010
+  height = schedule_top + schedule.height(job) + 16
   paper = shapes.rectangle("paper", Point(0.0, 0.0), Point(F64(sheet_width), F64(height)))
   parts = Html.join([
     style,
@@ -25,6 +27,7 @@ pub fn draw(job: Estimate) -> Text {
     mass_curve.draw(job, curve_top, curve_bottom),
     legend([:cut, :fill, :grade], profile_top - 14.0),
     legend([:ahead, :back, :balance, :dump, :buy], curve_top - 14.0),
+    schedule.draw(job, schedule_top),
   ])
   sheet: Html = """
     <svg xmlns="http://www.w3.org/2000/svg" width="{sheet_width}" height="{height}" viewBox="0 0 {sheet_width} {height}">

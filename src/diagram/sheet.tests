@@ -97,3 +97,12 @@ test "a barrier crosses both panels, and its name is escaped" {
   expect shapes_of(svg, "barrier").map(line => line[0].x) == [730.0, 730.0]
   expect words_of(svg).contains("&lt;B&amp;O&gt;\u{fffd}|impassable|")
 }
+
+test "on a crowded sheet, every haul is still in the table" {
+  var rows = "station,cut,fill\n"
+  for i in 1..=300 { rows.add("{3 * i},{i},0\n{3 * i + 1},0,{i}\n") }
+  words = words_of(sheet_of(rows))
+  for i in 1..=300 {
+    expect words.contains("|H{i}|ahead|{3 * i}|{3 * i + 1}|{i} yd³|1 yd|$")
+  }
+}

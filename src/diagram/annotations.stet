@@ -30,7 +30,12 @@ fn annotate(job: Estimate, panel: Panel) -> Html {
 
 fn haul_label(index: Size, haul: Haul) -> Label {
   average = "avg {haul.average_distance().with_commas()} yd"
-  Label { class: "label", lines: [haul_name(index), cubic_yards(haul.volume), average] }
+  name = match haul.direction {
+    :ahead => "{haul_name(index)} →"
+    :back => "← {haul_name(index)}"
+  }
+
+  Label { class: "label", lines: [name, cubic_yards(haul.volume), average] }
 }
 
 // A haul's loop, in pixels. From `from` to `to`, it's over two thirds as tall as at its peak.
@@ -62,6 +67,8 @@ fn LoopShape.has_room_for(self, label: Label) -> Bool {
 }
 
 fn LoopShape.arrow(self, direction: hauls.Direction) -> Html {
+  if (@peak.y - @base).abs() < 10.0 or @to - @from < 12.0 { return "" }  // It would be a blot.
+
   inset = (@to - @from) * 0.08
   match direction {
     :ahead => shapes.arrow(@from + inset, @to - inset, @middle())

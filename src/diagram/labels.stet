@@ -6,6 +6,7 @@ import ./shapes { Point }
 const line_height = 14.0
 const character_width = 6.6  // An estimate, since the viewer chooses the font.
 const clearance = 5.0
+const max_leader = 150.0  // From farther away, it's hard to see what a label is about.
 
 // The first line is bold.
 pub data Label { class: Text, lines: List<Text> }
@@ -54,6 +55,8 @@ pub fn Skyline.avoid(edit self, curve: [Point]) {
 // Keeps every label above the curve.
 pub fn Skyline.fill_below(edit self) { @bottoms = List.filled(sheet_width, @panel.bottom()) }
 
+fn distance(a: Point, b: Point) -> F64 { (a.x - b.x).abs() + (a.y - b.y).abs() }
+
 fn column(x: F64) -> Int { x.to_int_clamped(0, sheet_width - 1) }
 
 fn Skyline.occupy(edit self, from: Point, to: Point) {
@@ -81,10 +84,12 @@ fn Skyline.openings(self, label: Label, x: F64) -> List<Point> {
 
 // Takes the opening that's nearest to `target`, and returns its center, or none if there's no room.
 fn Skyline.reserve(edit self, label: Label, target: Point) -> Point? {
-  across = label.width() / 2.0
+  across = label.width() / 2.0 + 2.0 * clearance
   openings =
     [0.0, -0.5, 0.5, -1.0, 1.0].flat_map(shift => @openings(label, target.x + shift * across))
-  center = try openings.min_by(point => (point.x - target.x).abs() + (point.y - target.y).abs())
+  center = try openings.min_by(point => distance(point, target))
+  if distance(center, target) > max_leader { return none }
+
   (top_left, bottom_right) = label.corners(center)
   @occupy(top_left, bottom_right)
   center

@@ -72,7 +72,7 @@ test "each haul has an arrow, a volume and an average distance" {
   [ahead, back] = shapes_of(svg, "arrowhead") else panic("there are two hauls")
   expect ahead[0].x > ahead[1].x and back[0].x < back[1].x
   expect words_of(svg).contains(
-    each("H1|500 yd³|avg 140 yd|", "H2|90 yd³|avg 50 yd|", "Dump|400 yd³|", "Buy|510 yd³|")
+    each("H1 →|500 yd³|avg 140 yd|", "← H2|90 yd³|avg 50 yd|", "Dump|400 yd³|", "Buy|510 yd³|")
   )
 }
 

@@ -31,12 +31,31 @@ pub fn Haul.average_distance(self) -> Int {
   Int(@work.div_round(@volume, :half_up) else panic("a haul carries some soil"))
 }
 
+// Soil goes the haul's way on every stretch between its ends.
+pub spec fn is_carried(haul: Haul, loads: [Int]) -> Bool {
+  haul.first < haul.last <= loads.size and every i in haul.first..haul.last {
+    if haul.direction is :ahead { loads[i] > 0 } else { loads[i] < 0 }
+  }
+}
+
+pub spec fn covers(hauls: [Haul], stretch: Int) -> Bool {
+  any haul in hauls { haul.first <= stretch < haul.last }
+}
+
 // `loads` has what's carried from each station to the next, which is negative if it goes back.
 pub fn find(stations: [Station], loads: [Int]) -> List<Haul> {
   require loads.size + 1 == stations.size
+  claim every haul in result { is_carried(haul, loads) }
+  claim every i in 0..loads.size { loads[i] == 0 or covers(result, i) }
+  claim every i in 1..result.size { result[i - 1].last <= result[i].first }
 
   var hauls = List<Haul>(), first: Size = 0
   while first < loads.size {
+    invariant first <= loads.size
+    invariant every haul in hauls { is_carried(haul, loads) and haul.last <= first }
+    invariant every i in 0..first { loads[i] == 0 or covers(hauls, i) }
+    invariant every i in 1..hauls.size { hauls[i - 1].last <= hauls[i].first }
+
     if loads[first] == 0 {
       first += 1
       continue
@@ -52,6 +71,9 @@ pub fn find(stations: [Station], loads: [Int]) -> List<Haul> {
 
 // Returns the haul whose low end is at `first`.
 fn follow(stations: [Station], loads: [Int], first: Size) -> Haul {
+  proved require first < loads.size and loads[first] != 0
+  claim result.first == first and is_carried(result, loads)
+
   direction: Direction = if loads[first] > 0 { :ahead } else { :back }
   var last = first, volume = 0, work: i128 = 0, previous = 0
   while last < loads.size and loads[last].sign() == direction.sign {

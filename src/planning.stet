@@ -1,4 +1,6 @@
 // Decides what's hauled, dumped and bought along a route.
+part proofs/planning
+
 import ./balance { Job, Toll }
 import ./hauls { Haul }
 import ./prices { Prices }
@@ -16,7 +18,45 @@ pub data Plan {
   hauls: List<Haul>,
 }
 
+// The plan's lists agree with each other and with the route, and no soil is left over at the end.
+pub spec fn is_consistent(stations: [Station], plan: Plan) -> Bool {
+  count = stations.size
+  plan.packed.size == count
+    and plan.dumped.size == count
+    and plan.bought.size == count
+    and plan.surplus.size == count
+    and plan.levels.size == count
+    and plan.loads.size == count - 1
+    and (every i in 0..count { plan.dumped[i] >= 0 and plan.bought[i] >= 0 })
+    and (every i in 0..count { change(plan.surplus, i) == plan.packed[i] - stations[i].fill })
+    and (every i in 0..count { change(plan.levels, i) == plan.dumped[i] - plan.bought[i] })
+    and (every i in 0..count - 1 { plan.loads[i] == plan.surplus[i] - plan.levels[i] })
+    and plan.levels[count - 1] == plan.surplus[count - 1]
+}
+
+// How much a running total changes at one station.
+pub spec fn change(totals: [Int], at: Int) -> Int {
+  (totals.get(at) else 0) - (totals.get(at - 1) else 0)
+}
+
 pub fn cheapest_plan(road: Route, loss: Shrinkage, rates: Prices) -> Plan {
+  claim is_consistent(road.stations, result)
+
+  // Soil dug plus soil bought equals soil placed plus soil dumped.
+  claim result.packed == packed_cuts(road.stations, loss)
+  claim result.packed.sum() + result.bought.sum()
+    == road.stations.sum(station => station.fill) + result.dumped.sum()
+
+  // Nor does soil appear or vanish at any one station.
+  claim every i, station in road.stations {
+    (result.loads.get(i - 1) else 0) + result.packed[i] + result.bought[i]
+      == station.fill + result.dumped[i] + (result.loads.get(i) else 0)
+  }
+
+  // Wherever soil is carried, a haul shows it, and points the way that it goes.
+  claim every i, load in result.loads { load == 0 or hauls.covers(result.hauls, i) }
+  claim every haul in result.hauls { hauls.is_carried(haul, result.loads) }
+
   stations = road.stations
   packed = packed_cuts(stations, loss)
   surplus = running_surplus(stations, packed)
@@ -26,12 +66,21 @@ pub fn cheapest_plan(road: Route, loss: Shrinkage, rates: Prices) -> Plan {
   dumped = List.filled_by(stations.size, i => max(rise_at(levels, i), 0))
   bought = List.filled_by(stations.size, i => max(-rise_at(levels, i), 0))
   loads = List.filled_by(tolls.size, i => surplus[i] - levels[i])
-  Plan { packed, dumped, bought, surplus, levels, hauls: hauls.find(stations, loads), loads }
+  plan = Plan { packed, dumped, bought, surplus, levels, hauls: hauls.find(stations, loads), loads }
+  proof totals_run(stations, plan, stations.size)
+  plan
 }
 
 fn running_surplus(stations: [Station], packed: [Volume]) -> List<Int> {
+  require packed.size == stations.size
+  claim result.size == stations.size
+  claim every i in 0..stations.size { change(result, i) == packed[i] - stations[i].fill }
+
   var surplus = List<Int>(), total = 0
   for at, station in stations {
+    invariant surplus.size == at and total == (surplus.get(at - 1) else 0)
+    invariant every i in 0..at { change(surplus, i) == packed[i] - stations[i].fill }
+
     total += packed[at] - station.fill
     surplus.push(total)
   }

@@ -57,6 +57,22 @@ pub spec fn is_cheapest(job: Job, levels: [Int]) -> Bool {
   }
 }
 
+// The tolls along a haul never add up to more than dumping and buying. If they did, carrying one
+// cubic yard less would be cheaper. `sign` is 1 for a haul ahead, and -1 for one that goes back.
+pub proof fn every_haul_pays(job: Job, levels: [Int], first: Int, last: Int, sign: Int) {
+  require is_cheapest(job, levels), 0 <= first < last <= job.tolls.size, sign == 1 or sign == -1
+  require every i in first..last {
+    if sign == 1 { levels[i] < job.surplus[i] } else { levels[i] > job.surplus[i] }
+  }
+
+  claim job.tolls[first..last].sum() <= job.dump + job.buy
+
+  other = range_list(0, levels.size)
+    .map(i => if first <= i < last { levels[i] + sign } else { levels[i] })
+  one_yard_less(job, levels, other, first, last, sign, job.tolls.size)
+  prove is_complete(job, other)
+}
+
 // How much the cost curve's slope rises at each level. Below them all, the slope is `-buy`.
 type Bends = SortedMap<Int, Int>
 

@@ -39,6 +39,27 @@ pub spec fn change(totals: [Int], at: Int) -> Int {
   (totals.get(at) else 0) - (totals.get(at - 1) else 0)
 }
 
+pub spec fn is_passable(stations: [Station], haul: Haul) -> Bool {
+  every i, station in stations {
+    if haul.first <= i <= haul.last { not station.is_impassable }
+  }
+}
+
+// Even a cubic yard that went the haul's whole length would cost no more than dumping and buying
+// it.
+pub spec fn is_worth_it(stations: [Station], rates: Prices, haul: Haul) -> Bool {
+  haul.first < haul.last < stations.size
+    and (stations[haul.last].position - stations[haul.first].position) * rates.haul.units
+      <= rates.dump.units + rates.buy.units
+}
+
+// Nothing is carried to or from an impassable station.
+pub spec fn respects_barriers(stations: [Station], loads: [Int]) -> Bool {
+  loads.size + 1 == stations.size and every i, load in loads {
+    if stations[i].is_impassable or stations[i + 1].is_impassable { load == 0 }
+  }
+}
+
 pub fn cheapest_plan(road: Route, loss: Shrinkage, rates: Prices) -> Plan {
   claim is_consistent(road.stations, result)
 
@@ -57,17 +78,31 @@ pub fn cheapest_plan(road: Route, loss: Shrinkage, rates: Prices) -> Plan {
   claim every i, load in result.loads { load == 0 or hauls.covers(result.hauls, i) }
   claim every haul in result.hauls { hauls.is_carried(haul, result.loads) }
 
+  // No haul crosses an impassable station, or goes so far that dumping and buying would be cheaper.
+  claim every haul in result.hauls {
+    is_passable(road.stations, haul) and is_worth_it(road.stations, rates, haul)
+  }
+
+  claim respects_barriers(road.stations, result.loads)
+
   stations = road.stations
   packed = packed_cuts(stations, loss)
   surplus = running_surplus(stations, packed)
   tolls = List.filled_by(stations.size - 1, i => toll(stations[i], stations[i + 1], rates))
-  levels =
-    balance.cheapest_levels(Job { surplus, tolls, dump: rates.dump.units, buy: rates.buy.units })
+  job = Job { surplus, tolls, dump: rates.dump.units, buy: rates.buy.units }
+  levels = balance.cheapest_levels(job)
   dumped = List.filled_by(stations.size, i => max(rise_at(levels, i), 0))
   bought = List.filled_by(stations.size, i => max(-rise_at(levels, i), 0))
   loads = List.filled_by(tolls.size, i => surplus[i] - levels[i])
   plan = Plan { packed, dumped, bought, surplus, levels, hauls: hauls.find(stations, loads), loads }
   proof totals_run(stations, plan, stations.size)
+  prove describes(job, road, rates, plan)
+  prove every haul in plan.hauls {
+    is_passable(stations, haul) and is_worth_it(stations, rates, haul)
+  } by {
+    haul_keeps_rules(job, road, rates, plan, haul)
+  }
+
   plan
 }
 

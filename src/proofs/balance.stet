@@ -150,3 +150,34 @@ proof fn levels_follow_windows(job: Job, windows: [Window], levels: [Int]) {
     levels_follow_windows(job, windows[..windows.size - 1], levels)
   }
 }
+
+proof fn one_yard_less(
+  job: Job,
+  levels: [Int],
+  other: [Int],
+  first: Int,
+  last: Int,
+  sign: Int,
+  at: Int,
+) {
+  require levels.size == job.surplus.size, other.size == levels.size
+  require 0 <= first < last <= job.tolls.size, 0 <= at <= job.tolls.size, sign == 1 or sign == -1
+  require every i in first..last {
+    if sign == 1 { levels[i] < job.surplus[i] } else { levels[i] > job.surplus[i] }
+  }
+
+  require every i in 0..levels.size {
+    other[i] == if first <= i < last { levels[i] + sign } else { levels[i] }
+  }
+
+  claim cost_through(job, other, at) - cost_through(job, levels, at)
+    <= if at < first {
+      0
+    } else if at < last {
+      fee(job, sign) - job.tolls[first..at].sum()
+    } else {
+      job.dump + job.buy - job.tolls[first..last].sum()
+    }
+
+  if at > 0 { one_yard_less(job, levels, other, first, last, sign, at - 1) }
+}

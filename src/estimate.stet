@@ -18,6 +18,7 @@ pub data Estimate {
 }
 
 pub fn Estimate.new(road: Route, loss: Shrinkage, rates: Prices) -> Estimate {
+  claim result.plan == planning.cheapest_plan(road, loss, rates)
   claim result.totals.dug + result.totals.bought == result.totals.placed + result.totals.dumped
 
   plan = planning.cheapest_plan(road, loss, rates)

@@ -60,6 +60,31 @@ pub spec fn respects_barriers(stations: [Station], loads: [Int]) -> Bool {
   }
 }
 
+pub spec fn is_alternative(stations: [Station], plan: Plan, other: Plan) -> Bool {
+  other.packed == plan.packed
+    and is_consistent(stations, other)
+    and respects_barriers(stations, other.loads)
+}
+
+// The cost of hauling on the first `count` stretches of road.
+pub spec fn hauling_cost(stations: [Station], rates: Prices, loads: [Int], count: Int) -> Int {
+  require 0 <= count <= loads.size < stations.size
+
+  if count == 0 { return 0 }
+  yards = stations[count].position - stations[count - 1].position
+  hauling_cost(stations, rates, loads, count - 1)
+    + yards * rates.haul.units * max(loads[count - 1], -loads[count - 1])
+}
+
+// The exact cost of all but digging, which is the same for every plan.
+pub spec fn moving_cost(stations: [Station], rates: Prices, plan: Plan) -> Int {
+  require is_consistent(stations, plan)
+
+  hauling_cost(stations, rates, plan.loads, plan.loads.size)
+    + plan.dumped.sum() * rates.dump.units
+    + plan.bought.sum() * rates.buy.units
+}
+
 pub fn cheapest_plan(road: Route, loss: Shrinkage, rates: Prices) -> Plan {
   claim is_consistent(road.stations, result)
 
@@ -85,6 +110,13 @@ pub fn cheapest_plan(road: Route, loss: Shrinkage, rates: Prices) -> Plan {
 
   claim respects_barriers(road.stations, result.loads)
 
+  // No other plan for the same soil costs less.
+  claim every other: Plan {
+    if is_alternative(road.stations, result, other) {
+      moving_cost(road.stations, rates, result) <= moving_cost(road.stations, rates, other)
+    }
+  }
+
   stations = road.stations
   packed = packed_cuts(stations, loss)
   surplus = running_surplus(stations, packed)
@@ -101,6 +133,15 @@ pub fn cheapest_plan(road: Route, loss: Shrinkage, rates: Prices) -> Plan {
     is_passable(stations, haul) and is_worth_it(stations, rates, haul)
   } by {
     haul_keeps_rules(job, road, rates, plan, haul)
+  }
+
+  prove respects_barriers(stations, plan.loads)
+  prove every other: Plan {
+    if is_alternative(stations, plan, other) {
+      moving_cost(stations, rates, plan) <= moving_cost(stations, rates, other)
+    }
+  } by {
+    alternative_is_no_cheaper(job, road, rates, plan, other)
   }
 
   plan

@@ -55,3 +55,50 @@ proof fn haul_keeps_rules(job: Job, road: Route, rates: Prices, plan: Plan, haul
   balance.every_haul_pays(job, plan.levels, haul.first, haul.last, haul.direction.sign)
   affordable_road_is_open(job, road, rates, plan, haul.first, haul.last)
 }
+
+// No station both dumps and buys.
+spec fn is_frugal(plan: Plan) -> Bool {
+  plan.dumped.size == plan.bought.size
+    and every i, dumped in plan.dumped { dumped == 0 or plan.bought[i] == 0 }
+}
+
+spec fn spent_through(stations: [Station], rates: Prices, plan: Plan, last: Int) -> Int {
+  require is_consistent(stations, plan), 0 <= last < stations.size
+
+  hauling_cost(stations, rates, plan.loads, last)
+    + plan.dumped[..last + 1].sum() * rates.dump.units
+    + plan.bought[..last + 1].sum() * rates.buy.units
+}
+
+proof fn fee_is_least(job: Job, dumped: Int, bought: Int) {
+  require dumped >= 0, bought >= 0
+  claim balance.fee(job, dumped - bought) <= dumped * job.dump + bought * job.buy
+}
+
+proof fn levels_price_the_plan(job: Job, road: Route, rates: Prices, plan: Plan, last: Int) {
+  require describes(job, road, rates, plan), respects_barriers(road.stations, plan.loads)
+  require 0 <= last < road.stations.size
+  claim balance.cost_through(job, plan.levels, last)
+    <= spent_through(road.stations, rates, plan, last)
+  claim if is_frugal(plan) {
+    balance.cost_through(job, plan.levels, last) == spent_through(road.stations, rates, plan, last)
+  }
+
+  fee_is_least(job, plan.dumped[last], plan.bought[last])
+  prove plan.dumped[..last + 1].sum() == plan.dumped[..last].sum() + plan.dumped[last]
+  prove plan.bought[..last + 1].sum() == plan.bought[..last].sum() + plan.bought[last]
+  if last > 0 { levels_price_the_plan(job, road, rates, plan, last - 1) }
+}
+
+proof fn alternative_is_no_cheaper(job: Job, road: Route, rates: Prices, plan: Plan, other: Plan) {
+  require describes(job, road, rates, plan), balance.is_cheapest(job, plan.levels), is_frugal(plan)
+  require respects_barriers(road.stations, plan.loads), is_alternative(road.stations, plan, other)
+  claim moving_cost(road.stations, rates, plan) <= moving_cost(road.stations, rates, other)
+
+  prove every i in 0..road.stations.size { other.surplus[i] == plan.surplus[i] }
+  prove other.surplus == plan.surplus
+  prove balance.is_complete(job, other.levels)
+
+  levels_price_the_plan(job, road, rates, plan, job.tolls.size)
+  levels_price_the_plan(job, road, rates, other, job.tolls.size)
+}

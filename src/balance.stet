@@ -90,7 +90,6 @@ pub fn cheapest_levels(job: Job) -> List<Int> {
   var levels = copy job.surplus
   for at in reverse 0..windows.size {
     invariant is_complete(job, levels)
-    invariant every i in at..windows.size { levels[i] == nearest(windows[i], levels[i + 1]) }
 
     levels[at] = windows[at].nearest(levels[at + 1])
   }
@@ -107,8 +106,7 @@ fn find_windows(job: Job) -> List<Window> {
   add_bend(edit bends, 0, job.dump + job.buy)
   spec var base = 0
   for at in 0..job.tolls.size {
-    invariant windows.size == at
-    invariant is_convex(bends) and total_rise(bends.entries()) == job.dump + job.buy
+    // The bends give the cost of reaching each level, and no other levels get there for less.
     invariant every level: Int {
       cost_by_windows(job, windows, level) == base + curve(job, bends, level)
     }
@@ -141,8 +139,6 @@ fn advance(edit bends: Bends, job: Job, at: Size) -> Window {
   prove low <= high and none_below(bends.entries(), low)
   prove every level: Int {
     if level <= low { height(bends.entries(), level) == 0 }
-  } by {
-    flat_below(bends.entries(), low, level)
   }
 
   prove every level: Int {

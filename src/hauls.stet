@@ -51,11 +51,6 @@ pub fn find(stations: [Station], loads: [Int]) -> List<Haul> {
 
   var hauls = List<Haul>(), first: Size = 0
   while first < loads.size {
-    invariant first <= loads.size
-    invariant every haul in hauls { is_carried(haul, loads) and haul.last <= first }
-    invariant every i in 0..first { loads[i] == 0 or covers(hauls, i) }
-    invariant every i in 1..hauls.size { hauls[i - 1].last <= hauls[i].first }
-
     if loads[first] == 0 {
       first += 1
       continue

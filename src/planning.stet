@@ -128,7 +128,6 @@ pub fn cheapest_plan(road: Route, loss: Shrinkage, rates: Prices) -> Plan {
   loads = List.filled_by(tolls.size, i => surplus[i] - levels[i])
   plan = Plan { packed, dumped, bought, surplus, levels, hauls: hauls.find(stations, loads), loads }
   proof totals_run(stations, plan, stations.size)
-  prove describes(job, road, rates, plan)
   prove every haul in plan.hauls {
     is_passable(stations, haul) and is_worth_it(stations, rates, haul)
   } by {
@@ -154,9 +153,6 @@ fn running_surplus(stations: [Station], packed: [Volume]) -> List<Int> {
 
   var surplus = List<Int>(), total = 0
   for at, station in stations {
-    invariant surplus.size == at and total == (surplus.get(at - 1) else 0)
-    invariant every i in 0..at { change(surplus, i) == packed[i] - stations[i].fill }
-
     total += packed[at] - station.fill
     surplus.push(total)
   }

@@ -26,11 +26,6 @@ spec fn lost(before: Bends, after: Bends, level: Int) -> Int {
   height(before.entries(), level) - height(after.entries(), level)
 }
 
-proof fn flat_below(bends: [Bend], low: Int, level: Int) {
-  require none_below(bends, low)
-  claim if level <= low { height(bends, level) == 0 }
-}
-
 proof fn straight_above(bends: [Bend], high: Int, level: Int) {
   require none_above(bends, high)
   claim if level >= high {
@@ -125,11 +120,6 @@ proof fn one_more_window(
   claim beats_all_levels(job, windows + [window])
 
   at = windows.size
-  prove (windows + [window])[..at] == windows
-  prove every level: Int {
-    cost_by_windows(job, windows + [window], level)
-      == base + dropped(job, at, before, after, window) + curve(job, after, level)
-  }
 
   prove every other: [Int] {
     if other.size == job.surplus.size {

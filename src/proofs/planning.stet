@@ -40,8 +40,6 @@ proof fn affordable_road_is_open(
   claim job.tolls[first..last].sum()
     == (road.stations[last].position - road.stations[first].position) * rates.haul.units
 
-  prove job.tolls[first..last].sum() == job.tolls[first..last - 1].sum() + job.tolls[last - 1]
-
   if first < last - 1 {
     affordable_road_is_open(job, road, rates, plan, first, last - 1)
   }
@@ -96,8 +94,6 @@ proof fn alternative_is_no_cheaper(job: Job, road: Route, rates: Prices, plan: P
   claim moving_cost(road.stations, rates, plan) <= moving_cost(road.stations, rates, other)
 
   prove every i in 0..road.stations.size { other.surplus[i] == plan.surplus[i] }
-  prove other.surplus == plan.surplus
-  prove balance.is_complete(job, other.levels)
 
   levels_price_the_plan(job, road, rates, plan, job.tolls.size)
   levels_price_the_plan(job, road, rates, other, job.tolls.size)

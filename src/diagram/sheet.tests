@@ -106,3 +106,15 @@ test "on a crowded sheet, every haul is still in the table" {
     expect words.contains("|H{i}|ahead|{3 * i}|{3 * i + 1}|{i} yd³|1 yd|$")
   }
 }
+
+test "any heights, names and barriers can be drawn" (
+  first: route.Station,
+  rest: List<route.Station>,
+) {
+  var stations = ([first] + rest).sorted_by(station => station.position)
+  stations.dedup_by(station => station.position)
+  svg = draw(Estimate(route.Route { stations }, 10, Prices { haul: 0.01, dump: 2, buy: 3 }))
+  for point in shapes_of(svg, "ground")[0] + shapes_of(svg, "grade")[0] {
+    expect left < point.x < right and profile_top < point.y < profile_bottom
+  }
+}

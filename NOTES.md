@@ -17,3 +17,19 @@
 5. Rounding doesn't pile up: the packed total is within half a cubic yard of the exact one, however
    many stations there are.
 6. Wherever soil is carried, a haul shows it, and points the way that it goes.
+
+## Other rules
+- A station's volumes sit at that one point. Its cut goes into its own fill first, with no haul.
+- Nothing is carried to or from an impassable station, so its own difference is dumped or bought there.
+- At exactly the distance where hauling costs the same as dumping and buying, either may be chosen.
+- Shrinkage is rounded along the whole road, so two equal cuts may pack to volumes that differ by one.
+- Each haul's cost, and the digging, dumping and buying, are rounded half up to a cent, and then added.
+- A haul's From and To are its farthest ends. Its average distance is rounded to a whole yard.
+- Prices have up to four decimal places, and go up to $1,000,000. The haul price must be above 0.
+- Shrinkage has up to two decimal places, and is from 0 to under 100. Soil can't swell.
+- Stations go from 0 to 100,000,000, volumes to a billion, and heights to a billion either side of 0.
+- An unknown column is refused, so that a misspelled `impassable` can't be lost. Headings may be in any
+  order or case, and blank rows are skipped.
+- With fewer than two `ground` heights, the profile is sketched from the volumes, and says so.
+- A label or an arrow that has no room is left out. The table under the diagram has every haul.
+- `--svg` replaces an existing file, unless that's the route named on the command line.

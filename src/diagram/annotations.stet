@@ -22,6 +22,7 @@ fn annotate(job: Estimate, panel: Panel) -> Html {
   notes.sort_by_int(note => -note.volume)
 
   var skyline = Skyline(panel, curve(job, panel))
+  for haul in job.plan.hauls { skyline.avoid(balance_line(job, panel, haul)) }
   callouts = notes.filter_map(note => skyline.call_out(note.label, note.target))
   for callout in callouts { out.add(callout.leader) }
   for callout in callouts { out.add(callout.words) }

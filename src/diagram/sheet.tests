@@ -118,3 +118,9 @@ test "any heights, names and barriers can be drawn" (
     expect left < point.x < right and profile_top < point.y < profile_bottom
   }
 }
+
+test "a dump's label keeps off the haul beside it" {
+  svg = sheet_of("station,cut,fill\n0,1001,0\n100,0,1000")
+  [label] = shapes_of(svg, "backing") else panic("only the dump's label is outside the curve")
+  expect label.all(corner => corner.y > shapes_of(svg, "balance")[0][0].y)
+}

@@ -124,3 +124,11 @@ test "a dump's label keeps off the haul beside it" {
   [label] = shapes_of(svg, "backing") else panic("only the dump's label is outside the curve")
   expect label.all(corner => corner.y > shapes_of(svg, "balance")[0][0].y)
 }
+
+test "a label isn't put between the curve and a balance line" {
+  // The second haul's first step is next to the dump, and just tall enough to hold its label.
+  svg = sheet_of("station,cut,fill\n0,0,1000\n100,1180,0\n200,1000,0\n300,0,1170")
+  [label] = shapes_of(svg, "backing") else panic("only the dump's label is outside the curve")
+  [foot, top, ..] = shapes_of(svg, "haul ahead")[0] else panic("a haul has corners")
+  expect not label.any(corner => corner.x > foot.x and top.y < corner.y < foot.y)
+}

@@ -13,3 +13,7 @@ test "small cuts aren't all rounded the same way" {
   expect pack([1, 1, 1, 1], 50) == [1, 0, 1, 0]
   expect pack([1, 1, 1, 1, 1], 20).sum() == 4
 }
+
+test "a station with no cut gets none of its neighbors' fractions" {
+  expect pack([1, 0, 0, 1, 0, 1], 60) == [0, 0, 0, 1, 0, 0]
+}

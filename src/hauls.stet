@@ -38,6 +38,17 @@ pub spec fn is_carried(haul: Haul, loads: [Int]) -> Bool {
   }
 }
 
+// There's such a stretch of road, and soil goes this way on it.
+pub spec fn goes(direction: Direction, loads: [Int], stretch: Int) -> Bool {
+  0 <= stretch < loads.size
+    and if direction is :ahead { loads[stretch] > 0 } else { loads[stretch] < 0 }
+}
+
+// The haul is a whole loop: none of its soil comes from or goes beyond its ends.
+pub spec fn is_whole(haul: Haul, loads: [Int]) -> Bool {
+  not goes(haul.direction, loads, haul.first - 1) and not goes(haul.direction, loads, haul.last)
+}
+
 pub spec fn covers(hauls: [Haul], stretch: Int) -> Bool {
   any haul in hauls { haul.first <= stretch < haul.last }
 }
@@ -45,12 +56,15 @@ pub spec fn covers(hauls: [Haul], stretch: Int) -> Bool {
 // `loads` has what's carried from each station to the next, which is negative if it goes back.
 pub fn find(stations: [Station], loads: [Int]) -> List<Haul> {
   require loads.size + 1 == stations.size
-  claim every haul in result { is_carried(haul, loads) }
+  claim every haul in result { is_carried(haul, loads) and is_whole(haul, loads) }
   claim every i in 0..loads.size { loads[i] == 0 or covers(result, i) }
   claim every i in 1..result.size { result[i - 1].last <= result[i].first }
 
   var hauls = List<Haul>(), first: Size = 0
   while first < loads.size {
+    invariant not (goes(:ahead, loads, first - 1) and goes(:ahead, loads, first))
+    invariant not (goes(:back, loads, first - 1) and goes(:back, loads, first))
+
     if loads[first] == 0 {
       first += 1
       continue
@@ -68,6 +82,7 @@ pub fn find(stations: [Station], loads: [Int]) -> List<Haul> {
 fn follow(stations: [Station], loads: [Int], first: Size) -> Haul {
   proved require first < loads.size and loads[first] != 0
   claim result.first == first and is_carried(result, loads)
+  claim not goes(result.direction, loads, result.last)
 
   direction: Direction = if loads[first] > 0 { :ahead } else { :back }
   var last = first, volume = 0, work: i128 = 0, previous = 0

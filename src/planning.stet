@@ -53,6 +53,24 @@ pub spec fn is_worth_it(stations: [Station], rates: Prices, haul: Haul) -> Bool 
       <= rates.dump.units + rates.buy.units
 }
 
+// Soil could only get from one station to another along an unbroken run of loads. However the hauls
+// are drawn, no such run costs more than dumping and buying.
+pub spec fn is_never_too_far(stations: [Station], rates: Prices, loads: [Int]) -> Bool {
+  every from in 0..stations.size {
+    every to in 0..stations.size {
+      if can_travel(loads, from, to) {
+        (stations[to].position - stations[from].position).abs() * rates.haul.units
+          <= rates.dump.units + rates.buy.units
+      }
+    }
+  }
+}
+
+pub spec fn can_travel(loads: [Int], from: Int, to: Int) -> Bool {
+  (every i in from..to { hauls.goes(:ahead, loads, i) })
+    and every i in to..from { hauls.goes(:back, loads, i) }
+}
+
 // Nothing is carried to or from an impassable station.
 pub spec fn respects_barriers(stations: [Station], loads: [Int]) -> Bool {
   loads.size + 1 == stations.size and every i, load in loads {
@@ -99,9 +117,12 @@ pub fn cheapest_plan(road: Route, loss: Shrinkage, rates: Prices) -> Plan {
       == station.fill + result.dumped[i] + (result.loads.get(i) else 0)
   }
 
-  // Wherever soil is carried, a haul shows it, and points the way that it goes.
+  // Wherever soil is carried, just one haul shows it, from end to end, and points its way.
   claim every i, load in result.loads { load == 0 or hauls.covers(result.hauls, i) }
-  claim every haul in result.hauls { hauls.is_carried(haul, result.loads) }
+  claim every i in 1..result.hauls.size { result.hauls[i - 1].last <= result.hauls[i].first }
+  claim every haul in result.hauls {
+    hauls.is_carried(haul, result.loads) and hauls.is_whole(haul, result.loads)
+  }
 
   // No haul crosses an impassable station, or goes so far that dumping and buying would be cheaper.
   claim every haul in result.hauls {
@@ -109,6 +130,7 @@ pub fn cheapest_plan(road: Route, loss: Shrinkage, rates: Prices) -> Plan {
   }
 
   claim respects_barriers(road.stations, result.loads)
+  claim is_never_too_far(road.stations, rates, result.loads)
 
   // No other plan for the same soil costs less.
   claim every other: Plan {
@@ -134,6 +156,7 @@ pub fn cheapest_plan(road: Route, loss: Shrinkage, rates: Prices) -> Plan {
     haul_keeps_rules(job, road, rates, plan, haul)
   }
 
+  proof no_run_is_too_far(job, road, rates, plan)
   prove respects_barriers(stations, plan.loads)
   prove every other: Plan {
     if is_alternative(stations, plan, other) {

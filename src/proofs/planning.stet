@@ -54,6 +54,36 @@ proof fn haul_keeps_rules(job: Job, road: Route, rates: Prices, plan: Plan, haul
   affordable_road_is_open(job, road, rates, plan, haul.first, haul.last)
 }
 
+proof fn trip_pays(job: Job, road: Route, rates: Prices, plan: Plan, from: Int, to: Int) {
+  require describes(job, road, rates, plan), balance.is_cheapest(job, plan.levels)
+  require 0 <= from < road.stations.size, 0 <= to < road.stations.size
+  require can_travel(plan.loads, from, to)
+  claim (road.stations[to].position - road.stations[from].position).abs() * rates.haul.units
+    <= rates.dump.units + rates.buy.units
+
+  if from != to {
+    (first, last) = (min(from, to), max(from, to))
+    balance.every_haul_pays(job, plan.levels, first, last, if from < to { 1 } else { -1 })
+    affordable_road_is_open(job, road, rates, plan, first, last)
+  }
+}
+
+proof fn no_run_is_too_far(job: Job, road: Route, rates: Prices, plan: Plan) {
+  require describes(job, road, rates, plan), balance.is_cheapest(job, plan.levels)
+  claim is_never_too_far(road.stations, rates, plan.loads)
+
+  prove every from in 0..road.stations.size {
+    every to in 0..road.stations.size {
+      if can_travel(plan.loads, from, to) {
+        (road.stations[to].position - road.stations[from].position).abs() * rates.haul.units
+          <= rates.dump.units + rates.buy.units
+      }
+    }
+  } by {
+    trip_pays(job, road, rates, plan, from, to)
+  }
+}
+
 // No station both dumps and buys.
 spec fn is_frugal(plan: Plan) -> Bool {
   plan.dumped.size == plan.bought.size

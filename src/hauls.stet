@@ -1,6 +1,8 @@
 // A haul is one loop of the running surplus above or below a balance line: an unbroken run of road
 // on which soil all goes the same way.
-import ./route { Station }
+part proofs/hauls
+
+import ./route { Route, Station }
 
 // Ahead is toward the higher stations.
 pub table Direction | sign: Int {
@@ -28,6 +30,8 @@ pub fn Haul.destination(self) -> Size {
 
 // Returns how far a cubic yard goes on average, to the nearest yard.
 pub fn Haul.average_distance(self) -> Int {
+  claim if @volume > 0 and @work >= 0 { -@volume < 2 * (result * @volume - @work) <= @volume }
+
   Int(@work.div_round(@volume, :half_up) else panic("a haul carries some soil"))
 }
 
@@ -53,24 +57,61 @@ pub spec fn covers(hauls: [Haul], stretch: Int) -> Bool {
   any haul in hauls { haul.first <= stretch < haul.last }
 }
 
+// The part of a stretch's load that belongs to this haul.
+pub spec fn share(haul: Haul, loads: [Int], stretch: Int) -> Int {
+  if haul.first <= stretch < haul.last { loads.get(stretch) else 0 } else { 0 }
+}
+
+// What the haul takes away from a station, less what it brings there.
+pub spec fn taken(haul: Haul, loads: [Int], station: Int) -> Int {
+  share(haul, loads, station) - share(haul, loads, station - 1)
+}
+
+// Each cubic yard that's carried between two stations, times the yards that it goes there.
+pub spec fn work_between(stations: [Station], loads: [Int], first: Int, last: Int) -> Int {
+  require 0 <= first <= last <= loads.size < stations.size
+
+  if last == first { return 0 }
+  yards = stations[last].position - stations[last - 1].position
+  work_between(stations, loads, first, last - 1) + yards * loads[last - 1].abs()
+}
+
+// The haul's volume is what it picks up, and its work is that of the loads between its ends. So its
+// soil goes at least a yard on average, and no farther than from end to end.
+pub spec fn is_measured(haul: Haul, stations: [Station], loads: [Int]) -> Bool {
+  haul.first < haul.last <= loads.size < stations.size
+    and haul.volume
+      == range_list(haul.first, haul.last + 1).sum(at => max(taken(haul, loads, at), 0))
+    and haul.work == work_between(stations, loads, haul.first, haul.last)
+    and 0 < haul.volume <= haul.work
+    and haul.work <= haul.volume * (stations[haul.last].position - stations[haul.first].position)
+}
+
 // `loads` has what's carried from each station to the next, which is negative if it goes back.
-pub fn find(stations: [Station], loads: [Int]) -> List<Haul> {
-  require loads.size + 1 == stations.size
+pub fn find(road: Route, loads: [Int]) -> List<Haul> {
+  require loads.size + 1 == road.stations.size
   claim every haul in result { is_carried(haul, loads) and is_whole(haul, loads) }
   claim every i in 0..loads.size { loads[i] == 0 or covers(result, i) }
   claim every i in 1..result.size { result[i - 1].last <= result[i].first }
+  claim every haul in result { is_measured(haul, road.stations, loads) }
+
+  // All the work is counted, and none of it twice.
+  claim result.sum(haul => haul.work) == work_between(road.stations, loads, 0, loads.size)
 
   var hauls = List<Haul>(), first: Size = 0
   while first < loads.size {
     invariant not (goes(:ahead, loads, first - 1) and goes(:ahead, loads, first))
     invariant not (goes(:back, loads, first - 1) and goes(:back, loads, first))
+    invariant first <= loads.size
+    invariant hauls.sum(haul => haul.work) == work_between(road.stations, loads, 0, first)
 
     if loads[first] == 0 {
       first += 1
       continue
     }
 
-    haul = follow(stations, loads, first)
+    haul = follow(road, loads, first)
+    proof work_adds_up(road.stations, loads, first, haul.last)
     hauls.push(haul)
     first = haul.last
   }
@@ -79,14 +120,24 @@ pub fn find(stations: [Station], loads: [Int]) -> List<Haul> {
 }
 
 // Returns the haul whose low end is at `first`.
-fn follow(stations: [Station], loads: [Int], first: Size) -> Haul {
-  proved require first < loads.size and loads[first] != 0
+fn follow(road: Route, loads: [Int], first: Size) -> Haul {
+  proved require first < loads.size < road.stations.size and loads[first] != 0
   claim result.first == first and is_carried(result, loads)
   claim not goes(result.direction, loads, result.last)
+  claim is_measured(result, road.stations, loads)
 
+  stations = road.stations
   direction: Direction = if loads[first] > 0 { :ahead } else { :back }
   var last = first, volume = 0, work: i128 = 0, previous = 0
   while last < loads.size and loads[last].sign() == direction.sign {
+    invariant first <= last <= loads.size
+    invariant previous == if last == first { 0 } else { loads[last - 1].abs() }
+    invariant volume == rises(loads, first, last)
+    invariant work == work_between(stations, loads, first, last)
+    invariant 0 <= previous <= volume <= work and (last == first or volume > 0)
+    invariant stations[first].position <= stations[last].position
+    invariant work <= volume * (stations[last].position - stations[first].position)
+
     load = loads[last].abs()
     volume += max(load - previous, 0)
     work += i128(load) * (stations[last + 1].position - stations[last].position)
@@ -94,5 +145,7 @@ fn follow(stations: [Station], loads: [Int], first: Size) -> Haul {
     last += 1
   }
 
-  Haul { first, last, direction, volume, work }
+  haul = Haul { first, last, direction, volume, work }
+  proof rises_are_picked_up(haul, loads, last)
+  haul
 }

@@ -1,6 +1,7 @@
 // The stations are 100 yards apart.
 fn hauls_of(loads: [Int]) -> List<Haul> {
-  find(List.filled_by(loads.size + 1, i => Station { position: 100 * i }), loads)
+  stations = List.filled_by(loads.size + 1, i => Station { position: 100 * i })
+  find(Route { stations }, loads)
 }
 
 test "hauls end where the load runs out or turns around" {
@@ -18,4 +19,9 @@ test "a haul with two humps counts the soil from both cuts" {
   expect haul.volume == 15
   expect haul.average_distance() == 153
   expect (haul.origin(), haul.destination()) == if sign > 0 { (0, 3) } else { (3, 0) }
+}
+
+test "the average distance is rounded half up" {
+  expect hauls_of([200, 1])[0].average_distance() == 101
+  expect hauls_of([201, 1])[0].average_distance() == 100
 }

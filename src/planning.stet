@@ -124,6 +124,9 @@ pub fn cheapest_plan(road: Route, loss: Shrinkage, rates: Prices) -> Plan {
     hauls.is_carried(haul, result.loads) and hauls.is_whole(haul, result.loads)
   }
 
+  // Each haul's volume and work are those of its loads.
+  claim every haul in result.hauls { hauls.is_measured(haul, road.stations, result.loads) }
+
   // No haul crosses an impassable station, or goes so far that dumping and buying would be cheaper.
   claim every haul in result.hauls {
     is_passable(road.stations, haul) and is_worth_it(road.stations, rates, haul)
@@ -148,7 +151,7 @@ pub fn cheapest_plan(road: Route, loss: Shrinkage, rates: Prices) -> Plan {
   dumped = List.filled_by(stations.size, i => max(rise_at(levels, i), 0))
   bought = List.filled_by(stations.size, i => max(-rise_at(levels, i), 0))
   loads = List.filled_by(tolls.size, i => surplus[i] - levels[i])
-  plan = Plan { packed, dumped, bought, surplus, levels, hauls: hauls.find(stations, loads), loads }
+  plan = Plan { packed, dumped, bought, surplus, levels, hauls: hauls.find(road, loads), loads }
   proof totals_run(stations, plan, stations.size)
   prove every haul in plan.hauls {
     is_passable(stations, haul) and is_worth_it(stations, rates, haul)

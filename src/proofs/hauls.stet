@@ -1,0 +1,30 @@
+// Why following a loop measures its haul.
+part of hauls
+
+proof fn work_adds_up(stations: [Station], loads: [Int], middle: Int, last: Int) {
+  require 0 <= middle <= last <= loads.size < stations.size
+  claim work_between(stations, loads, 0, last)
+    == work_between(stations, loads, 0, middle) + work_between(stations, loads, middle, last)
+
+  if last > middle { work_adds_up(stations, loads, middle, last - 1) }
+}
+
+// How much the load grows by, from nothing, along the stretches from `first` to `last`.
+spec fn rises(loads: [Int], first: Int, last: Int) -> Int {
+  require 0 <= first <= last <= loads.size
+
+  if last == first { return 0 }
+  previous = if last - 1 == first { 0 } else { loads[last - 2].abs() }
+  rises(loads, first, last - 1) + max(loads[last - 1].abs() - previous, 0)
+}
+
+// A haul that goes back is followed from where it ends, so its rises are what it puts down. That
+// comes to the same as what it picks up.
+proof fn rises_are_picked_up(haul: Haul, loads: [Int], last: Int) {
+  require is_carried(haul, loads), haul.first <= last <= haul.last
+  claim rises(loads, haul.first, last)
+    == range_list(haul.first, last).sum(at => max(taken(haul, loads, at), 0))
+      + max(-share(haul, loads, last - 1), 0)
+
+  if last > haul.first { rises_are_picked_up(haul, loads, last - 1) }
+}

@@ -73,6 +73,19 @@ pub proof fn every_haul_pays(job: Job, levels: [Int], first: Int, last: Int, sig
   prove is_complete(job, other)
 }
 
+// Soil is never bought and then carried, or carried and then dumped. Doing either at the other end
+// of the stretch would save the toll. `sign` is 1 if the soil goes ahead, and -1 if it goes back.
+pub proof fn no_load_is_wasted(job: Job, levels: [Int], at: Int, sign: Int) {
+  require is_cheapest(job, levels), 0 <= at < job.tolls.size, sign == 1 or sign == -1
+  require if sign == 1 { levels[at] < job.surplus[at] } else { levels[at] > job.surplus[at] }
+  claim sign * (levels[at] - (levels.get(at - 1) else 0)) >= 0
+  claim sign * (levels[at + 1] - levels[at]) <= 0
+
+  other = levels.with_item_at(at, levels[at] + sign)
+  one_level_moved(job, levels, other, at, job.tolls.size)
+  prove is_complete(job, other)
+}
+
 // How much the cost curve's slope rises at each level. Below them all, the slope is `-buy`.
 type Bends = SortedMap<Int, Int>
 

@@ -78,6 +78,20 @@ pub spec fn respects_barriers(stations: [Station], loads: [Int]) -> Bool {
   }
 }
 
+// Nothing that's dumped was carried there, and nothing that's bought is carried away.
+pub spec fn wastes_no_load(plan: Plan) -> Bool {
+  plan.dumped.size == plan.bought.size == plan.loads.size + 1 and every i, load in plan.loads {
+    (if load > 0 { plan.bought[i] == 0 and plan.dumped[i + 1] == 0 })
+      and if load < 0 { plan.dumped[i] == 0 and plan.bought[i + 1] == 0 }
+  }
+}
+
+// The haul's balance line is level.
+pub spec fn is_level(levels: [Int], haul: Haul) -> Bool {
+  haul.first < haul.last < levels.size
+    and every i in haul.first..haul.last { levels[i] == levels[haul.first] }
+}
+
 pub spec fn is_alternative(stations: [Station], plan: Plan, other: Plan) -> Bool {
   other.packed == plan.packed
     and is_consistent(stations, other)
@@ -127,6 +141,14 @@ pub fn cheapest_plan(road: Route, loss: Shrinkage, rates: Prices) -> Plan {
   // Each haul's volume and work are those of its loads.
   claim every haul in result.hauls { hauls.is_measured(haul, road.stations, result.loads) }
 
+  // Hauls only pair cuts with fills, along level lines.
+  claim wastes_no_load(result)
+  claim every haul in result.hauls { is_level(result.levels, haul) }
+  claim every i, station in road.stations {
+    result.dumped[i] <= max(result.packed[i] - station.fill, 0)
+      and result.bought[i] <= max(station.fill - result.packed[i], 0)
+  }
+
   // No haul crosses an impassable station, or goes so far that dumping and buying would be cheaper.
   claim every haul in result.hauls {
     is_passable(road.stations, haul) and is_worth_it(road.stations, rates, haul)
@@ -157,6 +179,11 @@ pub fn cheapest_plan(road: Route, loss: Shrinkage, rates: Prices) -> Plan {
     is_passable(stations, haul) and is_worth_it(stations, rates, haul)
   } by {
     haul_keeps_rules(job, road, rates, plan, haul)
+  }
+
+  proof nothing_is_wasted(job, road, rates, plan)
+  prove every haul in plan.hauls { is_level(plan.levels, haul) } by {
+    line_is_level(stations, plan, haul, haul.last - 1)
   }
 
   proof no_run_is_too_far(job, road, rates, plan)

@@ -171,3 +171,23 @@ proof fn one_yard_less(
 
   if at > 0 { one_yard_less(job, levels, other, first, last, sign, at - 1) }
 }
+
+// The part of the cost that depends on the level after one station, up to the station `last`.
+spec fn cost_around(job: Job, levels: [Int], at: Int, last: Int) -> Int {
+  require 0 <= at < job.tolls.size, levels.size == job.surplus.size
+
+  if last < at { return 0 }
+  arriving = fee(job, levels[at] - (levels.get(at - 1) else 0))
+  if last == at { return arriving }
+  arriving + haulage(job, at, levels[at]) + fee(job, levels[at + 1] - levels[at])
+}
+
+proof fn one_level_moved(job: Job, levels: [Int], other: [Int], at: Int, last: Int) {
+  require levels.size == job.surplus.size, other.size == levels.size
+  require 0 <= at < job.tolls.size, 0 <= last <= job.tolls.size
+  require every i in 0..levels.size { i == at or other[i] == levels[i] }
+  claim cost_through(job, other, last) - cost_through(job, levels, last)
+    == cost_around(job, other, at, last) - cost_around(job, levels, at, last)
+
+  if last > 0 { one_level_moved(job, levels, other, at, last - 1) }
+}

@@ -90,6 +90,34 @@ spec fn is_frugal(plan: Plan) -> Bool {
     and every i, dumped in plan.dumped { dumped == 0 or plan.bought[i] == 0 }
 }
 
+proof fn nothing_is_wasted(job: Job, road: Route, rates: Prices, plan: Plan) {
+  require describes(job, road, rates, plan), balance.is_cheapest(job, plan.levels), is_frugal(plan)
+  claim wastes_no_load(plan)
+
+  prove every i in 0..plan.loads.size {
+    if plan.loads[i] > 0 { plan.bought[i] == 0 and plan.dumped[i + 1] == 0 }
+  } by {
+    if plan.loads[i] > 0 { balance.no_load_is_wasted(job, plan.levels, i, 1) }
+  }
+
+  prove every i in 0..plan.loads.size {
+    if plan.loads[i] < 0 { plan.dumped[i] == 0 and plan.bought[i + 1] == 0 }
+  } by {
+    if plan.loads[i] < 0 { balance.no_load_is_wasted(job, plan.levels, i, -1) }
+  }
+}
+
+proof fn line_is_level(stations: [Station], plan: Plan, haul: Haul, last: Int) {
+  require is_consistent(stations, plan), wastes_no_load(plan), hauls.is_carried(haul, plan.loads)
+  require haul.first <= last < haul.last
+  claim every i in haul.first..last + 1 { plan.levels[i] == plan.levels[haul.first] }
+
+  if last > haul.first {
+    line_is_level(stations, plan, haul, last - 1)
+    prove plan.dumped[last] == 0 and plan.bought[last] == 0
+  }
+}
+
 spec fn spent_through(stations: [Station], rates: Prices, plan: Plan, last: Int) -> Int {
   require is_consistent(stations, plan), 0 <= last < stations.size
 

@@ -87,6 +87,13 @@ pub spec fn is_measured(haul: Haul, stations: [Station], loads: [Int]) -> Bool {
     and haul.work <= haul.volume * (stations[haul.last].position - stations[haul.first].position)
 }
 
+// All that's picked up at the first `count` stations, whichever way it goes.
+pub spec fn picked_up(loads: [Int], count: Int) -> Int {
+  if count <= 0 { return 0 }
+  picked_up(loads, count - 1)
+    + max((loads.get(count - 1) else 0) - (loads.get(count - 2) else 0), 0)
+}
+
 // `loads` has what's carried from each station to the next, which is negative if it goes back.
 pub fn find(road: Route, loads: [Int]) -> List<Haul> {
   require loads.size + 1 == road.stations.size
@@ -95,7 +102,8 @@ pub fn find(road: Route, loads: [Int]) -> List<Haul> {
   claim every i in 1..result.size { result[i - 1].last <= result[i].first }
   claim every haul in result { is_measured(haul, road.stations, loads) }
 
-  // All the work is counted, and none of it twice.
+  // All the soil and all the work are counted, and none of either twice.
+  claim result.sum(haul => haul.volume) == picked_up(loads, road.stations.size)
   claim result.sum(haul => haul.work) == work_between(road.stations, loads, 0, loads.size)
 
   var hauls = List<Haul>(), first: Size = 0
@@ -103,6 +111,7 @@ pub fn find(road: Route, loads: [Int]) -> List<Haul> {
     invariant not (goes(:ahead, loads, first - 1) and goes(:ahead, loads, first))
     invariant not (goes(:back, loads, first - 1) and goes(:back, loads, first))
     invariant first <= loads.size
+    invariant hauls.sum(haul => haul.volume) == accounted_for(loads, first)
     invariant hauls.sum(haul => haul.work) == work_between(road.stations, loads, 0, first)
 
     if loads[first] == 0 {
@@ -111,6 +120,8 @@ pub fn find(road: Route, loads: [Int]) -> List<Haul> {
     }
 
     haul = follow(road, loads, first)
+    proof volume_adds_up(haul, loads, haul.last)
+    proof rises_are_picked_up(haul, loads, haul.last)
     proof work_adds_up(road.stations, loads, first, haul.last)
     hauls.push(haul)
     first = haul.last

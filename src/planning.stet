@@ -86,6 +86,14 @@ pub spec fn wastes_no_load(plan: Plan) -> Bool {
   }
 }
 
+// What the first `count` stations have left after their own fills.
+pub spec fn spare_soil(stations: [Station], packed: [Volume], count: Int) -> Int {
+  require 0 <= count <= stations.size, packed.size == stations.size
+
+  if count == 0 { return 0 }
+  spare_soil(stations, packed, count - 1) + max(packed[count - 1] - stations[count - 1].fill, 0)
+}
+
 // The haul's balance line is level.
 pub spec fn is_level(levels: [Int], haul: Haul) -> Bool {
   haul.first < haul.last < levels.size
@@ -149,6 +157,10 @@ pub fn cheapest_plan(road: Route, loss: Shrinkage, rates: Prices) -> Plan {
       and result.bought[i] <= max(station.fill - result.packed[i], 0)
   }
 
+  // So the hauls' volumes add up to all that the cuts have to spare, less what's dumped.
+  claim result.hauls.sum(haul => haul.volume)
+    == spare_soil(road.stations, result.packed, road.stations.size) - result.dumped.sum()
+
   // No haul crosses an impassable station, or goes so far that dumping and buying would be cheaper.
   claim every haul in result.hauls {
     is_passable(road.stations, haul) and is_worth_it(road.stations, rates, haul)
@@ -186,6 +198,7 @@ pub fn cheapest_plan(road: Route, loss: Shrinkage, rates: Prices) -> Plan {
     line_is_level(stations, plan, haul, haul.last - 1)
   }
 
+  proof spare_soil_is_picked_up(stations, plan, stations.size)
   proof no_run_is_too_far(job, road, rates, plan)
   prove respects_barriers(stations, plan.loads)
   prove every other: Plan {

@@ -28,3 +28,16 @@ proof fn rises_are_picked_up(haul: Haul, loads: [Int], last: Int) {
 
   if last > haul.first { rises_are_picked_up(haul, loads, last - 1) }
 }
+
+// The soil that the stretches before this station carry. Some may be picked up there, to go back.
+spec fn accounted_for(loads: [Int], station: Int) -> Int {
+  picked_up(loads, station) + max(-(loads.get(station - 1) else 0), 0)
+}
+
+proof fn volume_adds_up(haul: Haul, loads: [Int], last: Int) {
+  require is_carried(haul, loads), is_whole(haul, loads), haul.first <= last <= haul.last
+  claim accounted_for(loads, last)
+    == accounted_for(loads, haul.first) + rises(loads, haul.first, last)
+
+  if last > haul.first { volume_adds_up(haul, loads, last - 1) }
+}

@@ -118,6 +118,20 @@ proof fn line_is_level(stations: [Station], plan: Plan, haul: Haul, last: Int) {
   }
 }
 
+proof fn spare_soil_is_picked_up(stations: [Station], plan: Plan, count: Int) {
+  require is_consistent(stations, plan), wastes_no_load(plan), is_frugal(plan)
+  require 0 <= count <= stations.size
+  claim hauls.picked_up(plan.loads, count)
+    == spare_soil(stations, plan.packed, count) - plan.dumped[..count].sum()
+
+  if count > 0 {
+    at = count - 1
+    spare_soil_is_picked_up(stations, plan, at)
+    prove max((plan.loads.get(at) else 0) - (plan.loads.get(at - 1) else 0), 0)
+      == max(plan.packed[at] - stations[at].fill, 0) - plan.dumped[at]
+  }
+}
+
 spec fn spent_through(stations: [Station], rates: Prices, plan: Plan, last: Int) -> Int {
   require is_consistent(stations, plan), 0 <= last < stations.size
 

@@ -8,17 +8,26 @@ import ./shrinkage { Shrinkage }
 // Cubic yards over the whole route. All but `cut` are packed.
 pub data Totals { cut: Int, dug: Int, bought: Int, placed: Int, dumped: Int }
 
-// All that the report and the diagram show.
-pub data Estimate {
-  stations: List<Station>,
-  loss: Shrinkage,
-  rates: Prices,
-  plan: Plan,
-  totals: Totals,
+// All that the report and the diagram show. Other modules can't make or change one.
+pub type Estimate {
+  pub readonly stations: List<Station>,
+  pub readonly loss: Shrinkage,
+  pub readonly rates: Prices,
+  pub readonly plan: Plan,
+  pub readonly totals: Totals,
 }
+  claim planning.is_consistent(@stations, @plan)
+  // The totals are the route's and the plan's own.
+  claim @totals.cut == @stations.sum(station => station.cut)
+  claim @totals.placed == @stations.sum(station => station.fill)
+  claim @totals.dug == @plan.packed.sum()
+  claim @totals.bought == @plan.bought.sum()
+  claim @totals.dumped == @plan.dumped.sum()
 
 pub fn Estimate.new(road: Route, loss: Shrinkage, rates: Prices) -> Estimate {
+  claim identical(result.stations, road.stations) and result.loss == loss and result.rates == rates
   claim result.plan == planning.cheapest_plan(road, loss, rates)
+  claim -5_000 <= shrinkage.rounding_error(result.totals.dug, result.totals.cut, loss) <= 5_000
   claim result.totals.dug + result.totals.bought == result.totals.placed + result.totals.dumped
 
   plan = planning.cheapest_plan(road, loss, rates)

@@ -23,6 +23,11 @@ pub type Estimate {
   claim @totals.dug == @plan.packed.sum()
   claim @totals.bought == @plan.bought.sum()
   claim @totals.dumped == @plan.dumped.sum()
+  // The hauls that are charged for are the loads that are carried.
+  claim every haul in @plan.hauls { haul.work > 0 }
+  claim @plan.hauls.sum(haul => haul.work) * @rates.haul.units
+    == planning.hauling_cost(@stations, @rates, @plan.loads, @plan.loads.size)
+  claim planning.is_cheapest(@stations, @rates, @plan)
 
 pub fn Estimate.new(road: Route, loss: Shrinkage, rates: Prices) -> Estimate {
   claim identical(result.stations, road.stations) and result.loss == loss and result.rates == rates
@@ -51,23 +56,71 @@ pub Money is Shown {
   }
 }
 
-// Rounds half a cent up. A price's unit is a hundredth of a cent.
+// An exact cost is in a price's units, which are hundredths of a cent. Half a cent goes up.
+pub spec fn nearest_cent(exact: Int) -> Int {
+  claim -50 < 100 * result - exact <= 50
+
+  exact.floor_div(100) + if exact.floor_mod(100) >= 50 { 1 } else { 0 }
+}
+
 fn charge(quantity: i128, price: Price) -> Money {
+  require quantity >= 0
+  claim result.cents == nearest_cent(quantity * price.units)
+
   Money { cents: (quantity * price.units + 50) / 100 }
 }
 
 pub data Costs { digging: Money, hauling: Money, dumping: Money, buying: Money }
 
 pub fn Costs.total(self) -> Money {
+  claim result.cents == @digging.cents + @hauling.cents + @dumping.cents + @buying.cents
+
   Money { cents: @digging.cents + @hauling.cents + @dumping.cents + @buying.cents }
 }
 
-pub fn Estimate.haul_cost(self, haul: Haul) -> Money { charge(haul.work, @rates.haul) }
+pub fn Estimate.haul_cost(self, haul: Haul) -> Money {
+  claim result.cents == nearest_cent(haul.work * @rates.haul.units)
+
+  charge(haul.work, @rates.haul)
+}
+
+// What a plan for this estimate's route costs in all, before any rounding.
+pub spec fn exact_cost(job: Estimate, plan: Plan) -> Int {
+  require planning.is_consistent(job.stations, plan)
+
+  job.stations.sum(station => station.cut) * job.rates.dig.units
+    + planning.moving_cost(job.stations, job.rates, plan)
+}
+
+// Half a cent for each haul, and for each of digging, dumping and buying.
+pub spec fn rounding_allowance(job: Estimate) -> Int { 50 * (job.plan.hauls.size + 3) }
 
 // Each haul is rounded before it's added, so that the printed costs add up.
 pub fn Estimate.costs(self) -> Costs {
+  claim result.digging.cents == nearest_cent(@totals.cut * @rates.dig.units)
+  claim result.dumping.cents == nearest_cent(@totals.dumped * @rates.dump.units)
+  claim result.buying.cents == nearest_cent(@totals.bought * @rates.buy.units)
+  claim result.hauling.cents == @plan.hauls.sum(haul => nearest_cent(haul.work * @rates.haul.units))
+
+  // Apart from that rounding, the total is what the plan costs.
+  claim (100 * result.total().cents - exact_cost(self, @plan)).abs() <= rounding_allowance(self)
+
+  // So no other way of moving the soil would beat the total that an estimator reads by any more.
+  claim every other: Plan {
+    if planning.is_alternative(@stations, @plan, other) {
+      100 * result.total().cents <= exact_cost(self, other) + rounding_allowance(self)
+    }
+  }
+
   var hauling: i128 = 0
-  for haul in @plan.hauls { hauling += @haul_cost(haul).cents }
+  for at, haul in @plan.hauls {
+    invariant hauling == @plan.hauls[..at].sum(done => nearest_cent(done.work * @rates.haul.units))
+    invariant (100 * hauling - @plan.hauls[..at].sum(done => done.work) * @rates.haul.units).abs()
+      <= 50 * at
+
+    hauling += @haul_cost(haul).cents
+  }
+
   Costs {
     digging: charge(@totals.cut, @rates.dig),
     hauling: Money { cents: hauling },

@@ -125,6 +125,15 @@ pub spec fn moving_cost(stations: [Station], rates: Prices, plan: Plan) -> Int {
     + plan.bought.sum() * rates.buy.units
 }
 
+// No other plan for the same soil costs less.
+pub spec fn is_cheapest(stations: [Station], rates: Prices, plan: Plan) -> Bool {
+  is_consistent(stations, plan) and every other: Plan {
+    if is_alternative(stations, plan, other) {
+      moving_cost(stations, rates, plan) <= moving_cost(stations, rates, other)
+    }
+  }
+}
+
 pub fn cheapest_plan(road: Route, loss: Shrinkage, rates: Prices) -> Plan {
   claim is_consistent(road.stations, result)
 
@@ -169,12 +178,11 @@ pub fn cheapest_plan(road: Route, loss: Shrinkage, rates: Prices) -> Plan {
   claim respects_barriers(road.stations, result.loads)
   claim is_never_too_far(road.stations, rates, result.loads)
 
-  // No other plan for the same soil costs less.
-  claim every other: Plan {
-    if is_alternative(road.stations, result, other) {
-      moving_cost(road.stations, rates, result) <= moving_cost(road.stations, rates, other)
-    }
-  }
+  // The hauls' work, at the price of hauling, is what the loads cost.
+  claim result.hauls.sum(haul => haul.work) * rates.haul.units
+    == hauling_cost(road.stations, rates, result.loads, result.loads.size)
+
+  claim is_cheapest(road.stations, rates, result)
 
   stations = road.stations
   packed = packed_cuts(stations, loss)
@@ -199,6 +207,7 @@ pub fn cheapest_plan(road: Route, loss: Shrinkage, rates: Prices) -> Plan {
   }
 
   proof spare_soil_is_picked_up(stations, plan, stations.size)
+  proof work_prices_the_loads(stations, rates, plan.loads, plan.loads.size)
   proof no_run_is_too_far(job, road, rates, plan)
   prove respects_barriers(stations, plan.loads)
   prove every other: Plan {

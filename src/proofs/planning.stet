@@ -132,6 +132,14 @@ proof fn spare_soil_is_picked_up(stations: [Station], plan: Plan, count: Int) {
   }
 }
 
+proof fn work_prices_the_loads(stations: [Station], rates: Prices, loads: [Int], count: Int) {
+  require 0 <= count <= loads.size < stations.size
+  claim hauls.work_between(stations, loads, 0, count) * rates.haul.units
+    == hauling_cost(stations, rates, loads, count)
+
+  if count > 0 { work_prices_the_loads(stations, rates, loads, count - 1) }
+}
+
 spec fn spent_through(stations: [Station], rates: Prices, plan: Plan, last: Int) -> Int {
   require is_consistent(stations, plan), 0 <= last < stations.size
 

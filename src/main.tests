@@ -39,6 +39,55 @@ test "the report for a route in a file or on standard input" with scenarios {
   })
 }
 
+// The fill at 320 is nearest to the cut at 280, but the river is between them.
+const river_road = """
+  station,cut,fill,impassable,name
+  0,0,150,,
+  280,500,0,,
+  300,50,10,yes,Mill Creek
+  320,0,400,,
+  700,250,0,,
+  """
+
+// This was worked out by hand.
+const river_report = """
+  Hauling pays for up to 500 yd.
+
+  Haul  Direction  From   To   Volume  Average     Cost
+  H1    back        280    0  150 yd³   280 yd  $420.00
+  H2    back        700  320  200 yd³   380 yd  $760.00
+
+        Station   Volume
+  Dump      280  250 yd³
+  Dump      300   30 yd³
+  Buy       320  200 yd³
+
+  800 yd³ of cut shrinks by 20% when it's packed.
+  640 yd³ dug + 200 yd³ bought = 560 yd³ placed + 280 yd³ dumped
+
+  Digging  $3,200.00
+  Hauling  $1,180.00
+  Dumping    $560.00
+  Buying     $600.00
+  Total    $5,540.00
+
+  """
+
+test "soil is dumped on one side of a river and bought on the other" with scenarios {
+  with_tool(() => {
+    options = "{rates} --dig 4 --shrink 20"
+    expect run_command("{options} --svg river.svg", input: river_road)
+      == CommandResult { stdout: river_report }
+    saved = read_file("river.svg") else panic("the diagram was saved")
+    expect saved.contains(">Mill Creek<") and saved.contains(">impassable<")
+    expect saved.contains(">$5,540.00<")
+
+    // With a bridge, the same soil goes across.
+    bridged = run_command(options, input: river_road.replace("yes", "no")).stdout
+    expect bridged.contains("H2    ahead       280  320  400 yd³    39 yd  $154.00\n")
+  })
+}
+
 test "a route with nothing to move says so" with scenarios {
   with_tool(() => {
     printed = run_command(rates, input: "station,cut,fill\n0,5,5").stdout

@@ -1,5 +1,7 @@
 // These tests run the real main on a simulated machine.
 import server/scenarios { CommandResult, read_file, run_command, start_command }
+import ./model { Dollars, Spots, least_cost, route_of }
+import ./route { Station }
 
 const road = "station,cut,fill\n0,1000,0\n100,0,300\n200,0,200\n900,0,600\n950,100,0\n"
 const rates = "--haul 0.01 --dump 2 --buy 3"
@@ -150,5 +152,91 @@ test "the diagram can't replace the route" with scenarios {
 test "a diagram that can't be saved exits with 3" with scenarios {
   with_tool(() => {
     expect run_command("road.csv {rates} --svg nowhere/road.svg").exit_code == 3
+  })
+}
+
+fn csv_of(stations: [Station]) -> Text {
+  var rows = "impassable,fill,station,cut\n"
+  for station in stations {
+    mark = if station.is_impassable { "yes" } else { "" }
+    rows.add("{mark},{station.fill},{station.position},{station.cut}\n")
+  }
+
+  rows
+}
+
+// Returns the number that a word shows, or its cents if it's in dollars.
+fn number(word: Str) -> Int {
+  word.trim_prefix("$").replace(",", "").replace(".", "").to_int() else panic("that's a number")
+}
+
+// Rounds the exact running total of packed soil, as NOTES.md says.
+fn shrunk(stations: [Station], percent: Int) -> List<Station> {
+  var packed = copy stations, cut = 0, before = 0
+  for edit station in packed {
+    cut += station.cut
+    total = (cut * (100 - percent) + 50) / 100
+    station.cut = total - before
+    before = total
+  }
+
+  packed
+}
+
+test "a printed report keeps the rules, and has the cheapest total" (
+  spots: Spots,
+  dig: Dollars,
+  dump: Dollars,
+  buy: Dollars,
+) with scenarios {
+  percent = each(0, 30)
+  stations = route_of(spots).stations
+  packed = shrunk(stations, percent)
+  var known = Map<List<Int>, Int>()
+  cheapest = least_cost(packed, Prices { haul: 1, dump: Price(dump), buy: Price(buy) }, edit known)
+  with_tool(() => {
+    options = "--haul 1 --dump {dump} --buy {buy} --dig {dig} --shrink {percent}"
+    printed = run_command(options, input: csv_of(stations))
+    expect printed.exit_code == 0
+
+    var hauled = 0, dumped = 0, bought = 0, cents = Map<Text, Int>(), hauling = 0
+    for line in printed.stdout.lines() {
+      match line.words().list() {
+        [_, direction, from, to, volume, "yd³", average, "yd", cost] => {
+          (low, high) = (min(number(from), number(to)), max(number(from), number(to)))
+          expect direction == if number(from) < number(to) { "ahead" } else { "back" }
+          expect not stations.any(passed => passed.is_impassable and low <= passed.position <= high)
+          expect 0 < number(average) <= high - low <= dump + buy
+          hauled += number(volume)
+          hauling += number(cost)
+        }
+        [action, position, volume, "yd³"] => {
+          station = packed.first_where(station => station.position == number(position))
+            else panic("that's a station")
+          sign = if action == "Dump" { 1 } else { -1 }
+          expect 0 < number(volume) <= sign * (station.cut - station.fill)
+          if action == "Dump" { dumped += number(volume) } else { bought += number(volume) }
+        }
+        [item, cost] => if cost.starts_with("$") { cents[item] = number(cost) }
+        else => {}
+      }
+    }
+
+    (dug, placed) = (packed.sum(station => station.cut), packed.sum(station => station.fill))
+    expect hauled + dumped == packed.sum(station => max(station.cut - station.fill, 0))
+    expect hauled + bought == packed.sum(station => max(station.fill - station.cut, 0))
+    expect printed.stdout.contains(
+      "{dug} yd³ dug + {bought} yd³ bought = {placed} yd³ placed + {dumped} yd³ dumped"
+    )
+
+    digging = 100 * dig * stations.sum(station => station.cut)
+    expect cents == Map.of_pairs([
+      ("Digging", digging),
+      ("Hauling", hauling),
+      ("Dumping", 100 * dump * dumped),
+      ("Buying", 100 * buy * bought),
+      ("Total", digging + cheapest / 100),
+    ])
+    expect hauling + 100 * (dump * dumped + buy * bought) == cheapest / 100
   })
 }

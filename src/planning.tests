@@ -1,3 +1,5 @@
+import ./model { Dollars, Spot, Spots, least_cost, route_of }
+
 // Hauling pays for up to 500 yards.
 const usual = Prices { haul: 0.01, dump: 2, buy: 3 }
 
@@ -27,50 +29,6 @@ test "each side of a river balances by itself" {
 test "an impassable station's own soil stays there" {
   plan = plan_of("0,0,5, 1,10,3,yes 2,0,5,")
   expect plan.dumped == [0, 7, 0] and plan.bought == [5, 0, 5]
-}
-
-type Gap = Int where 1 <= it <= 4
-type Little = Int where 0 <= it <= 3
-type Dollars = Int where 0 <= it <= 9
-data Spot { gap: Gap, cut: Little, fill: Little, dice: Dollars }
-type Spots = List<Spot> where 1 <= it.size <= 6
-
-fn route_of(spots: [Spot]) -> Route {
-  var stations = List<Station>(), position = 0
-  for spot in spots {
-    position += spot.gap
-    stations.push(Station {
-      position,
-      cut: spot.cut,
-      fill: spot.fill,
-      is_impassable: spot.dice == 7,
-    })
-  }
-
-  Route { stations }
-}
-
-// Tries every fate for each cubic yard that's dug: the dump, or any fill that it can reach.
-fn least_cost(stations: [Station], rates: Prices, edit known: Map<List<Int>, Int>) -> Int {
-  from = stations.find_where(station => station.cut > 0)
-    else return stations.sum(station => station.fill) * rates.buy.units
-  key = stations.map(station => 10 * station.cut + station.fill)
-  if known.get(key) is some(cost) { return cost }
-
-  var rest = copy stations
-  rest[from].cut -= 1
-  var best = rates.dump.units + least_cost(rest, rates, edit known)
-  for to, station in stations {
-    way = stations[min(from, to)..max(from, to) + 1]
-    if station.fill == 0 or (to != from and way.any(passed => passed.is_impassable)) { continue }
-    trip = (station.position - stations[from].position).abs() * rates.haul.units
-    rest[to].fill -= 1
-    best = min(best, trip + least_cost(rest, rates, edit known))
-    rest[to].fill += 1
-  }
-
-  known[key] = best
-  best
 }
 
 test "the plan costs the same as the best pairing of single cubic yards" (

@@ -15,6 +15,14 @@ import sorted { SortedMap }
 pub type Fee = Int where 0 <= it <= 1 << 60
 pub type Toll = Int where 1 <= it <= 1 << 60
 
+// A running surplus or a level, in cubic yards. No route has more soil than this.
+pub const max_level = 1 << 57
+type Level = Int where -max_level <= it <= max_level
+
+pub spec fn are_in_range(levels: [Int]) -> Bool {
+  every level in levels { -max_level <= level <= max_level }
+}
+
 pub data Job {
   surplus: List<Int>,  // The running surplus after each station.
   tolls: List<Toll>,   // For carrying soil between each station and the next.
@@ -87,22 +95,24 @@ pub proof fn no_load_is_wasted(job: Job, levels: [Int], at: Int, sign: Int) {
 }
 
 // How much the cost curve's slope rises at each level. Below them all, the slope is `-buy`.
-type Bends = SortedMap<Int, Int>
+type Bends = SortedMap<Level, Int>
 
 // The levels that are worth having on one stretch of road. If the next level is outside them, it's
 // cheaper to dump or buy the difference at the end of the stretch.
-data Window { low: Int, high: Int }
+data Window { low: Level, high: Level }
 
 fn Window.nearest(self, level: Int) -> Int { max(@low, min(level, @high)) }
 
 // Returns the level after each station.
 pub fn cheapest_levels(job: Job) -> List<Int> {
-  claim is_cheapest(job, result)
+  proved require are_in_range(job.surplus)
+  claim never panics except [sorted.SortedMap.count_one_more]
+  claim is_cheapest(job, result) and are_in_range(result)
 
   windows = find_windows(job)
   var levels = copy job.surplus
   for at in reverse 0..windows.size {
-    invariant is_complete(job, levels)
+    invariant is_complete(job, levels) and are_in_range(levels)
 
     levels[at] = windows[at].nearest(levels[at + 1])
   }
@@ -112,6 +122,7 @@ pub fn cheapest_levels(job: Job) -> List<Int> {
 }
 
 fn find_windows(job: Job) -> List<Window> {
+  proved require are_in_range(job.surplus)
   claim result.size == job.tolls.size
   claim beats_all_levels(job, result)
 
@@ -142,6 +153,7 @@ fn find_windows(job: Job) -> List<Window> {
 fn advance(edit bends: Bends, job: Job, at: Size) -> Window {
   require at < job.tolls.size
   proved require is_convex(bends) and total_rise(bends.entries()) == job.dump + job.buy
+  proved require are_in_range(job.surplus)
   claim is_convex(bends) and total_rise(bends.entries()) == job.dump + job.buy
   claim is_next_curve(job, at, old bends, bends, result)
 
@@ -166,8 +178,9 @@ fn advance(edit bends: Bends, job: Job, at: Size) -> Window {
   Window { low, high }
 }
 
-fn add_bend(edit bends: Bends, level: Int, rise: Int) {
+fn add_bend(edit bends: Bends, level: Level, rise: Int) {
   proved require is_convex(bends) and rise >= 0
+  proved require total_rise(bends.entries()) + rise <= 1 << 62
   claim is_convex(bends)
   claim total_rise(bends.entries()) == total_rise((old bends).entries()) + rise
   claim every x: Int {
@@ -186,8 +199,9 @@ fn add_bend(edit bends: Bends, level: Int, rise: Int) {
 }
 
 // Takes `rise` out of the lowest bends, and returns the level of the last one that it touched.
-fn flatten_low_end(edit bends: Bends, rise: Toll) -> Int {
+fn flatten_low_end(edit bends: Bends, rise: Toll) -> Level {
   proved require is_convex(bends)
+  proved require rise <= total_rise(bends.entries()) <= 1 << 62
   claim is_convex(bends) and none_below(bends.entries(), result)
   claim total_rise(bends.entries()) == total_rise((old bends).entries()) - rise
   claim every x: Int {
@@ -213,7 +227,17 @@ fn flatten_low_end(edit bends: Bends, rise: Toll) -> Int {
 
     bend = bends.pop_first() else panic("the bends add up to at least the toll")
     if bend.value > left { add_bend(edit bends, bend.key, bend.value - left) }
-    if bend.value >= left { return bend.key }
+    if bend.value >= left {
+      // What's lost above the last bend is a straight line. Saying so keeps the proof short.
+      prove every x: Int {
+        if x >= bend.key {
+          lost(old bends, bends, x) == rise * x - offset - left * bend.key
+        }
+      }
+
+      return bend.key
+    }
+
     left -= bend.value
     spec offset += bend.value * bend.key
     spec reached = bend.key
@@ -221,8 +245,9 @@ fn flatten_low_end(edit bends: Bends, rise: Toll) -> Int {
 }
 
 // Takes `rise` out of the highest bends, and returns the level of the last one that it touched.
-fn flatten_high_end(edit bends: Bends, rise: Toll) -> Int {
+fn flatten_high_end(edit bends: Bends, rise: Toll) -> Level {
   proved require is_convex(bends)
+  proved require rise <= total_rise(bends.entries()) <= 1 << 62
   claim is_convex(bends) and none_above(bends.entries(), result)
   claim total_rise(bends.entries()) == total_rise((old bends).entries()) - rise
   claim every x: Int { lost(old bends, bends, x) >= 0 }

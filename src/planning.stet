@@ -1,6 +1,7 @@
 // Decides what's hauled, dumped and bought along a route.
 part proofs/planning
 
+import sorted
 import ./balance { Job, Toll }
 import ./hauls { Haul }
 import ./prices { Prices }
@@ -135,6 +136,8 @@ pub spec fn is_cheapest(stations: [Station], rates: Prices, plan: Plan) -> Bool 
 }
 
 pub fn cheapest_plan(road: Route, loss: Shrinkage, rates: Prices) -> Plan {
+  claim never panics except [sorted.SortedMap.count_one_more]
+  claim terminates
   claim is_consistent(road.stations, result)
 
   // Soil dug plus soil bought equals soil placed plus soil dumped.
@@ -185,6 +188,7 @@ pub fn cheapest_plan(road: Route, loss: Shrinkage, rates: Prices) -> Plan {
   claim is_cheapest(road.stations, rates, result)
 
   stations = road.stations
+  proof route.stations_are_few(road)
   packed = packed_cuts(stations, loss)
   surplus = running_surplus(stations, packed)
   tolls = List.filled_by(stations.size - 1, i => toll(stations[i], stations[i + 1], rates))
@@ -193,6 +197,9 @@ pub fn cheapest_plan(road: Route, loss: Shrinkage, rates: Prices) -> Plan {
   dumped = List.filled_by(stations.size, i => max(rise_at(levels, i), 0))
   bought = List.filled_by(stations.size, i => max(-rise_at(levels, i), 0))
   loads = List.filled_by(tolls.size, i => surplus[i] - levels[i])
+  spec draft = Plan { packed, dumped, bought, surplus, levels, loads, hauls: [] }
+  proof nothing_is_wasted(job, road, rates, draft)
+  proof loads_change_slowly(stations, draft)
   plan = Plan { packed, dumped, bought, surplus, levels, hauls: hauls.find(road, loads), loads }
   proof totals_run(stations, plan, stations.size)
   prove every haul in plan.hauls {
@@ -201,7 +208,7 @@ pub fn cheapest_plan(road: Route, loss: Shrinkage, rates: Prices) -> Plan {
     haul_keeps_rules(job, road, rates, plan, haul)
   }
 
-  proof nothing_is_wasted(job, road, rates, plan)
+  prove wastes_no_load(plan)
   prove every haul in plan.hauls { is_level(plan.levels, haul) } by {
     line_is_level(stations, plan, haul, haul.last - 1)
   }
@@ -223,11 +230,14 @@ pub fn cheapest_plan(road: Route, loss: Shrinkage, rates: Prices) -> Plan {
 
 fn running_surplus(stations: [Station], packed: [Volume]) -> List<Int> {
   require packed.size == stations.size
-  claim result.size == stations.size
+  proved require stations.size <= route.max_position + 1
+  claim result.size == stations.size and balance.are_in_range(result)
   claim every i in 0..stations.size { change(result, i) == packed[i] - stations[i].fill }
 
   var surplus = List<Int>(), total = 0
   for at, station in stations {
+    invariant -at * route.max_volume <= total <= at * route.max_volume
+
     total += packed[at] - station.fill
     surplus.push(total)
   }

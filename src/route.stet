@@ -28,6 +28,14 @@ pub data Route { stations: List<Station> }
   where stations.size > 0,
     every i in 1..stations.size { stations[i - 1].position < stations[i].position }
 
+// No two stations are at the same yard, which limits how much soil a route can have.
+pub proof fn stations_are_few(road: Route) {
+  claim road.stations.size <= max_position + 1
+
+  prove every i in 0..road.stations.size { road.stations[i].position >= i }
+  prove road.stations[road.stations.size - 1].position >= road.stations.size - 1
+}
+
 pub type Problem =
   | not_text
   | no_stations

@@ -1,7 +1,7 @@
 // Why following the windows gives the cheapest levels.
 part of balance
 
-type Bend = sorted.Entry<Int, Int>
+type Bend = sorted.Entry<Level, Int>
 
 spec fn is_convex(bends: Bends) -> Bool {
   bends.is_valid() and every bend in bends.entries() { bend.value >= 0 }

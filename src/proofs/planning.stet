@@ -107,6 +107,11 @@ proof fn nothing_is_wasted(job: Job, road: Route, rates: Prices, plan: Plan) {
   }
 }
 
+proof fn loads_change_slowly(stations: [Station], plan: Plan) {
+  require is_consistent(stations, plan), wastes_no_load(plan), is_frugal(plan)
+  claim hauls.are_gradual(plan.loads)
+}
+
 proof fn line_is_level(stations: [Station], plan: Plan, haul: Haul, last: Int) {
   require is_consistent(stations, plan), wastes_no_load(plan), hauls.is_carried(haul, plan.loads)
   require haul.first <= last < haul.last

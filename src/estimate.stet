@@ -1,4 +1,5 @@
 // Adds up a plan's volumes and what they cost.
+import sorted
 import ./hauls { Haul }
 import ./planning { Plan }
 import ./prices { Price, Prices }
@@ -28,14 +29,20 @@ pub type Estimate {
   claim @plan.hauls.sum(haul => haul.work) * @rates.haul.units
     == planning.hauling_cost(@stations, @rates, @plan.loads, @plan.loads.size)
   claim planning.is_cheapest(@stations, @rates, @plan)
+  // These keep the costs in range.
+  claim @totals.cut >= 0 and @totals.dumped >= 0 and @totals.bought >= 0
+  claim @plan.hauls.sum(haul => haul.work) <= planning.max_work
 
 pub fn Estimate.new(road: Route, loss: Shrinkage, rates: Prices) -> Estimate {
+  claim never panics except [sorted.SortedMap.count_one_more]
+  claim terminates
   claim identical(result.stations, road.stations) and result.loss == loss and result.rates == rates
   claim result.plan == planning.cheapest_plan(road, loss, rates)
   claim -5_000 <= shrinkage.rounding_error(result.totals.dug, result.totals.cut, loss) <= 5_000
   claim result.totals.dug + result.totals.bought == result.totals.placed + result.totals.dumped
 
   plan = planning.cheapest_plan(road, loss, rates)
+  proof route.stations_are_few(road)
   totals = Totals {
     cut: road.stations.sum(station => station.cut),
     dug: plan.packed.sum(),
@@ -97,6 +104,8 @@ pub spec fn rounding_allowance(job: Estimate) -> Int { 50 * (job.plan.hauls.size
 
 // Each haul is rounded before it's added, so that the printed costs add up.
 pub fn Estimate.costs(self) -> Costs {
+  claim never panics
+  claim result.total() returns _
   claim result.digging.cents == nearest_cent(@totals.cut * @rates.dig.units)
   claim result.dumping.cents == nearest_cent(@totals.dumped * @rates.dump.units)
   claim result.buying.cents == nearest_cent(@totals.bought * @rates.buy.units)

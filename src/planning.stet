@@ -8,6 +8,9 @@ import ./prices { Prices }
 import ./route { Route, Station, Volume }
 import ./shrinkage { Shrinkage, packed_cuts }
 
+// More than any route's hauls could add up to. At the highest price, it still fits in an i128.
+pub const max_work: i128 = 1 << 86
+
 // Volumes are in packed cubic yards. The first five lists have an item for each station.
 pub data Plan {
   packed: List<Volume>,  // Its cut, after shrinkage.
@@ -136,6 +139,7 @@ pub spec fn is_cheapest(stations: [Station], rates: Prices, plan: Plan) -> Bool 
 }
 
 pub fn cheapest_plan(road: Route, loss: Shrinkage, rates: Prices) -> Plan {
+  // Every route gets a plan. The exception is for 2^48 bends, and there's at most one to a station.
   claim never panics except [sorted.SortedMap.count_one_more]
   claim terminates
   claim is_consistent(road.stations, result)
@@ -185,6 +189,7 @@ pub fn cheapest_plan(road: Route, loss: Shrinkage, rates: Prices) -> Plan {
   claim result.hauls.sum(haul => haul.work) * rates.haul.units
     == hauling_cost(road.stations, rates, result.loads, result.loads.size)
 
+  claim result.hauls.sum(haul => haul.work) <= max_work
   claim is_cheapest(road.stations, rates, result)
 
   stations = road.stations
@@ -215,6 +220,7 @@ pub fn cheapest_plan(road: Route, loss: Shrinkage, rates: Prices) -> Plan {
 
   proof spare_soil_is_picked_up(stations, plan, stations.size)
   proof work_prices_the_loads(stations, rates, plan.loads, plan.loads.size)
+  proof work_is_limited(road, plan.loads, plan.loads.size)
   proof no_run_is_too_far(job, road, rates, plan)
   prove respects_barriers(stations, plan.loads)
   prove every other: Plan {

@@ -145,6 +145,15 @@ proof fn work_prices_the_loads(stations: [Station], rates: Prices, loads: [Int],
   if count > 0 { work_prices_the_loads(stations, rates, loads, count - 1) }
 }
 
+proof fn work_is_limited(road: Route, loads: [Int], count: Int) {
+  require 0 <= count <= loads.size < road.stations.size
+  require every load in loads { load.abs() <= 2 * balance.max_level }
+  claim hauls.work_between(road.stations, loads, 0, count)
+    <= 2 * balance.max_level * road.stations[count].position
+
+  if count > 0 { work_is_limited(road, loads, count - 1) }
+}
+
 spec fn spent_through(stations: [Station], rates: Prices, plan: Plan, last: Int) -> Int {
   require is_consistent(stations, plan), 0 <= last < stations.size
 

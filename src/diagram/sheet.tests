@@ -1,5 +1,8 @@
+import ../model { Dollars, Spot, route_of }
 import ../prices { Prices }
 import ../route
+import ./axes { Scale }
+import ../hauls
 
 // This has a dump, a haul ahead, a purchase and a haul back.
 const two_hauls = "station,cut,fill\n0,900,0\n100,0,300\n200,0,200\n900,0,600\n950,90,0\n"
@@ -131,4 +134,123 @@ test "a label isn't put between the curve and a balance line" {
   [label] = shapes_of(svg, "backing") else panic("only the dump's label is outside the curve")
   [foot, top, ..] = shapes_of(svg, "haul ahead")[0] else panic("a haul has corners")
   expect not label.any(corner => corner.x > foot.x and top.y < corner.y < foot.y)
+}
+
+// Returns each piece of text that has this class, and where it is.
+fn texts_of(svg: Str, class: Str) -> List<(Text, Point)> {
+  svg.lines().filter_map(line => {
+    [x, _, y, words] = (try line.cut_text("<text class='{class}' x='").1).split('\'').list()
+      else panic("a text has two coordinates")
+    (Text(words.trim_prefix(">").trim_suffix("</text>")), Point(number(x), number(y)))
+  })
+}
+
+fn number(words: Str) -> F64 {
+  words.trim_suffix(" yd").replace(",", "").to_float() else panic("that's a number")
+}
+
+// Turns pixels back into stations and volumes, by the numbers that are printed on the lower panel.
+data Ruler { across: Scale, up: Scale }
+
+fn Ruler.new(svg: Str) -> Ruler {
+  stations = texts_of(svg, "muted middle").filter(((_, at)) => at.y > curve_top)
+  volumes = texts_of(svg, "muted end").filter(((_, at)) => at.y > curve_top)
+  Ruler {
+    across: scale_through(stations.map(((words, at)) => (at.x, number(words)))),
+    up: scale_through(volumes.map(((words, at)) => (at.y - 4.0, number(words)))),
+  }
+}
+
+fn scale_through(ticks: [(F64, F64)]) -> Scale {
+  (first, last) = (ticks[0], ticks[ticks.size - 1])
+  Scale { low: first.0, high: last.0, start: first.1, end: last.1 }
+}
+
+fn Ruler.station(self, point: Point) -> Int { whole(@across.at(point.x)) }
+
+// Returns the corners of the shapes that have this class, apart from the one in the legend.
+fn Ruler.measure(self, svg: Str, class: Str) -> List<List<(Int, Int)>> {
+  shapes_of(svg, class)
+    .filter(shape => shape[0].y > curve_top)
+    .map(shape => shape.map(point => (@station(point), whole(@up.at(point.y)))))
+}
+
+fn whole(value: F64) -> Int { value.round().to_int() else panic("a scale is finite") }
+
+// With so few, a yard and a cubic yard are each more than a pixel.
+type MoreSpots = List<Spot> where it.size <= 30
+
+fn job_of(spots: [Spot], buy: Dollars) -> Estimate {
+  Estimate(route_of(spots), 0, Prices { haul: 1, dump: 3, buy: prices.Price(buy) })
+}
+
+test "read against its own axes, the curve is the running surplus" (
+  first: Spot,
+  second: Spot,
+  rest: MoreSpots,
+  buy: Dollars,
+) {
+  job = job_of([first, second] + rest, buy)
+  svg = draw(job)
+  var corners = List<(Int, Int)>(), surplus = 0
+  for station in job.stations {
+    corners.push((station.position, surplus))
+    surplus += station.cut - station.fill
+    corners.push((station.position, surplus))
+  }
+
+  expect Ruler(svg).measure(svg, "curve") == [corners]
+}
+
+test "read against its own axes, the sheet shows every haul, dump, purchase and barrier" (
+  first: Spot,
+  second: Spot,
+  rest: MoreSpots,
+  buy: Dollars,
+) {
+  job = job_of([first, second] + rest, buy)
+  (svg, plan) = (draw(job), job.plan)
+  ruler = Ruler(svg)
+  expect ruler.measure(svg, "balance") == plan.hauls.map(haul => {
+    [haul.first, haul.last].map(at => (Int(job.stations[at].position), plan.levels[haul.first]))
+  })
+
+  for direction in hauls.Direction.all {
+    shown = plan.hauls.filter(haul => haul.direction == direction)
+    loops = ruler.measure(svg, "haul {direction.name}")
+    expect loops.map(corners => area_of(corners.map(((x, y)) => Point(F64(x), F64(y)))))
+      == shown.map(haul => F64(Int(haul.work)))
+    for at, corners in loops {
+      expect corners.all(((_, y)) => direction.sign * (y - plan.levels[shown[at].first]) >= 0)
+    }
+
+    // The band under the profile has its tail where the haul starts, and its tip where it ends.
+    bands = shapes_of(svg, "reach {direction.name}")
+    expect bands.map(band => [ruler.station(band[0]), ruler.station(band[2])])
+      == shown.map(haul => {
+        (low, high) =
+          (Int(job.stations[haul.first].position), Int(job.stations[haul.last].position))
+        if direction is :ahead { [low, high] } else { [high, low] }
+      })
+  }
+
+  var dumps = List<List<(Int, Int)>>(), purchases = List<List<(Int, Int)>>(), level = 0
+  for at, station in job.stations {
+    next = level + plan.dumped[at] - plan.bought[at]
+    if next > level {
+      dumps.push([(station.position, level), (station.position, next)])
+    }
+
+    if next < level {
+      purchases.push([(station.position, level), (station.position, next)])
+    }
+
+    level = next
+  }
+
+  expect ruler.measure(svg, "dump") == dumps
+  expect ruler.measure(svg, "buy") == purchases
+
+  barriers = job.stations.filter(station => station.is_impassable).map(river => Int(river.position))
+  expect shapes_of(svg, "barrier").map(line => ruler.station(line[0])) == barriers + barriers
 }

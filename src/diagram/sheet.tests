@@ -254,3 +254,75 @@ test "read against its own axes, the sheet shows every haul, dump, purchase and 
   barriers = job.stations.filter(station => station.is_impassable).map(river => Int(river.position))
   expect shapes_of(svg, "barrier").map(line => ruler.station(line[0])) == barriers + barriers
 }
+
+test "the heading has the soil balance and every cost" {
+  rates = Prices { dig: 4, haul: 0.01, dump: 2, buy: 3 }
+  expect words_of(draw(Estimate(route.parse(two_hauls), 12.5, rates))).starts_with(
+    [
+      "Earth hauling diagram",
+      "866 yd³ dug + 522 yd³ bought = 1,100 yd³ placed + 288 yd³ dumped",
+      "Soil shrinks by 12.5%, and hauling pays for up to 500 yd",
+      "$6,841.00",
+      "Digging $3,960.00 · Hauling $739.00",
+      "Dumping $576.00 · Buying $1,566.00",
+    ].join("|")
+  )
+}
+
+test "the legend names each color" {
+  (class, words) = each(
+    ("cut", "Cut"),
+    ("fill", "Fill"),
+    ("ahead", "Hauled ahead"),
+    ("back", "Hauled back"),
+    ("dump", "Dumped"),
+    ("buy", "Bought"),
+  )
+  svg = sheet_of(two_hauls)
+  (_, at) = texts_of(svg, "muted").first_where(((text, _)) => text == words)
+    else panic("the legend has those words")
+  expect shapes_of(svg, class)
+    .any(key => 0.0 < at.x - key[1].x < 10.0 and (at.y - key[1].y).abs() <= 10.0)
+}
+
+test "a haul has the same name and color in the profile, on the curve and in the table" {
+  svg = sheet_of("station,cut,fill\n0,900,0\n400,0,900\n500,0,100\n510,100,0\n900,0,0")
+  (names, ruler) = (texts_of(svg, "label middle bold"), Ruler(svg))
+  expect names.map(((name, _)) => name) == ["H1", "H1 →", "← H2"]
+  expect names[..2].map(((_, at)) => ruler.station(at) / 10) == [19, 20]
+
+  // The second haul is too small to hold its label, so a line leads to it.
+  expect ruler.measure(svg, "leader").map(line => line[0].0) == [505]
+
+  rows = texts_of(svg, "cell start")
+  for (name, class) in [("H1", "ahead"), ("H2", "back")] {
+    (_, at) = rows.first_where(((text, _)) => text == name) else panic("the table has that haul")
+    expect shapes_of(svg, class).any(swatch => swatch[0].y < at.y < swatch[2].y)
+  }
+}
+
+test "the sheet is tall enough for its table" {
+  var rows = "station,cut,fill\n"
+  for i in 0..40 { rows.add("{3 * i},1,0\n{3 * i + 1},0,1\n") }
+  svg = sheet_of(rows)
+  foot = shapes_of(svg, "paper")[0][2].y
+  expect svg.contains(`viewBox="0 0 1400 ` + "{foot}\"")
+  expect texts_of(svg, "cell start").all(((_, at)) => at.y < foot)
+}
+
+test "dumps at neighboring stations share a label" {
+  expect words_of(sheet_of("station,cut,fill\n0,10,0\n100,25,0\n200,0,0")).contains("|Dump|35 yd³|")
+}
+
+test "a cut is shaded between the road and the ground above it, and a fill below it" {
+  svg = sheet_of("station,cut,fill,ground,grade\n0,9,0,12,10\n100,0,9,8,10")
+  expect shapes_of(svg, "cut")[0][0].y == profile_top
+  expect shapes_of(svg, "fill")[0][0].y == profile_bottom
+  expect shapes_of(svg, "").map(clip => clip[0].y) == [profile_bottom, profile_top]
+  expect svg.contains("<g class='underground'><polygon class='cut'")
+  expect svg.contains("<g class='sky'><polygon class='fill'")
+}
+
+test "one height isn't enough for a profile" {
+  expect sheet_of("station,cut,fill,ground\n0,9,0,12\n100,0,9,").contains("sketched")
+}

@@ -80,8 +80,24 @@ fn Row.to_station(self) -> Station {
   }
 }
 
+// Empties each line that has only commas and spaces. The reader skips an empty line, but would take
+// these for the headings, or for a row of the wrong length. Every line keeps its number.
+fn clear_blank_lines(text: Str) -> Text {
+  var cleared = "", is_in_quotes = false
+  for line in text.trim_prefix("\u{feff}").split('\n') {
+    if is_in_quotes or not line.bytes.all(byte => byte == ',' or byte.is_space()) {
+      cleared.add(line)
+    }
+
+    cleared.add("\n")
+    if line.count("\"") % 2 == 1 { is_in_quotes = not is_in_quotes }
+  }
+
+  cleared
+}
+
 pub fn parse(input: [u8]) -> Route {
-  text = input.utf8() else fail Problem.not_text
+  text = clear_blank_lines(input.utf8() else fail Problem.not_text)
   var reader = csv.named_reader(text, ',')
   reader.rename_columns(name => name.trim().lower_ascii())
 

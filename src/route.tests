@@ -21,6 +21,18 @@ test "a spreadsheet's capitals, spaces, line endings and blank rows are accepted
     == [Station { position: 2, cut: 3, fill: 1 }]
 }
 
+test "a blank row is skipped wherever it is, and still counts as a line" {
+  blank = each("", "  ", ",", ",,", " , ,\r", ",,,,")
+  expect parse("\u{feff}{blank}\nstation,cut,fill\n{blank}\n2,3,1\n{blank}").stations
+    == [Station { position: 2, cut: 3, fill: 1 }]
+  expect complaint("{blank}\nstation,cut,fill\n9,0,0\n{blank}\n5,0,0")
+    == "line 5: stations must increase, but 5 follows 9"
+}
+
+test "a line inside a quoted name isn't a blank row" {
+  expect parse("station,cut,fill,name\n0,0,0,\"a \"\"\n,\nb\"").stations[0].name == "a \"\n,\nb"
+}
+
 test "a misspelled barrier is refused, and not ignored" {
   expect parse("station,cut,fill,impassible\n0,0,0,yes") fails Problem.unknown_column("impassible")
   expect complaint("station,cut,fill,impassable\n0,0,0,river")

@@ -1,5 +1,5 @@
 // These tests run the real main on a simulated machine.
-import server/scenarios { CommandResult, read_file, run_command, start_command }
+import server/scenarios { CommandResult, read_file, run_command, start_command, write_file }
 import ./model { Dollars, Spots, least_cost, route_of }
 import ./route { Station }
 
@@ -98,6 +98,24 @@ test "a route with nothing to move says so" with scenarios {
   })
 }
 
+test "each cost is rounded to a cent before it's added" with scenarios {
+  with_tool(() => {
+    // There are two hauls, a dump, a purchase and the digging, at half a cent each.
+    rows = "station,cut,fill\n0,1,0\n1,0,1\n10,1,0\n11,0,1\n20,0,1\n30,3,2"
+    printed = run_command("--haul 0.005 --dump 0.005 --buy 0.005 --dig 0.001", input: rows).stdout
+    expect printed.ends_with(
+      "Digging  $0.01\nHauling  $0.02\nDumping  $0.01\nBuying   $0.01\nTotal    $0.05\n"
+    )
+  })
+}
+
+test "a route that only dumps, or only buys, says where" with scenarios {
+  (row, line) = each(("7,5,0", "Dump        7   5 yd³"), ("7,0,5", "Buy        7   5 yd³"))
+  with_tool(() => {
+    expect run_command(rates, input: "station,cut,fill\n{row}").stdout.lines().has(line)
+  })
+}
+
 test "a bad route exits with 1, and a missing one with 2" with scenarios {
   with_tool(() => {
     expect run_command(rates, input: "")
@@ -115,6 +133,8 @@ test "a price or a shrinkage that's missing or out of range is refused" with sce
     ("--haul 1 --dump -2 --buy 3", "--dump"),
     ("--haul 1 --dump 2 --buy 1000001", "--buy"),
     ("--haul 1 --dump 2 --buy 3 --shrink 100", "--shrink"),
+    ("--haul 1 --dump 2 --buy 3 --shrink -1", "--shrink"),
+    ("--haul 1 --dump 2 --buy 3 --shrink 12.345", "--shrink"),
   )
   with_tool(() => {
     refusal = run_command("road.csv {options}")
@@ -138,6 +158,16 @@ test "the diagram is saved beside the report, or printed in its place" with scen
     saved = read_file("road.svg") else panic("the diagram was saved")
     expect saved.starts_with("<svg ") and saved.contains("$7,475.00")
     expect run_command("{command} -") == CommandResult { stdout: saved }
+  })
+}
+
+test "an old diagram is replaced, but not by a run that fails" with scenarios {
+  with_tool(() => {
+    write_file("road.svg", "old")
+    expect run_command("{rates} --svg road.svg", input: "station\n0").exit_code == 1
+    expect read_file("road.svg") == "old"
+    expect run_command("road.csv {rates} --svg road.svg").exit_code == 0
+    expect read_file("road.svg") == run_command("road.csv {rates} --svg -").stdout
   })
 }
 

@@ -39,6 +39,54 @@ test "a misspelled barrier is refused, and not ignored" {
     == "impassable: must be true or false, on line 2"
 }
 
+test "a barrier is read however a spreadsheet says yes" {
+  (word, is_impassable) = each(
+    ("Yes", true),
+    (" yes ", true),
+    ("y", true),
+    ("TRUE", true),
+    ("1", true),
+    ("No", false),
+    ("FALSE", false),
+    ("0", false),
+    (" ", false),
+  )
+  expect parse("station,cut,fill,impassable\n0,0,0,{word}").stations
+    == [Station { position: 0, is_impassable }]
+}
+
+test "a barrier can't be lost to a repeated heading or a stray cell" {
+  expect complaint("station,cut,fill,impassable,Impassable\n0,0,0,,yes")
+    == "two columns have the same name, on line 1"
+  expect complaint(each("station,cut,fill\n0,0,0,yes", "station,cut,fill,impassable\n0,0,yes"))
+    == "a row has a different number of cells than the header, on line 2"
+  expect complaint("station,cut,fill,impassable\n,,,yes")
+    == "station: is empty, but must be a whole number, on line 2"
+}
+
+test "numbers are accepted up to their limits, and no further" {
+  heading = "station,cut,fill,ground,grade\n"
+  expect parse("{heading}100000000,1000000000,1000000000,-1e9,1e9").stations == [
+    Station {
+      position: 100_000_000,
+      cut: 1_000_000_000,
+      fill: 1_000_000_000,
+      ground: -1e9,
+      grade: 1e9,
+    },
+  ]
+  (row, column) = each(
+    ("100000001,0,0,,", "station"),
+    ("-1,0,0,,", "station"),
+    ("12+50,0,0,,", "station"),
+    ("0,1000000001,0,,", "cut"),
+    ("0,0,1000000001,,", "fill"),
+    ("0,0,0,NaN,", "ground"),
+    ("0,0,0,,-1000000001", "grade"),
+  )
+  expect complaint("{heading}{row}").starts_with("{column}: must be")
+}
+
 test "stations must increase" {
   expect complaint("station,cut,fill\n9,0,0\n5,0,0")
     == "line 3: stations must increase, but 5 follows 9"

@@ -25,6 +25,11 @@ expect_exit 0 "$PROGRAM" road.csv $rates
 expect_text out '1,000 yd³ dug + 0 yd³ bought = 500 yd³ placed + 500 yd³ dumped'
 expect_text out 'Total    $1,500.00'
 
+ln -s road.csv link.svg
+expect_exit 2 "$PROGRAM" road.csv $rates --svg link.svg
+expect_text err 'would overwrite the route'
+expect_text road.csv 'station,cut,fill'
+
 expect_exit 2 "$PROGRAM" missing $rates
 expect_text err 'no such file or folder'
 

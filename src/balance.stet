@@ -91,7 +91,6 @@ pub proof fn no_load_is_wasted(job: Job, levels: [Int], at: Int, sign: Int) {
 
   other = levels.with_item_at(at, levels[at] + sign)
   one_level_moved(job, levels, other, at, job.tolls.size)
-  prove is_complete(job, other)
 }
 
 // How much the cost curve's slope rises at each level. Below them all, the slope is `-buy`.
@@ -130,11 +129,12 @@ fn find_windows(job: Job) -> List<Window> {
   add_bend(edit bends, 0, job.dump + job.buy)
   spec var base = 0
   for at in 0..job.tolls.size {
-    // The bends give the cost of reaching each level, and no other levels get there for less.
+    // The bends give the cost of reaching each level.
     invariant every level: Int {
       cost_by_windows(job, windows, level) == base + curve(job, bends, level)
     }
 
+    // No other levels get there for less.
     invariant beats_all_levels(job, windows)
 
     spec before = bends

@@ -33,7 +33,6 @@ pub proof fn stations_are_few(road: Route) {
   claim road.stations.size <= max_position + 1
 
   prove every i in 0..road.stations.size { road.stations[i].position >= i }
-  prove road.stations[road.stations.size - 1].position >= road.stations.size - 1
 }
 
 pub type Problem =

@@ -117,10 +117,7 @@ proof fn line_is_level(stations: [Station], plan: Plan, haul: Haul, last: Int) {
   require haul.first <= last < haul.last
   claim every i in haul.first..last + 1 { plan.levels[i] == plan.levels[haul.first] }
 
-  if last > haul.first {
-    line_is_level(stations, plan, haul, last - 1)
-    prove plan.dumped[last] == 0 and plan.bought[last] == 0
-  }
+  if last > haul.first { line_is_level(stations, plan, haul, last - 1) }
 }
 
 proof fn spare_soil_is_picked_up(stations: [Station], plan: Plan, count: Int) {
@@ -132,8 +129,6 @@ proof fn spare_soil_is_picked_up(stations: [Station], plan: Plan, count: Int) {
   if count > 0 {
     at = count - 1
     spare_soil_is_picked_up(stations, plan, at)
-    prove max((plan.loads.get(at) else 0) - (plan.loads.get(at - 1) else 0), 0)
-      == max(plan.packed[at] - stations[at].fill, 0) - plan.dumped[at]
   }
 }
 

@@ -15,8 +15,10 @@
 3. Soil is never carried so far that dumping it and buying more would be cheaper.
 4. No other way of moving the soil costs less.
 5. Rounding doesn't pile up: the packed total is within half a cubic yard of the exact one, however
-   many stations there are.
-6. Wherever soil is carried, a haul shows it, and points the way that it goes.
+   many stations there are. Each station is within a cubic yard.
+6. Wherever soil is carried, just one haul shows it, from end to end, and points the way that it goes.
+7. Hauls only pair cuts with fills. Nothing is bought and then hauled, or hauled and then dumped.
+8. The volumes, distances and dollars shown are the plan's own, apart from rounding.
 
 ## Other rules
 - A station's volumes sit at that one point. Its cut goes into its own fill first, with no haul.
@@ -29,7 +31,8 @@
 - Shrinkage has up to two decimal places, and is from 0 to under 100. Soil can't swell.
 - Stations go from 0 to 100,000,000, volumes to a billion, and heights to a billion either side of 0.
 - An unknown column is refused, so that a misspelled `impassable` can't be lost. Headings may be in any
-  order or case, and blank rows are skipped.
+  order or case, and blank rows are skipped, even above the headings.
 - With fewer than two `ground` heights, the profile is sketched from the volumes, and says so.
+- On the diagram, dumps at neighboring stations share one label, and so do purchases.
 - A label or an arrow that has no room is left out. The table under the diagram has every haul.
 - `--svg` replaces an existing file, unless that's the route named on the command line.

@@ -41,16 +41,39 @@ A loop's area is in proportion to its cost. What no loop balances is dumped (red
 
 ## What's proved
 
-For every plan that it makes:
+The proofs start from the stations, prices and shrinkage as they were read, and end at the numbers
+that are handed to the report and the drawing. For every route:
 
+- There's a plan, with totals and costs. Working them out ends, and nothing overflows. It could
+  still run out of memory.
 - After shrinkage, soil dug plus soil bought equals soil placed plus soil dumped, in whole cubic
-  yards. None appears or vanishes at any one station, either.
-- No haul crosses an impassable station.
-- No haul is so long that dumping its soil and buying more would be cheaper.
-- No other way of hauling, dumping and buying costs less, before costs are rounded to cents.
-- The packed total is within half a cubic yard of the exact one.
-- Wherever soil is carried, there's a haul that points the way that it goes.
+  yards. Those totals are the route's and the plan's own. No soil appears or vanishes at any one
+  station, either.
+- Each station's cut packs to within a cubic yard of its exact volume. The total up to any station is
+  within half a cubic yard.
+- No haul crosses an impassable station, starts at one or ends at one.
+- No soil is carried so far that dumping it and buying more would be cheaper. The distance that
+  "hauling pays for" is the most whole yards at which that's so.
+- Wherever soil is carried, just one haul shows it, and points the way that it goes. Each haul is a
+  whole loop, on a level balance line.
+- Nothing is bought and then hauled, or hauled and then dumped.
+- A haul's volume is the soil that it picks up, and its average distance is right to the nearest
+  yard. The volumes add up to all that the cuts have to spare, less what's dumped.
+- Each haul's cost, and the digging, dumping and buying, are exact amounts rounded half up to a cent.
+  The total is their sum.
+- No other way of hauling, dumping and buying the same packed volumes costs less, before costs are
+  rounded. Rounding moves the total by at most half a cent for each haul, and a cent and a half more.
 
-Only tested: reading the route and the options, each haul's volume and average distance, that its
-balance line is level, the dollar amounts shown, the report and the drawing. Overflow and indexes are
-checked at run time. A million stations take about five seconds and under a gigabyte.
+## What's only tested
+
+- **Reading the route and the options,** and passing them to the planner.
+- **The report's text,** including which end of a haul is From. The whole command is run on routes
+  that were worked out by hand, and on small generated ones, whose printed totals are compared with a
+  brute-force model's.
+- **The drawing.** Generated diagrams are measured against their own axes, for the curve, the
+  shading, the balance lines, the dumps, the purchases and the barriers. The labels, the heading and
+  the table are tried on examples.
+- **The exit codes,** and that `--svg` doesn't replace the route.
+
+In that code, and in dividing out an average distance, overflow and indexes are checked at run time.
+A million stations take about five seconds and under a gigabyte.

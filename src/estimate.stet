@@ -105,6 +105,7 @@ pub spec fn rounding_allowance(job: Estimate) -> Int { 50 * (job.plan.hauls.size
 // Each haul is rounded before it's added, so that the printed costs add up.
 pub fn Estimate.costs(self) -> Costs {
   claim never panics
+  claim terminates
   claim result.total() returns _
   claim result.digging.cents == nearest_cent(@totals.cut * @rates.dig.units)
   claim result.dumping.cents == nearest_cent(@totals.dumped * @rates.dump.units)

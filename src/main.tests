@@ -179,6 +179,13 @@ test "the diagram can't replace the route" with scenarios {
   })
 }
 
+test "the diagram can't replace a route that's read from standard input" with scenarios {
+  with_tool(() => {
+    expect run_command("{rates} --svg road.csv", input: road).exit_code == 2
+    expect read_file("road.csv") == road
+  })
+}
+
 test "a diagram that can't be saved exits with 3" with scenarios {
   with_tool(() => {
     expect run_command("road.csv {rates} --svg nowhere/road.svg").exit_code == 3

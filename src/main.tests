@@ -202,6 +202,17 @@ fn csv_of(stations: [Station]) -> Text {
   rows
 }
 
+test "no saved route is replaced, wherever the command gets its own" (spots: Spots) with scenarios {
+  survey = csv_of(route_of(spots).stations)
+  (operand, input) = each(("survey", ""), ("road.csv", ""), ("", survey), ("", road))
+  with_tool(() => {
+    write_file("survey", survey)
+    refusal = run_command("{operand} {rates} --svg survey", input: input)
+    expect refusal.exit_code == 2 and refusal.stdout == ""
+    expect read_file("survey") == survey
+  })
+}
+
 // Returns the number that a word shows, or its cents if it's in dollars.
 fn number(word: Str) -> Int {
   word.trim_prefix("$").replace(",", "").replace(".", "").to_int() else panic("that's a number")

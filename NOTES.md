@@ -35,4 +35,4 @@
 - With fewer than two `ground` heights, the profile is sketched from the volumes, and says so.
 - On the diagram, dumps at neighboring stations share one label, and so do purchases.
 - A label or an arrow that has no room is left out. The table under the diagram has every haul.
-- `--svg` replaces an existing file, unless that's the route named on the command line.
+- `--svg` replaces an existing file, unless it holds a valid route, whether or not it's this run's.

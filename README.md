@@ -73,7 +73,7 @@ that are handed to the report and the drawing. For every route:
 - **The drawing.** Generated diagrams are measured against their own axes, for the curve, the
   shading, the balance lines, the dumps, the purchases and the barriers. The labels, the heading and
   the table are tried on examples.
-- **The exit codes,** and that `--svg` doesn't replace the route.
+- **The exit codes,** and that `--svg` doesn't replace a route.
 
 In that code, and in dividing out an average distance, overflow and indexes are checked at run time.
 A million stations take about five seconds and under a gigabyte.

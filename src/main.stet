@@ -32,10 +32,19 @@ Options is cli.Cli {
 // The ways that a run can fail. Each one holds the message for the user.
 type Failure = invalid_route(Text) | cannot_start(Text) | write_failed(Text)
 
+// This goes by what the file holds, since a route that comes through a pipe has no name to compare.
 fn would_overwrite_route(options: Options) -> Bool {
-  input = options.route else return false
   output = options.svg?.path() else return false
-  io.is_same_file(input.path(), output)
+  found = io.stat(output) else return false
+  if found.kind is not :file or found.size == 0 { return false }
+
+  // An earlier diagram can be far larger than its route, so it isn't read to the end.
+  var reader = io.reader(output)
+  if reader.fill(4) >= 4 and reader.buffered().starts_with("<svg") { return false }
+
+  contents = reader.read_all()
+  _ = route.parse(contents) catch _ { return false }
+  true
 }
 
 fn write_results(job: Estimate, svg: cli.FileOrDash?) {
@@ -49,7 +58,7 @@ fn write_results(job: Estimate, svg: cli.FileOrDash?) {
 
 fn run(options: Options) {
   is_overwrite = would_overwrite_route(options) catch e { fail Failure.cannot_start("{e}") }
-  if is_overwrite { fail Failure.cannot_start("--svg would overwrite the route") }
+  if is_overwrite { fail Failure.cannot_start("--svg would overwrite a route") }
 
   input = io.reader_or_stdin(options.route?.path()).read_all() catch e {
     fail Failure.cannot_start("{e}")

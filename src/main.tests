@@ -174,7 +174,7 @@ test "an old diagram is replaced, but not by a run that fails" with scenarios {
 test "the diagram can't replace the route" with scenarios {
   with_tool(() => {
     expect run_command("road.csv {rates} --svg ./road.csv")
-      == CommandResult { exit_code: 2, stderr: "masshaul: --svg would overwrite the route\n" }
+      == CommandResult { exit_code: 2, stderr: "masshaul: --svg would overwrite a route\n" }
     expect read_file("road.csv") == road
   })
 }

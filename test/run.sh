@@ -27,7 +27,10 @@ expect_text out 'Total    $1,500.00'
 
 ln -s road.csv link.svg
 expect_exit 2 "$PROGRAM" road.csv $rates --svg link.svg
-expect_text err 'would overwrite the route'
+expect_text err 'would overwrite a route'
+expect_text road.csv 'station,cut,fill'
+
+expect_exit 2 "$PROGRAM" $rates --svg link.svg < road.csv
 expect_text road.csv 'station,cut,fill'
 
 expect_exit 2 "$PROGRAM" missing $rates

@@ -64,6 +64,17 @@ test "a barrier can't be lost to a repeated heading or a stray cell" {
     == "station: is empty, but must be a whole number, on line 2"
 }
 
+test "ditto marks can't hide a barrier" {
+  rows = [
+    "station,cut,fill,impassable,name",
+    "0,500,0,,Mill Creek",
+    `50,0,0,,"`,
+    `60,0,0,yes,"`,
+    "100,0,500,,",
+  ]
+  expect complaint(rows.join("\n")) == "line 3: a quotation mark isn't closed until a later row"
+}
+
 test "numbers are accepted up to their limits, and no further" {
   heading = "station,cut,fill,ground,grade\n"
   expect parse("{heading}100000000,1000000000,1000000000,-1e9,1e9").stations == [

@@ -75,6 +75,37 @@ test "ditto marks can't hide a barrier" {
   expect complaint(rows.join("\n")) == "line 3: a quotation mark isn't closed until a later row"
 }
 
+table TypedName | cell: Str                       | is_valid: Bool {
+  blank         | ""                              | true
+  plain         | "Mill Creek"                    | true
+  quoted        | `"Mill Creek, 24"" pipe, a, b"` | true
+  wrapped       | "\"Mill Creek,\neast bank\""    | true
+  ditto         | `"`                             | false
+  unclosed      | `"Big cut`                      | false
+  inches        | `pipe 24"`                      | false
+}
+
+test "however names are quoted, every row is read or the route is refused" (
+  first: TypedName,
+  rest: List<TypedName>,
+) {
+  (names, column, ending) = ([first] + rest, each(0..5), each("\n", "\r\n"))
+  var rows: List<List<Text>> = [["station", "cut", "fill", "impassable"]]
+  rows[0].insert(column, "name")
+  for at, name in names {
+    rows.push(["{at}", "7", "", "yes"])
+    rows[at + 1].insert(column, name.cell)
+  }
+
+  road = parse(rows.map(row => row.join(",")).join(ending)) catch _ {
+    expect not names.all(name => name.is_valid)
+    return
+  }
+
+  expect road.stations.map(station => Station { ..station, name: "" })
+    == List.filled_by(names.size, at => Station { position: at, cut: 7, is_impassable: true })
+}
+
 test "numbers are accepted up to their limits, and no further" {
   heading = "station,cut,fill,ground,grade\n"
   expect parse("{heading}100000000,1000000000,1000000000,-1e9,1e9").stations == [

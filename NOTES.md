@@ -32,6 +32,8 @@
 - Stations go from 0 to 100,000,000, volumes to a billion, and heights to a billion either side of 0.
 - An unknown column is refused, so that a misspelled `impassable` can't be lost. Headings may be in any
   order or case, and blank rows are skipped, even above the headings.
+- A quoted name may run over several lines, but not if it has as many commas as a row. That's refused,
+  so that two ditto marks (`"`) can't hide the rows between them.
 - With fewer than two `ground` heights, the profile is sketched from the volumes, and says so.
 - On the diagram, dumps at neighboring stations share one label, and so do purchases.
 - A label or an arrow that has no room is left out. The table under the diagram has every haul.

@@ -39,6 +39,7 @@ pub type Problem =
   | not_text
   | no_stations
   | unknown_column(Text)
+  | stray_quote(line: Int)
   | out_of_order(line: Int, position: Int, previous: Int)
 
 pub Problem is Shown {
@@ -48,6 +49,7 @@ pub Problem is Shown {
       :no_stations => "the route has no stations"
       :unknown_column(name) =>
         "unknown column \"{name}\" (the columns are {csv.column_names<Row>().join(", ")})"
+      :stray_quote(line) => "line {line}: a quotation mark isn't closed until a later row"
       :out_of_order(line, position, previous) =>
         "line {line}: stations must increase, but {position} follows {previous}"
     }
@@ -95,6 +97,12 @@ fn clear_blank_lines(text: Str) -> Text {
   cleared
 }
 
+// Two stray quotes, such as ditto marks, join their rows into one, with all that's between them in
+// a single cell. Unlike a name that's only wrapped, that cell has a whole row's commas.
+fn hides_another_row(cells: [Text]) -> Bool {
+  cells.any(cell => cell.has('\n') and cell.count(",") >= cells.size - 1)
+}
+
 pub fn parse(input: [u8]) -> Route {
   text = clear_blank_lines(input.utf8() else fail Problem.not_text)
   var reader = csv.named_reader(text, ',')
@@ -110,6 +118,7 @@ pub fn parse(input: [u8]) -> Route {
   var stations = List<Station>()
   while reader.next() {
     if reader.row.all(cell => cell.is_blank()) { continue }
+    if hides_another_row(reader.row) { fail Problem.stray_quote(reader.line) }
     station = reader.decode<Row>(options).to_station()
     if stations.last() is some(previous) and previous.position >= station.position {
       fail Problem.out_of_order(reader.line, station.position, previous.position)

@@ -29,6 +29,11 @@ test "a blank row is skipped wherever it is, and still counts as a line" {
     == "line 5: stations must increase, but 5 follows 9"
 }
 
+test "an export that quotes every cell may start with a blank row" {
+  rows = [`"","",""`, `"station","cut","fill"`, `"2","3","1"`]
+  expect complaint(rows.join("\r\n")) == "accepted"
+}
+
 test "a line inside a quoted name isn't a blank row" {
   expect parse("station,cut,fill,name\n0,0,0,\"a \"\"\n,\nb\"").stations[0].name == "a \"\n,\nb"
 }

@@ -34,6 +34,19 @@ test "an export that quotes every cell may start with a blank row" {
   expect complaint(rows.join("\r\n")) == "accepted"
 }
 
+data BlankCell { is_quoted: Bool, has_space: Bool }
+
+test "no blank row changes a route" (cells: List<BlankCell>) {
+  written = cells.map(cell => {
+    inside: Text = if cell.has_space { " " } else { "" }
+    if cell.is_quoted { "\"{inside}\"" } else { inside }
+  })
+
+  var rows = every_column.lines().map(line => Text(line))
+  rows.insert(each(0..4), written.join(","))
+  expect parse(rows.join(each("\n", "\r\n"))) == parse(every_column)
+}
+
 test "a line inside a quoted name isn't a blank row" {
   expect parse("station,cut,fill,name\n0,0,0,\"a \"\"\n,\nb\"").stations[0].name == "a \"\n,\nb"
 }

@@ -81,14 +81,18 @@ fn Row.to_station(self) -> Station {
   }
 }
 
-// Empties each line that has only commas and spaces. The reader skips an empty line, but would take
+fn is_blank_row(line: Str) -> Bool {
+  line.split(',').all(cell => {
+    cell.count("\"") is 0 | 2 and cell.bytes.all(byte => byte == '"' or byte.is_space())
+  })
+}
+
+// Empties each line that has only blank cells. The reader skips an empty line, but would take
 // these for the headings, or for a row of the wrong length. Every line keeps its number.
 fn clear_blank_lines(text: Str) -> Text {
   var cleared = "", is_in_quotes = false
   for line in text.trim_prefix("\u{feff}").split('\n') {
-    if is_in_quotes or not line.bytes.all(byte => byte == ',' or byte.is_space()) {
-      cleared.add(line)
-    }
+    if is_in_quotes or not is_blank_row(line) { cleared.add(line) }
 
     cleared.add("\n")
     if line.count("\"") % 2 == 1 { is_in_quotes = not is_in_quotes }

@@ -326,3 +326,13 @@ test "a cut is shaded between the road and the ground above it, and a fill below
 test "one height isn't enough for a profile" {
   expect sheet_of("station,cut,fill,ground\n0,9,0,12\n100,0,9,").contains("sketched")
 }
+
+test "a tall dump and a tall purchase have their labels" {
+  words = words_of(sheet_of("station,cut,fill\n0,1000,0\n1000,0,1000"))
+  expect words.contains("|Dump|1,000 yd³|") and words.contains("|Buy|1,000 yd³|")
+}
+
+test "a river at the bottom of a valley has its name" {
+  rows = "station,cut,fill,ground,impassable,name\n0,,,120,,\n500,,,90,yes,Mill Creek\n1000,,,118,,"
+  expect words_of(sheet_of(rows)).contains("|Mill Creek|impassable|")
+}

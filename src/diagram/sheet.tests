@@ -336,3 +336,42 @@ test "a river at the bottom of a valley has its name" {
   rows = "station,cut,fill,ground,impassable,name\n0,,,120,,\n500,,,90,yes,Mill Creek\n1000,,,118,,"
   expect words_of(sheet_of(rows)).contains("|Mill Creek|impassable|")
 }
+
+// Returns the volume on each label that begins with `action`.
+fn labeled_volumes(svg: Str, action: Str) -> List<Int> {
+  words_of(svg).split_text("|{action}|").list()[1..].map(rest => whole(number(rest.cut(' ').0)))
+}
+
+test "on an uncrowded sheet, all that's hauled, dumped and bought has a label" (
+  volumes: [(u16, u16); 3],
+) {
+  gap = each(100, 400, 1000)
+  stations = List.filled_by(3, at => {
+    route.Station { position: gap * at, cut: volumes[at].0, fill: volumes[at].1 }
+  })
+
+  job = Estimate(route.Route { stations }, 0, Prices { haul: 0.01, dump: 2, buy: 3 })
+  svg = draw(job)
+  expect svg.count(">avg ") == job.plan.hauls.size
+  expect labeled_volumes(svg, "Dump").sum() == job.totals.dumped
+  expect labeled_volumes(svg, "Buy").sum() == job.totals.bought
+}
+
+data Survey { cut: u8, fill: u8, ground: u8?, grade: u8? }
+
+test "a profile's only name is shown, whatever the shape of the ground" (surveys: [Survey; 5]) {
+  var stations = List.filled_by(5, at => route.Station {
+    position: 100 * at,
+    cut: surveys[at].cut,
+    fill: surveys[at].fill,
+    ground: surveys[at].ground.map(height => route.Elevation(F64(height))),
+    grade: surveys[at].grade.map(height => route.Elevation(F64(height))),
+  })
+
+  river = each(0..5)
+  stations[river].name = "Mill Creek"
+  stations[river].is_impassable = true
+  svg = draw(Estimate(route.Route { stations }, 0, Prices { haul: 0.01, dump: 2, buy: 3 }))
+  expect words_of(svg).contains("|Mill Creek|impassable|")
+  expect shapes_of(svg, "leader")[0][0].x == shapes_of(svg, "barrier")[0][0].x
+}

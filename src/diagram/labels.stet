@@ -48,9 +48,24 @@ pub fn Skyline.new(panel: Panel, curve: [Point]) -> Skyline {
   skyline
 }
 
+// A slope is taken a column at a time, which leaves the sky over a valley free.
 pub fn Skyline.avoid(edit self, curve: [Point]) {
-  for at in 1..curve.size { @occupy(curve[at - 1], curve[at]) }
+  for at in 1..curve.size {
+    (from, to) = (curve[at - 1], curve[at])
+    slope = axes.Scale { low: from.x, high: to.x, start: from.y, end: to.y }
+    var reached = from
+    for x in column(from.x) + 1..=column(to.x) {
+      next = Point(F64(x), slope.at(F64(x)))
+      @occupy(reached, next)
+      reached = next
+    }
+
+    @occupy(reached, to)
+  }
 }
+
+// Returns the highest point that's taken at `x`.
+pub fn Skyline.top_at(self, x: F64) -> Point { Point(x, @tops[column(x)]) }
 
 // Keeps every label above the curve.
 pub fn Skyline.fill_below(edit self) { @bottoms = List.filled(sheet_width, @panel.bottom()) }
@@ -66,8 +81,9 @@ fn Skyline.occupy(edit self, from: Point, to: Point) {
   }
 }
 
-// Returns the centers at which the label would fit above and below all that's drawn near `x`.
-fn Skyline.openings(self, label: Label, x: F64) -> List<Point> {
+// Returns the centers at which the label would fit above and below all that's drawn near `x`. Each
+// is as close to `y` as it can be.
+fn Skyline.openings(self, label: Label, x: F64, y: F64) -> List<Point> {
   (across, down) = (label.width() / 2.0 + clearance, label.height() / 2.0 + clearance)
   if x - across < left or x + across > right { return [] }
 
@@ -77,7 +93,7 @@ fn Skyline.openings(self, label: Label, x: F64) -> List<Point> {
     bottom = max(bottom, @bottoms[at])
   }
 
-  [Point(x, top - down), Point(x, bottom + down)].filter(
+  [Point(x, min(y, top - down)), Point(x, max(y, bottom + down))].filter(
     center => @panel.top() + down <= center.y <= @panel.bottom() - down
   )
 }
@@ -85,8 +101,9 @@ fn Skyline.openings(self, label: Label, x: F64) -> List<Point> {
 // Takes the opening that's nearest to `target`, and returns its center, or none if there's no room.
 fn Skyline.reserve(edit self, label: Label, target: Point) -> Point? {
   across = label.width() / 2.0 + 2.0 * clearance
-  openings =
-    [0.0, -0.5, 0.5, -1.0, 1.0].flat_map(shift => @openings(label, target.x + shift * across))
+  openings = [0.0, -0.5, 0.5, -1.0, 1.0].flat_map(
+    shift => @openings(label, target.x + shift * across, target.y)
+  )
   center = try openings.min_by(point => distance(point, target))
   if distance(center, target) > max_leader { return none }
 
@@ -101,7 +118,7 @@ pub data Callout { leader: Html, words: Html }
 pub fn Skyline.call_out(edit self, label: Label, target: Point) -> Callout? {
   center = try @reserve(label, target)
   (top_left, bottom_right) = label.corners(center)
-  edge = if center.y < target.y { bottom_right.y } else { top_left.y }
+  edge = target.y.clamp(top_left.y, bottom_right.y)
   Callout {
     leader: shapes.line("leader", [target, Point(center.x, edge)]),
     words: Html.join([shapes.rectangle("backing", top_left, bottom_right), label.draw(center)]),
@@ -128,4 +145,20 @@ test "labels overlap neither the curve nor each other" (first: Across, rest: Lis
   }
 
   expect not placed.is_empty()
+}
+
+test "a label stays clear of both sides of a valley or a hill" (x: Across, y: Across) {
+  scale = axes.Scale { low: 0.0, high: 1.0, start: 600.0, end: 0.0 }
+  bend = Point(F64(x), F64(y))
+  line = [Point(190.0, 300.0), bend, Point(410.0, 300.0)]
+  var skyline = Skyline(Panel { across: scale, up: scale }, line)
+  label = Label { class: "", lines: ["Mill Creek"] }
+  center = skyline.reserve(label, bend) else panic("the panel is almost empty")
+  for end in [line[0], line[2]] {
+    for percent in 0..=100 {
+      along = F64(percent) / 100.0
+      expect (bend.x + along * (end.x - bend.x) - center.x).abs() > label.width() / 2.0
+        or (bend.y + along * (end.y - bend.y) - center.y).abs() > label.height() / 2.0
+    }
+  }
 }

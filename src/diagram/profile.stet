@@ -101,14 +101,16 @@ fn reach(stations: [Station], panel: Panel, index: Size, haul: Haul) -> Html {
 }
 
 fn place_names(stations: [Station], panel: Panel, ground: [Point], grade: [Point]) -> Html {
-  var out: Html = "", skyline = Skyline(panel, ground)
-  skyline.avoid(grade)
-  skyline.fill_below()
+  // Beyond the first and last heights, names are placed as if the ground were level.
+  (start, end) = (Point(axes.left, ground[0].y), Point(axes.right, ground[ground.size - 1].y))
+  var surface = Skyline(panel, [start] + ground + [end])
+  surface.avoid(grade)
+  surface.fill_below()
+
+  var out: Html = "", skyline = copy surface
   for station in stations {
     label = place_label(station) else continue
-    x = panel.x(station)
-    nearest = min(ground.partition_point(point => point.x < x), ground.size - 1)
-    callout = skyline.call_out(label, Point(x, ground[nearest].y)) else continue
+    callout = skyline.call_out(label, surface.top_at(panel.x(station))) else continue
     out.add(callout.leader)
     out.add(callout.words)
   }

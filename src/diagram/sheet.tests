@@ -314,6 +314,11 @@ test "dumps at neighboring stations share a label" {
   expect words_of(sheet_of("station,cut,fill\n0,10,0\n100,25,0\n200,0,0")).contains("|Dump|35 yd³|")
 }
 
+test "a label for dumps on both sides of a river says where they are" {
+  svg = sheet_of("station,cut,fill,impassable\n0,5000,,\n1000,10,,yes\n2000,3000,,")
+  expect words_of(svg).contains("|Dump|8,010 yd³|at 0–2,000|")
+}
+
 test "a cut is shaded between the road and the ground above it, and a fill below it" {
   svg = sheet_of("station,cut,fill,ground,grade\n0,9,0,12,10\n100,0,9,8,10")
   expect shapes_of(svg, "cut")[0][0].y == profile_top

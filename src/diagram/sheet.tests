@@ -319,6 +319,34 @@ test "a label for dumps on both sides of a river says where they are" {
   expect words_of(svg).contains("|Dump|8,010 yd³|at 0–2,000|")
 }
 
+test "a label has the volume at the stations that it names, or else where it points" (
+  first: Spot,
+  second: Spot,
+  rest: MoreSpots,
+  buy: Dollars,
+) {
+  job = job_of([first, second] + rest, buy)
+  svg = draw(job)
+  (ruler, leaders) = (Ruler(svg), shapes_of(svg, "leader"))
+  for index, callout in svg.split_text("class='backing'").list()[1..] {
+    words = words_of(callout).split('|').map(word => Text(word))
+    if words[0] is not "Dump" | "Buy" { continue }
+
+    ends: List<Int> = match words[2].strip_prefix("at ") {
+      some(range) => range.split_text("–").map(end => whole(number(end)))
+      none => [ruler.station(leaders[index][0])]
+    }
+
+    volumes = if words[0] == "Dump" { job.plan.dumped } else { job.plan.bought }
+    var volume = 0
+    for at, station in job.stations {
+      if ends[0] <= station.position <= ends[ends.size - 1] { volume += volumes[at] }
+    }
+
+    expect words[1] == "{volume} yd³"
+  }
+}
+
 test "a cut is shaded between the road and the ground above it, and a fill below it" {
   svg = sheet_of("station,cut,fill,ground,grade\n0,9,0,12,10\n100,0,9,8,10")
   expect shapes_of(svg, "cut")[0][0].y == profile_top

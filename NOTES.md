@@ -35,6 +35,7 @@
 - A quoted name may run over several lines, but not if it has as many commas as a row. That's refused,
   so that two ditto marks (`"`) can't hide the rows between them.
 - With fewer than two `ground` heights, the profile is sketched from the volumes, and says so.
-- On the diagram, dumps at neighboring stations share one label, and so do purchases.
+- On the diagram, dumps at neighboring stations share one label, which names the first and last of
+  those stations. So do purchases.
 - A label or an arrow that has no room is left out. The table under the diagram has every haul.
 - `--svg` replaces an existing file, unless it holds a valid route, whether or not it's this run's.

@@ -81,13 +81,18 @@ fn LoopShape.arrow(self, direction: hauls.Direction) -> Html {
 fn unbalanced_notes(job: Estimate, panel: Panel, volumes: [Int], action: Str) -> List<Note> {
   var notes = List<Note>(), first = 0
   for run in volumes.chunks_by(volume => volume > 0) {
-    at = first + run.size / 2
+    (from, at, to) = (first, first + run.size / 2, first + run.size - 1)
     first += run.size
     volume = run.sum()
     if volume == 0 { continue }
 
     halfway = F64(job.plan.levels[at]) - F64(job.plan.dumped[at] - job.plan.bought[at]) / 2.0
-    label = Label { class: action.lower_ascii(), lines: [action, cubic_yards(volume)] }
+    var label = Label { class: action.lower_ascii(), lines: [action, cubic_yards(volume)] }
+    if from < to {
+      ends = [from, to].map(end => job.stations[end].position.with_commas())
+      label.lines.push("at {ends.join("–")}")
+    }
+
     notes.push(Note { label, target: panel.point(job.stations[at], halfway), volume })
   }
 

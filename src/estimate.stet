@@ -28,6 +28,8 @@ pub type Estimate {
   claim every haul in @plan.hauls { haul.work > 0 }
   claim @plan.hauls.sum(haul => haul.work) * @rates.haul.units
     == planning.hauling_cost(@stations, @rates, @plan.loads, @plan.loads.size)
+  // A plan that ignored a barrier could also cost no more than any that respects it.
+  claim planning.respects_barriers(@stations, @plan.loads)
   claim planning.is_cheapest(@stations, @rates, @plan)
   // These keep the costs in range.
   claim @totals.cut >= 0 and @totals.dumped >= 0 and @totals.bought >= 0
@@ -62,6 +64,9 @@ pub Money is Shown {
     "${(@cents / 100).text().with_commas()}.{Int(@cents % 100).zero_pad(2)}"
   }
 }
+
+// The claims about costs count in a price's units, so they're only about dollars while this holds.
+claim Price(1).units == 10_000
 
 // An exact cost is in a price's units, which are hundredths of a cent. Half a cent goes up.
 pub spec fn nearest_cent(exact: Int) -> Int {

@@ -7,6 +7,9 @@ pub type Shrinkage = Decimal(2) where 0 <= it < 100, "must be at least 0 and und
 // 100%, in a Shrinkage's units.
 const whole = 10_000
 
+// The claims below count in those units, so they're only about percentages while this holds.
+claim 100 * Shrinkage(1).units == whole
+
 // How far some packed cubic yards are above what `cut` exactly packs down to, in ten-thousandths of
 // a cubic yard.
 pub spec fn rounding_error(packed: Int, cut: Int, shrinkage: Shrinkage) -> Int {

@@ -408,3 +408,12 @@ test "a profile's only name is shown, whatever the shape of the ground" (surveys
   expect words_of(svg).contains("|Mill Creek|impassable|")
   expect shapes_of(svg, "leader")[0][0].x == shapes_of(svg, "barrier")[0][0].x
 }
+
+// The margin to the left of a panel has room for "-50,000,000,000".
+const longest_tick = 15
+
+test "a surplus of trillions fits beside its axis" {
+  stations = List.filled_by(3000, at => route.Station { position: at, cut: route.max_volume })
+  svg = draw(Estimate(route.Route { stations }, 0, Prices { haul: 0.01, dump: 2, buy: 3 }))
+  for (words, _) in texts_of(svg, "muted end") { expect words.size <= longest_tick }
+}

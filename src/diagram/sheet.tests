@@ -417,3 +417,14 @@ test "a surplus of trillions fits beside its axis" {
   svg = draw(Estimate(route.Route { stations }, 0, Prices { haul: 0.01, dump: 2, buy: 3 }))
   for (words, _) in texts_of(svg, "muted end") { expect words.size <= longest_tick }
 }
+
+test "an axis of any size has numbers that fit, at the right heights" (leading: i8) {
+  surplus = F64(leading) * F64(10.pow(each(0..=15)))
+  panel = axes.Panel([route.Station { position: 0 }], [0.0, surplus], curve_top, curve_bottom, 0.17)
+  ticks = texts_of(panel.value_axis(10).xml(), "muted end")
+  expect ticks.size >= 2
+  for (words, at) in ticks {
+    expect words.size <= longest_tick
+    expect (panel.up.at(number(words)) - (at.y - 4.0)).abs() < 0.1
+  }
+}

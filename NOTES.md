@@ -37,5 +37,6 @@
 - With fewer than two `ground` heights, the profile is sketched from the volumes, and says so.
 - On the diagram, dumps at neighboring stations share one label, which names the first and last of
   those stations. So do purchases.
+- From 100 billion, a number on the surplus axis is written as in `2.5e12`.
 - A label or an arrow that has no room is left out. The table under the diagram has every haul.
 - `--svg` replaces an existing file, unless it holds a valid route, whether or not it's this run's.

@@ -73,12 +73,19 @@ pub fn Panel.frame(self, title: Str) -> Html {
   out
 }
 
+// A number that's too long for the margin is written with an exponent, as in 2.5e12.
+fn tick_text(value: Int) -> Text {
+  exponent = "{value.abs()}".size - 1
+  if exponent < 11 { return value.with_commas() }
+  "{F64(value) / F64(10.pow(exponent))}e{exponent}"
+}
+
 pub fn Panel.value_axis(self, parts: Int) -> Html {
   var out: Html = ""
   for value in @up.ticks(parts) {
     y = @up.at(F64(value))
     out.add(shapes.line("grid", [Point(left, y), Point(right, y)]))
-    out.add(shapes.text("muted end", Point(left - 8.0, y + 4.0), value.with_commas()))
+    out.add(shapes.text("muted end", Point(left - 8.0, y + 4.0), tick_text(value)))
   }
 
   out

@@ -7,13 +7,17 @@
   the tip or from the pit.
 - **Are prices for soil in the ground, or packed?** Digging is paid on the volume in the ground.
   Hauling, dumping and buying are paid on the packed volume, which is the one that balances.
+- **May a haul start or end at an impassable station?** The spec only says that none crosses one. It's
+  taken that it may not, since the row doesn't say which bank its volumes are on. That can cost more:
+  a fill on a river's row is bought, even if a cut ten yards away is dumped. To have it hauled, give
+  it a row of its own beside the river's.
 
 ## What must always hold
 1. After shrinkage, soil dug plus soil bought equals soil placed plus soil dumped, in whole cubic
    yards.
 2. No haul crosses a point marked impassable.
 3. Soil is never carried so far that dumping it and buying more would be cheaper.
-4. No other way of moving the soil costs less.
+4. No other way of moving the soil that keeps clear of the impassable stations costs less.
 5. Rounding doesn't pile up: the packed total is within half a cubic yard of the exact one, however
    many stations there are. Each station is within a cubic yard.
 6. Wherever soil is carried, just one haul shows it, from end to end, and points the way that it goes.

@@ -61,8 +61,9 @@ that are handed to the report and the drawing. For every route:
   yard. The volumes add up to all that the cuts have to spare, less what's dumped.
 - Each haul's cost, and the digging, dumping and buying, are exact amounts rounded half up to a cent.
   The total is their sum.
-- No other way of hauling, dumping and buying the same packed volumes costs less, before costs are
-  rounded. Rounding moves the total by at most half a cent for each haul, and a cent and a half more.
+- Of all the ways to haul, dump and buy the same packed volumes that carry nothing to, from or past
+  an impassable station, none costs less, before costs are rounded. Rounding moves the total by at
+  most half a cent for each haul, and a cent and a half more.
 
 ## What's only tested
 
@@ -71,9 +72,10 @@ that are handed to the report and the drawing. For every route:
   that were worked out by hand, and on small generated ones, whose printed totals are compared with a
   brute-force model's.
 - **The drawing.** Generated diagrams are measured against their own axes, for the curve, the
-  shading, the balance lines, the dumps, the purchases and the barriers. The labels, the heading and
-  the table are tried on examples.
+  shading, the balance lines, the dumps, the purchases, their labels and the barriers. Uncrowded
+  ones must have every label. The hauls' labels, the heading and the table are read on examples.
 - **The exit codes,** and that `--svg` doesn't replace a route.
 
 In that code, and in dividing out an average distance, overflow and indexes are checked at run time.
-A million stations take about five seconds and under a gigabyte.
+A million stations take about a second and 400 MB. With `--svg`, they take about six seconds and up to
+1.2 GB.

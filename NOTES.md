@@ -1,17 +1,5 @@
 # Notes
 
-## Open questions
-- **Is "every yard they carry it" a distance?** It's taken to be one. So stations are whole yards
-  along the road, not feet or `12+50`, and no distance is hauled free.
-- **Where can soil be dumped or bought?** At any station, for a flat price that includes the trip to
-  the tip or from the pit.
-- **Are prices for soil in the ground, or packed?** Digging is paid on the volume in the ground.
-  Hauling, dumping and buying are paid on the packed volume, which is the one that balances.
-- **May a haul start or end at an impassable station?** The spec only says that none crosses one. It's
-  taken that it may not, since the row doesn't say which bank its volumes are on. That can cost more:
-  a fill on a river's row is bought, even if a cut ten yards away is dumped. To have it hauled, give
-  it a row of its own beside the river's.
-
 ## What must always hold
 1. After shrinkage, soil dug plus soil bought equals soil placed plus soil dumped, in whole cubic
    yards.
@@ -23,10 +11,18 @@
 6. Wherever soil is carried, just one haul shows it, from end to end, and points the way that it goes.
 7. Hauls only pair cuts with fills. Nothing is bought and then hauled, or hauled and then dumped.
 8. The volumes, distances and dollars shown are the plan's own, apart from rounding.
+9. Thousands separators and empty columns never change the report or the diagram, and nothing that's
+   written in a route is silently dropped because of them.
 
 ## Other rules
+- Stations are whole yards along the road, not feet or `12+50`, and no distance is hauled free.
+- Soil is dumped or bought at any station, for a flat price that includes the trip to the tip or from
+  the pit.
+- Digging is paid on the volume in the ground. Hauling, dumping and buying are paid on the packed
+  volume, which is the one that balances.
 - A station's volumes sit at that one point. Its cut goes into its own fill first, with no haul.
-- Nothing is carried to or from an impassable station, so its own difference is dumped or bought there.
+- No haul starts or ends at an impassable station, since its row can't say which bank it means. So its
+  own difference is dumped or bought there.
 - At exactly the distance where hauling costs the same as dumping and buying, either may be chosen.
 - Shrinkage is rounded along the whole road, so two equal cuts may pack to volumes that differ by one.
 - Each haul's cost, and the digging, dumping and buying, are rounded half up to a cent, and then added.
@@ -36,8 +32,14 @@
 - Stations go from 0 to 100,000,000, volumes to a billion, and heights to a billion either side of 0.
 - An unknown column is refused, so that a misspelled `impassable` can't be lost. Headings may be in any
   order or case, and blank rows are skipped, even above the headings.
-- A quoted name may run over several lines, but not if it has as many commas as a row. That's refused,
-  so that two ditto marks (`"`) can't hide the rows between them.
+- A column with a blank heading is ignored if all its cells are blank. Anything in one is refused, since
+  it might be a barrier that lost its heading. A row still needs a cell for every column.
+- A quoted number in a route may have commas between its thousands. The first group has one to three
+  digits and doesn't begin with 0, and each later one has three. It's then read as it would be without
+  them, with any sign or decimals. Any other comma in a number is refused. Options have no separators.
+- Lines end in LF or CR LF. CR alone is refused.
+- A quoted name may run over several lines, but not if it has as many commas as a row, leaving out any
+  empty columns. That's refused, so that two ditto marks (`"`) can't hide the rows between them.
 - With fewer than two `ground` heights, the profile is sketched from the volumes, and says so.
 - On the diagram, dumps at neighboring stations share one label, which names the first and last of
   those stations. So do purchases.

@@ -26,7 +26,7 @@ The route is a CSV file, or standard input, with a row for each station.
 | `station` | Whole yards along the road, in increasing order. |
 | `cut` | Whole cubic yards to dig here, as they lie in the ground. Blank is 0. |
 | `fill` | Whole cubic yards needed here, packed. Blank is 0. |
-| `impassable` | Optional. `yes` if no soil can be carried past this station. |
+| `impassable` | Optional. `yes` if no soil can be carried past this station. No haul starts or ends here either, since the row can't say which bank it means. Volumes to be hauled need a row of their own beside it. |
 | `ground`, `grade` | Optional. The heights of the ground and the finished road, for the profile. |
 | `name` | Optional. A label for the profile. |
 

@@ -110,6 +110,18 @@ test "on a crowded sheet, every haul is still in the table" {
   }
 }
 
+test "on a crowded sheet, every dump and purchase is still in a table" {
+  var rows = "station,cut,fill\n", listed = "|Nothing is hauled.|From|To|Volume|"
+  for i in 0..30 {
+    (position, volume) = (1000 * i, 601 + i)
+    (action, cells) = if i % 2 == 0 { ("Dump", "{volume},0") } else { ("Buy", "0,{volume}") }
+    rows.add("{position},{cells}\n")
+    listed.add("{action}|{position.with_commas()}|{position.with_commas()}|{volume} yd³|")
+  }
+
+  expect words_of(sheet_of(rows)).ends_with(listed)
+}
+
 test "any heights, names and barriers can be drawn" (
   first: route.Station,
   rest: List<route.Station>,

@@ -402,6 +402,58 @@ test "on an uncrowded sheet, all that's hauled, dumped and bought has a label" (
   expect labeled_volumes(svg, "Buy").sum() == job.totals.bought
 }
 
+data ListedRun { action: Text, from: Int, to: Int, volume: Int }
+
+// Reads the table of dumps and purchases.
+fn listed_runs(svg: Str) -> List<ListedRun> {
+  numbers = texts_of(svg, "cell end")
+  texts_of(svg, "cell start")
+    .filter(((words, _)) => words is "Dump" | "Buy")
+    .map(((action, start)) => {
+      [from, to, volume] = numbers
+          .filter(((_, at)) => at.y == start.y)
+          .map(((words, _)) => whole(number(words.trim_suffix(" yd³"))))
+        else panic("a row has three numbers")
+      ListedRun { action, from, to, volume }
+    })
+}
+
+test "however crowded the sheet is, each station's dump or purchase is in just one row" (
+  first: Spot,
+  rest: MoreSpots,
+  buy: Dollars,
+) {
+  // A distant last station squeezes all the others together.
+  var stations = route_of([first] + rest).stations
+  stations.push(route.Station { position: each(200, route.max_position) })
+  rates = Prices { haul: 1, dump: 3, buy: prices.Price(buy) }
+  job = Estimate(route.Route { stations }, each(0, 30), rates)
+  svg = draw(job)
+  rows = listed_runs(svg)
+  heading = texts_of(svg, "note")[0].0
+  for (action, volumes, done) in [
+    ("Dump", job.plan.dumped, "dumped"),
+    ("Buy", job.plan.bought, "bought"),
+  ] {
+    listed = rows.filter(row => row.action == action)
+    expect heading.contains("+ {listed.sum(row => row.volume)} yd³ {done}")
+    for at, station in stations {
+      expect listed.count(row => row.from <= station.position <= row.to) == min(volumes[at], 1)
+    }
+
+    for row in listed {
+      low = stations.find_where(station => station.position == row.from)
+        else panic("that's a station")
+      high =
+        stations.find_where(station => station.position == row.to) else panic("that's a station")
+      expect row.volume == volumes[low..high + 1].sum() and row.volume > 0
+      expect (volumes.get(low - 1) else 0) == 0 and (volumes.get(high + 1) else 0) == 0
+    }
+  }
+
+  for at in 1..rows.size { expect rows[at - 1].to < rows[at].from }
+}
+
 data Survey { cut: u8, fill: u8, ground: u8?, grade: u8? }
 
 test "a profile's only name is shown, whatever the shape of the ground" (surveys: [Survey; 5]) {

@@ -17,8 +17,11 @@ fn annotate(job: Estimate, panel: Panel) -> Html {
     }
   }
 
-  notes.append(unbalanced_notes(job, panel, job.plan.dumped, "Dump"))
-  notes.append(unbalanced_notes(job, panel, job.plan.bought, "Buy"))
+  // Among equal volumes, the hauls choose first, then the dumps and then the purchases.
+  for run in runs.find(job).sorted_by(run => Int(run.action)) {
+    notes.push(run_note(job, panel, run))
+  }
+
   notes.sort_by_int(note => -note.volume)
 
   var skyline = Skyline(panel, curve(job, panel))
@@ -77,24 +80,14 @@ fn LoopShape.arrow(self, direction: hauls.Direction) -> Html {
   }
 }
 
-// Returns one note for each run of neighboring stations that have some of `volumes`.
-fn unbalanced_notes(job: Estimate, panel: Panel, volumes: [Int], action: Str) -> List<Note> {
-  var notes = List<Note>(), first = 0
-  for run in volumes.chunks_by(volume => volume > 0) {
-    (from, at, to) = (first, first + run.size / 2, first + run.size - 1)
-    first += run.size
-    volume = run.sum()
-    if volume == 0 { continue }
-
-    halfway = F64(job.plan.levels[at]) - F64(job.plan.dumped[at] - job.plan.bought[at]) / 2.0
-    var label = Label { class: action.lower_ascii(), lines: [action, cubic_yards(volume)] }
-    if from < to {
-      ends = [from, to].map(end => job.stations[end].position.with_commas())
-      label.lines.push("at {ends.join("–")}")
-    }
-
-    notes.push(Note { label, target: panel.point(job.stations[at], halfway), volume })
+fn run_note(job: Estimate, panel: Panel, run: Run) -> Note {
+  var label = Label { class: run.action.name, lines: [run.action.word, cubic_yards(run.volume)] }
+  if run.first < run.last {
+    ends = [run.first, run.last].map(end => job.stations[end].position.with_commas())
+    label.lines.push("at {ends.join("–")}")
   }
 
-  notes
+  at = (run.first + run.last + 1) / 2
+  halfway = F64(job.plan.levels[at]) - F64(job.plan.dumped[at] - job.plan.bought[at]) / 2.0
+  Note { label, target: panel.point(job.stations[at], halfway), volume: run.volume }
 }

@@ -8,6 +8,7 @@ import markup
 import ../estimate { Estimate }
 import ../hauls { Haul }
 import ../report { cubic_yards, haul_name }
+import ../runs { Run }
 import ./axes { Panel }
 import ./labels { Callout, Label, Skyline }
 import ./shapes { Point }

@@ -11,8 +11,10 @@
 6. Wherever soil is carried, just one haul shows it, from end to end, and points the way that it goes.
 7. Hauls only pair cuts with fills. Nothing is bought and then hauled, or hauled and then dumped.
 8. The volumes, distances and dollars shown are the plan's own, apart from rounding.
-9. Thousands separators and empty columns never change the report or the diagram, and nothing that's
-   written in a route is silently dropped because of them.
+9. The sheet's rows add up to just the soil dumped and the soil bought that its heading gives, and each
+   station's dump or purchase is in exactly one row.
+10. Thousands separators and empty columns never change the report or the diagram, and nothing that's
+    written in a route is silently dropped because of them.
 
 ## Other rules
 - Stations are whole yards along the road, not feet or `12+50`, and no distance is hauled free.
@@ -44,5 +46,6 @@
 - On the diagram, dumps at neighboring stations share one label, which names the first and last of
   those stations. So do purchases.
 - From 100 billion, a number on the surplus axis is written as in `2.5e12`.
-- A label or an arrow that has no room is left out. The table under the diagram has every haul.
+- A label or an arrow that has no room is left out. The tables under the diagram still have every haul,
+  dump and purchase.
 - `--svg` replaces an existing file, unless it holds a valid route, whether or not it's this run's.

@@ -39,6 +39,9 @@ The running surplus steps up at each cut and down at each fill. Each loop betwee
 line is one haul: blue above the line goes ahead, to higher stations, and amber below it goes back.
 A loop's area is in proportion to its cost. What no loop balances is dumped (red) or bought (green).
 
+Under the diagram, one table has every haul, and another has every dump and purchase, in order along
+the road. Neighboring stations that all dump, or all buy, share a row, from the lowest to the highest.
+
 ## What's proved
 
 The proofs start from the stations, prices and shrinkage as they were read, and end at the numbers

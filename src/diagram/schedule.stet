@@ -1,13 +1,15 @@
-// The table under the panels. It has every haul, even one that's too crowded to have a label.
+// The tables under the panels. They have every haul, dump and purchase, even one that's too crowded
+// to have a label.
 import markup
 import ../estimate { Estimate }
 import ../report
+import ../runs { Run }
 import ./axes { left, right }
 import ./shapes { Point }
 
 const row_height = 22
 
-// Where each of the report's columns is anchored.
+// Where each column of the table of hauls is anchored. The other table's line up with them.
 const columns: [(F64, Str); 7] = [
   (left + 32.0, "start"),
   (left + 140.0, "start"),
@@ -18,9 +20,10 @@ const columns: [(F64, Str); 7] = [
   (right, "end"),
 ]
 
-pub fn height(job: Estimate) -> Int { (job.plan.hauls.size + 1) * row_height }
+// Returns the height of a table with this many rows under its headings.
+pub fn height(rows: Size) -> Int { (rows + 1) * row_height }
 
-pub fn draw(job: Estimate, top: Int) -> Html {
+pub fn draw_hauls(job: Estimate, top: Int) -> Html {
   if job.plan.hauls.is_empty() {
     return shapes.text("note", Point(left, F64(top)), "Nothing is hauled.")
   }
@@ -37,10 +40,28 @@ pub fn draw(job: Estimate, top: Int) -> Html {
   out
 }
 
+pub fn draw_runs(job: Estimate, listed: [Run], top: Int) -> Html {
+  if listed.is_empty() {
+    return shapes.text("note", Point(left, F64(top)), "Nothing is dumped or bought.")
+  }
+
+  var out = row(["", "", "From", "To", "Volume"], "bold", F64(top))
+  for index, run in listed {
+    y = F64(top + (index + 1) * row_height)
+    from = job.stations[run.first].position.with_commas()
+    to = job.stations[run.last].position.with_commas()
+    out.add(shapes.line(run.action.name, [Point(left, y - 4.0), Point(left + 22.0, y - 4.0)]))
+    out.add(row([run.action.word, "", from, to, report.cubic_yards(run.volume)], "cell", y))
+  }
+
+  out
+}
+
 fn row(cells: [Text], class: Str, y: F64) -> Html {
   var out = shapes.line("rule", [Point(left, y + 7.0), Point(right, y + 7.0)])
-  for at, (x, anchor) in columns {
-    out.add(shapes.text("{class} {anchor}", Point(x, y), cells[at]))
+  for at, cell in cells {
+    (x, anchor) = columns[at]
+    if not cell.is_empty() { out.add(shapes.text("{class} {anchor}", Point(x, y), cell)) }
   }
 
   out

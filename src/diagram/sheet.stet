@@ -2,6 +2,7 @@
 import markup
 import ../estimate { Estimate }
 import ../report
+import ../runs
 import ./axes { left, right, sheet_width }
 import ./mass_curve
 import ./profile
@@ -14,10 +15,13 @@ const profile_top = 145.0
 const profile_bottom = 395.0
 const curve_top = 460.0
 const curve_bottom = 960.0
-const schedule_top = 1020
+const hauls_top = 1020
+const table_gap = 22
 
 pub fn draw(job: Estimate) -> Text {
-  height = schedule_top + schedule.height(job) + 16
+  listed = runs.find(job)
+  runs_top = hauls_top + schedule.height(job.plan.hauls.size) + table_gap
+  height = runs_top + schedule.height(listed.size) + 16
   paper = shapes.rectangle("paper", Point(0.0, 0.0), Point(F64(sheet_width), F64(height)))
   parts = Html.join([
     style,
@@ -27,7 +31,8 @@ pub fn draw(job: Estimate) -> Text {
     mass_curve.draw(job, curve_top, curve_bottom),
     legend([:cut, :fill, :grade], profile_top - 14.0),
     legend([:ahead, :back, :balance, :dump, :buy], curve_top - 14.0),
-    schedule.draw(job, schedule_top),
+    schedule.draw_hauls(job, hauls_top),
+    schedule.draw_runs(job, listed, runs_top),
   ])
   sheet: Html = """
     <svg xmlns="http://www.w3.org/2000/svg" width="{sheet_width}" height="{height}" viewBox="0 0 {sheet_width} {height}">

@@ -180,10 +180,10 @@ fn scale_through(ticks: [(F64, F64)]) -> Scale {
 
 fn Ruler.station(self, point: Point) -> Int { whole(@across.at(point.x)) }
 
-// Returns the corners of the shapes that have this class, apart from the one in the legend.
+// Returns the corners of the shapes that have this class, apart from the legend's and the tables'.
 fn Ruler.measure(self, svg: Str, class: Str) -> List<List<(Int, Int)>> {
   shapes_of(svg, class)
-    .filter(shape => shape[0].y > curve_top)
+    .filter(shape => curve_top < shape[0].y < curve_bottom)
     .map(shape => shape.map(point => (@station(point), whole(@up.at(point.y)))))
 }
 
@@ -313,6 +313,60 @@ test "a haul has the same name and color in the profile, on the curve and in the
   }
 }
 
+const three_runs =
+  "station,cut,fill\n0,300,0\n100,200,0\n200,0,0\n300,50,0\n1000,400,0\n1100,0,500\n1200,0,150"
+
+test "the dumps and purchases are listed under the hauls, a run to a row" {
+  expect words_of(sheet_of(three_runs)).ends_with(
+    [
+      "|H1|ahead|1,000|1,100|400 yd³|100 yd|$400.00",
+      "From|To|Volume",
+      "Dump|0|100|500 yd³",
+      "Dump|300|300|50 yd³",
+      "Buy|1,100|1,200|250 yd³|",
+    ].join("|")
+  )
+}
+
+test "a dump's or a purchase's row has its swatch, and its numbers are under their headings" {
+  svg = sheet_of(three_runs)
+  rows = texts_of(svg, "cell start").last_items(3).map(((_, at)) => at)
+  swatches =
+    (shapes_of(svg, "dump") + shapes_of(svg, "buy")).filter(line => line[0].y > curve_bottom)
+  expect swatches.size == 3 and swatches[2] == shapes_of(svg, "buy").last()
+  for at, swatch in swatches {
+    expect 0.0 < rows[at].y - swatch[0].y < 10.0 and swatch[0].x < swatch[1].x < rows[at].x
+  }
+
+  headings = texts_of(svg, "bold end").last_items(3).map(((_, at)) => at.x)
+  for cells in texts_of(svg, "cell end").last_items(9).chunks(3) {
+    expect cells.map(((_, at)) => at.x) == headings
+  }
+}
+
+test "with nothing dumped or bought, the sheet says so and has no headings for them" {
+  (rows, above) = each(("0,5,5", "Nothing is hauled."), ("0,5,0\n100,0,5", "$5.00"))
+  expect words_of(sheet_of("station,cut,fill\n{rows}"))
+    .ends_with("|{above}|Nothing is dumped or bought.|")
+}
+
+test "the tables' rows keep clear of each other, and of the foot of the sheet" (
+  first: Spot,
+  rest: MoreSpots,
+  buy: Dollars,
+) {
+  job = job_of([first] + rest, buy)
+  svg = draw(job)
+  var lines = ["note", "bold end", "cell start"]
+    .flat_map(class => texts_of(svg, class).map(((_, at)) => whole(at.y)))
+    .filter(y => y >= hauls_top)
+    .sorted()
+  lines.dedup()
+  for at in 1..lines.size { expect lines[at] - lines[at - 1] >= 20 }
+  expect lines.size == 2 + job.plan.hauls.size + listed_runs(svg).size
+  expect F64(lines[lines.size - 1] + 20) < shapes_of(svg, "paper")[0][2].y
+}
+
 test "the sheet is tall enough for its table" {
   var rows = "station,cut,fill\n"
   for i in 0..40 { rows.add("{3 * i},1,0\n{3 * i + 1},0,1\n") }
@@ -384,7 +438,8 @@ test "a river at the bottom of a valley has its name" {
 
 // Returns the volume on each label that begins with `action`.
 fn labeled_volumes(svg: Str, action: Str) -> List<Int> {
-  words_of(svg).split_text("|{action}|").list()[1..].map(rest => whole(number(rest.cut(' ').0)))
+  panels = svg.cut_text("y='{hauls_top}'").0
+  words_of(panels).split_text("|{action}|").list()[1..].map(rest => whole(number(rest.cut(' ').0)))
 }
 
 test "on an uncrowded sheet, all that's hauled, dumped and bought has a label" (

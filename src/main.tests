@@ -125,6 +125,46 @@ test "a bad route exits with 1, and a missing one with 2" with scenarios {
   })
 }
 
+const padded_road = ",station,cut,fill,impassable,,\r\n,0,500,0,,,\r\n,50,0,0,yes,,\r\n,100,0,300,,\"\", \r\n,200,100,0,,,\r\n"
+
+const padded_report = """
+  Hauling pays for up to 500 yd.
+
+  Haul  Direction  From   To   Volume  Average     Cost
+  H1    back        200  100  100 yd³   100 yd  $100.00
+
+        Station   Volume
+  Dump        0  500 yd³
+  Buy       100  200 yd³
+
+  600 yd³ of cut shrinks by 0% when it's packed.
+  600 yd³ dug + 200 yd³ bought = 300 yd³ placed + 500 yd³ dumped
+
+  Digging      $0.00
+  Hauling    $100.00
+  Dumping  $1,000.00
+  Buying     $600.00
+  Total    $1,700.00
+
+  """
+
+test "a spreadsheet's export is read as it is" with scenarios {
+  with_tool(() => {
+    expect run_command(rates, input: padded_road) == CommandResult { stdout: padded_report }
+  })
+}
+
+test "an export that could be misread exits with 1, and gives the line" with scenarios {
+  (rows, line) = each(
+    ("station,cut,fill,\n0,500,0,\n50,0,0,yes\n100,0,500,\n", "line 3"),
+    ("station,cut,fill,\n0,5,000,0,\n100,0,500,\n", "line 2"),
+  )
+  with_tool(() => {
+    refusal = run_command(rates, input: rows)
+    expect refusal.exit_code == 1 and refusal.stdout == "" and refusal.stderr.contains(line)
+  })
+}
+
 test "a price or a shrinkage that's missing or out of range is refused" with scenarios {
   (options, culprit) = each(
     ("--dump 2 --buy 3", "--haul"),
@@ -183,6 +223,16 @@ test "the diagram can't replace a route that's read from standard input" with sc
   with_tool(() => {
     expect run_command("{rates} --svg road.csv", input: road).exit_code == 2
     expect read_file("road.csv") == road
+  })
+}
+
+test "the diagram can't replace a spreadsheet's export" with scenarios {
+  export = padded_road
+  with_tool(() => {
+    write_file("export.csv", export)
+    expect run_command("road.csv {rates} --svg export.csv")
+      == CommandResult { exit_code: 2, stderr: "masshaul: --svg would overwrite a route\n" }
+    expect read_file("export.csv") == export
   })
 }
 

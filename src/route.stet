@@ -39,6 +39,7 @@ pub type Problem =
   | not_text
   | no_stations
   | unknown_column(Text)
+  | missing_heading(line: Int, column: Int)
   | stray_quote(line: Int)
   | out_of_order(line: Int, position: Int, previous: Int)
 
@@ -49,6 +50,8 @@ pub Problem is Shown {
       :no_stations => "the route has no stations"
       :unknown_column(name) =>
         "unknown column \"{name}\" (the columns are {csv.column_names<Row>().join(", ")})"
+      :missing_heading(line, column) =>
+        "line {line}: column {column} has no heading, but isn't blank"
       :stray_quote(line) => "line {line}: a quotation mark isn't closed until a later row"
       :out_of_order(line, position, previous) =>
         "line {line}: stations must increase, but {position} follows {previous}"
@@ -101,19 +104,44 @@ fn clear_blank_lines(text: Str) -> Text {
   cleared
 }
 
+// Empties each blank heading. The reader lets empty ones repeat, but would refuse two that are both
+// a space. Every row keeps its line number.
+fn clear_blank_headings(take text: Text) -> Text {
+  var reader = csv.reader(text, ','), changes = List<csv.Change>(), line_breaks = 0
+  if not reader.next() { return text }
+  for column, heading in reader.row {
+    if heading.is_empty() or not heading.is_blank() { continue }
+    changes.push(:set(reader.row_number, column, ""))
+    line_breaks += heading.count("\n")
+  }
+
+  if changes.is_empty() { return text }
+  "\n".repeat(line_breaks) + csv.with_changes(text, csv.Writer.for_programs(','), changes)
+}
+
 // Two stray quotes, such as ditto marks, join their rows into one, with all that's between them in
 // a single cell. Unlike a name that's only wrapped, that cell has a whole row's commas.
-fn hides_another_row(cells: [Text]) -> Bool {
-  cells.any(cell => cell.has('\n') and cell.count(",") >= cells.size - 1)
+fn hides_another_row(cells: [Text], named_columns: Size) -> Bool {
+  cells.any(cell => cell.has('\n') and cell.count(",") >= named_columns - 1)
+}
+
+// Anything under a blank heading might be a barrier that lost its own.
+fn check_empty_columns(reader: csv.Reader) {
+  for column, name in reader.names {
+    if name.is_empty() and not reader.row[column].is_blank() {
+      fail Problem.missing_heading(reader.line, column + 1)
+    }
+  }
 }
 
 pub fn parse(input: [u8]) -> Route {
-  text = clear_blank_lines(input.utf8() else fail Problem.not_text)
+  text = clear_blank_headings(clear_blank_lines(input.utf8() else fail Problem.not_text))
   var reader = csv.named_reader(text, ',')
   reader.rename_columns(name => name.trim().lower_ascii())
 
   // If unknown columns were ignored, a heading of "impassible" would send trucks across a river.
-  for name in reader.names {
+  named = reader.names.filter(name => not name.is_empty())
+  for name in named {
     if not csv.column_names<Row>().has(name) { fail Problem.unknown_column(name) }
   }
 
@@ -122,7 +150,8 @@ pub fn parse(input: [u8]) -> Route {
   var stations = List<Station>()
   while reader.next() {
     if reader.row.all(cell => cell.is_blank()) { continue }
-    if hides_another_row(reader.row) { fail Problem.stray_quote(reader.line) }
+    if hides_another_row(reader.row, named.size) { fail Problem.stray_quote(reader.line) }
+    check_empty_columns(reader)
     station = reader.decode<Row>(options).to_station()
     if stations.last() is some(previous) and previous.position >= station.position {
       fail Problem.out_of_order(reader.line, station.position, previous.position)

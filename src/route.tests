@@ -82,6 +82,78 @@ test "a barrier can't be lost to a repeated heading or a stray cell" {
     == "station: is empty, but must be a whole number, on line 2"
 }
 
+table Blank      | cell: Str {
+  empty          | ""
+  space          | " "
+  tab            | "\t"
+  no_break_space | "\u{a0}"
+  quoted         | `""`
+  quoted_space   | `" "`
+  wrapped        | "\"\n\""
+}
+
+// A route's heading and three rows. The last row's name is wrapped.
+const grid: List<List<Text>> = [
+  ["station", "cut", "fill", "impassable", "name"],
+  ["0", "120", "5", "", ""],
+  ["50", "", "", "yes", `"Mill Creek, east"`],
+  ["90", "0", "70", "", "\"Culvert,\nwest\""],
+]
+
+data EmptyColumn { place: u8, cells: [Blank; 4] }
+
+fn grid_with(columns: [EmptyColumn]) -> List<List<Text>> {
+  var rows = copy grid
+  for column in columns {
+    place = Int(column.place) % (rows[0].size + 1)
+    for at, blank in column.cells { rows[at].insert(place, blank.cell) }
+  }
+
+  rows
+}
+
+fn csv_of(rows: [List<Text>], ending: Str = "\n") -> Text {
+  rows.map(row => row.join(",")).join(ending)
+}
+
+test "no empty columns change a route" (columns: List<EmptyColumn>) {
+  expect parse(csv_of(grid_with(columns), each("\n", "\r\n"))) == parse(csv_of(grid))
+}
+
+test "anything under a blank heading is refused, with its line" (
+  first: EmptyColumn,
+  rest: List<EmptyColumn>,
+) {
+  var rows = grid_with([first] + rest)
+  (row, word) = (each(1..4), each("yes", "0", `","`))
+  line = csv_of(rows[..row]).count("\n") + 2
+  for column, heading in rows[0] {
+    if grid[0].has(heading) { continue }
+    var marked = copy rows
+    marked[row][column] = word
+    expect complaint(csv_of(marked)).starts_with("line {line}: column {column + 1} has no heading")
+  }
+}
+
+test "empty columns don't get a bad route accepted" {
+  (rows, reason) = each(
+    ("0,1,0,,,\n,,,,yes,", "line 3: column 5 has no heading, but isn't blank"),
+    ("0,1,0,,", "a row has a different number of cells than the header, on line 2"),
+    ("0,5,000,0,,,", "a row has a different number of cells than the header, on line 2"),
+    ("0,1,0,\",,\n5,1,0,\",,", "line 2: a quotation mark isn't closed until a later row"),
+    ("0,1,0,\"a,b,\nc,d\",,", "line 2: a quotation mark isn't closed until a later row"),
+  )
+  expect complaint("station,cut,fill,name, , \n{rows}") == reason
+}
+
+test "lines that end in CR alone are refused" {
+  end = each("\r", ",\r", ", , \r")
+  expect parse("station,cut,fill{end}0,1,0{end}5,0,1{end}") fails csv.ParseError {
+    line: 1,
+    kind: :bare_cr,
+  }
+}
+
 test "ditto marks can't hide a barrier" {
   rows = [
     "station,cut,fill,impassable,name",
@@ -115,7 +187,7 @@ test "however names are quoted, every row is read or the route is refused" (
     rows[at + 1].insert(column, name.cell)
   }
 
-  road = parse(rows.map(row => row.join(",")).join(ending)) catch _ {
+  road = parse(csv_of(rows, ending)) catch _ {
     expect not names.all(name => name.is_valid)
     return
   }

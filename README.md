@@ -30,7 +30,9 @@ The route is a CSV file, or standard input, with a row for each station.
 | `ground`, `grade` | Optional. The heights of the ground and the finished road, for the profile. |
 | `name` | Optional. A label for the profile. |
 
-A column with a blank heading is ignored, so long as all its cells are blank.
+A spreadsheet's export can be read as it is. A quoted number may have thousands separators, as in
+`"5,000"` or `"-1,204.5"`, but a comma is never a decimal point. A column with a blank heading is
+ignored, so long as all its cells are blank.
 
 It exits with 1 for a mistake in the route, 2 for a bad option or an unreadable file, and 3 if it
 can't write its output.

@@ -148,14 +148,43 @@ const padded_report = """
 
   """
 
+const grouped_road = """
+  station,cut,fill,ground
+  900,"5,000",0,"1,204.5"
+  "1,000",0,"1,004,200","1,190"
+  """
+
+const grouped_report = """
+  Hauling pays for up to 500 yd.
+
+  Haul  Direction  From     To     Volume  Average       Cost
+  H1    ahead       900  1,000  5,000 yd³   100 yd  $5,000.00
+
+       Station       Volume
+  Buy    1,000  999,200 yd³
+
+  5,000 yd³ of cut shrinks by 0% when it's packed.
+  5,000 yd³ dug + 999,200 yd³ bought = 1,004,200 yd³ placed + 0 yd³ dumped
+
+  Digging          $0.00
+  Hauling      $5,000.00
+  Dumping          $0.00
+  Buying   $2,997,600.00
+  Total    $3,002,600.00
+
+  """
+
 test "a spreadsheet's export is read as it is" with scenarios {
   with_tool(() => {
     expect run_command(rates, input: padded_road) == CommandResult { stdout: padded_report }
+    expect run_command(rates, input: grouped_road) == CommandResult { stdout: grouped_report }
   })
 }
 
 test "an export that could be misread exits with 1, and gives the line" with scenarios {
   (rows, line) = each(
+    ("station,cut,fill\n0,500,0\n100,0,\"12,50\"\n", "line 3"),
+    ("station,cut,fill\n0,\"0,500\",0\n100,0,500\n", "line 2"),
     ("station,cut,fill,\n0,500,0,\n50,0,0,yes\n100,0,500,\n", "line 3"),
     ("station,cut,fill,\n0,5,000,0,\n100,0,500,\n", "line 2"),
   )
@@ -172,6 +201,7 @@ test "a price or a shrinkage that's missing or out of range is refused" with sce
     ("--haul 0.00015 --dump 2 --buy 3", "--haul"),
     ("--haul 1 --dump -2 --buy 3", "--dump"),
     ("--haul 1 --dump 2 --buy 1000001", "--buy"),
+    ("--haul 1 --dump 2 --buy 1,000", "--buy"),
     ("--haul 1 --dump 2 --buy 3 --shrink 100", "--shrink"),
     ("--haul 1 --dump 2 --buy 3 --shrink -1", "--shrink"),
     ("--haul 1 --dump 2 --buy 3 --shrink 12.345", "--shrink"),
@@ -227,7 +257,7 @@ test "the diagram can't replace a route that's read from standard input" with sc
 }
 
 test "the diagram can't replace a spreadsheet's export" with scenarios {
-  export = padded_road
+  export = each(padded_road, grouped_road)
   with_tool(() => {
     write_file("export.csv", export)
     expect run_command("road.csv {rates} --svg export.csv")

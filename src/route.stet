@@ -1,5 +1,6 @@
 // The surveyed route, and how it's read from CSV.
 import csv
+import ./thousands
 
 // These ranges are far beyond any road's, and keep every total exact.
 pub const max_position = 100_000_000
@@ -40,6 +41,7 @@ pub type Problem =
   | no_stations
   | unknown_column(Text)
   | missing_heading(line: Int, column: Int)
+  | stray_comma(line: Int, column: Text)
   | stray_quote(line: Int)
   | out_of_order(line: Int, position: Int, previous: Int)
 
@@ -52,6 +54,8 @@ pub Problem is Shown {
         "unknown column \"{name}\" (the columns are {csv.column_names<Row>().join(", ")})"
       :missing_heading(line, column) =>
         "line {line}: column {column} has no heading, but isn't blank"
+      :stray_comma(line, column) =>
+        "line {line}: a comma in {column} can only separate thousands, as in 12,500"
       :stray_quote(line) => "line {line}: a quotation mark isn't closed until a later row"
       :out_of_order(line, position, previous) =>
         "line {line}: stations must increase, but {position} follows {previous}"
@@ -70,6 +74,8 @@ data Row {
 }
 
 Row is csv.Csv
+
+const number_columns = ["station", "cut", "fill", "ground", "grade"]
 
 // A blank cell means no soil, no barrier or no name.
 fn Row.to_station(self) -> Station {
@@ -134,6 +140,34 @@ fn check_empty_columns(reader: csv.Reader) {
   }
 }
 
+fn decode_row(reader: csv.Reader) -> Row {
+  optional = ["ground", "grade", "impassable", "name"]
+  options = csv.RecordOptions { allow_missing: optional, trim_cells: true }
+  var grouped = List<Size>()
+  for column, cell in reader.row {
+    if cell.has(',') and number_columns.has(reader.names[column]) { grouped.push(column) }
+  }
+
+  if grouped.is_empty() { return reader.decode<Row>(options) }
+
+  var cells = copy reader.row
+  for column in grouped {
+    cells[column] = thousands.remove_separators(cells[column])
+      else fail Problem.stray_comma(reader.line, reader.names[column])
+  }
+
+  // A reader's cells can't be changed, so these are decoded as a file of one row. That gives them
+  // the same limits and messages as any others.
+  var plain = ""
+  csv.add_exact_row(edit plain, reader.names, ',')
+  csv.add_exact_row(edit plain, cells, ',')
+  rows = csv.decode<Row>(plain, ',', options) catch csv.RecordError(e) {
+    fail csv.RecordError { ..e, line: reader.line }
+  }
+
+  rows[0]
+}
+
 pub fn parse(input: [u8]) -> Route {
   text = clear_blank_headings(clear_blank_lines(input.utf8() else fail Problem.not_text))
   var reader = csv.named_reader(text, ',')
@@ -145,14 +179,12 @@ pub fn parse(input: [u8]) -> Route {
     if not csv.column_names<Row>().has(name) { fail Problem.unknown_column(name) }
   }
 
-  optional = ["ground", "grade", "impassable", "name"]
-  options = csv.RecordOptions { allow_missing: optional, trim_cells: true }
   var stations = List<Station>()
   while reader.next() {
     if reader.row.all(cell => cell.is_blank()) { continue }
     if hides_another_row(reader.row, named.size) { fail Problem.stray_quote(reader.line) }
     check_empty_columns(reader)
-    station = reader.decode<Row>(options).to_station()
+    station = decode_row(reader).to_station()
     if stations.last() is some(previous) and previous.position >= station.position {
       fail Problem.out_of_order(reader.line, station.position, previous.position)
     }

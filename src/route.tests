@@ -219,6 +219,56 @@ test "numbers are accepted up to their limits, and no further" {
   expect complaint("{heading}{row}").starts_with("{column}: must be")
 }
 
+test "any number may have thousands separators, and a name keeps its commas" {
+  rows = [
+    "station,cut,fill,ground,grade,name",
+    `"1,000"," 5,000 ","1,004,200.00","-1,204.5","+1,190","1,000"`,
+  ]
+  expect parse(rows.join("\n")).stations == [
+    Station {
+      position: 1000,
+      cut: 5000,
+      fill: 1_004_200,
+      ground: -1204.5,
+      grade: 1190.0,
+      name: "1,000",
+    },
+  ]
+}
+
+// Returns the stations, or else why they're refused.
+fn outcome(input: Str) -> Text { "{(parse(input) catch e { return "{e}" }).stations}" }
+
+test "a number is read or refused the same with separators as without" (
+  digits: u32,
+  shift: u8,
+  column: u8,
+) {
+  number = Int(digits) >> (shift % 32)
+  (sign, decimals) = (each("", "-"), each("", ".0", ".25"))
+  var rows: List<List<Text>> = [
+    ["", "station", "cut", "fill", "ground", "grade", "impassable", "name"],
+    ["", "0", "", "", "", "", "", "\"two\nlines\""],
+    ["", "7", "1", "2", "3", "4", "yes", `"24"" pipe, east"`],
+  ]
+  at = 1 + Int(column) % 5
+  rows[2][at] = "{sign}{number}{decimals}"
+  plain = csv_of(rows)
+  rows[2][at] = "\"{sign}{number.with_commas()}{decimals}\""
+  expect outcome(csv_of(rows)) == outcome(plain)
+}
+
+test "any other comma in a number is refused, with its line" {
+  column = each(0..5)
+  var rows: List<List<Text>> = [
+    ["station", "cut", "fill", "ground", "grade"],
+    ["0", "", "", "", ""],
+  ]
+  rows[1][column] = each(`"12,50"`, `"0,500"`, `","`, `"1.234,500"`)
+  expect complaint(csv_of(rows))
+    == "line 2: a comma in {rows[0][column]} can only separate thousands, as in 12,500"
+}
+
 test "stations must increase" {
   expect complaint("station,cut,fill\n9,0,0\n5,0,0")
     == "line 3: stations must increase, but 5 follows 9"

@@ -66,6 +66,9 @@ that are handed to the report and the drawing. For every route:
 - Nothing is bought and then hauled, or hauled and then dumped.
 - A haul's volume is the soil that it picks up, and its average distance is right to the nearest
   yard. The volumes add up to all that the cuts have to spare, less what's dumped.
+- The rows that are handed to the table of dumps and purchases add up to just the soil dumped and the
+  soil bought. They go in order, and each station's dump or purchase is in exactly one. Each row is a
+  whole run of neighboring stations, and has their volume.
 - Each haul's cost, and the digging, dumping and buying, are exact amounts rounded half up to a cent.
   The total is their sum.
 - Of all the ways to haul, dump and buy the same packed volumes that carry nothing to, from or past
@@ -74,13 +77,16 @@ that are handed to the report and the drawing. For every route:
 
 ## What's only tested
 
-- **Reading the route and the options,** and passing them to the planner.
+- **Reading the route and the options,** and passing them to the planner. Generated routes are read
+  the same with thousands separators and empty columns as without.
 - **The report's text,** including which end of a haul is From. The whole command is run on routes
   that were worked out by hand, and on small generated ones, whose printed totals are compared with a
   brute-force model's.
 - **The drawing.** Generated diagrams are measured against their own axes, for the curve, the
   shading, the balance lines, the dumps, the purchases, their labels and the barriers. Uncrowded
-  ones must have every label. The hauls' labels, the heading and the table are read on examples.
+  ones must have every label. Their dumps and purchases are read back from the table, and compared
+  with the heading and the plan. The hauls' labels, the heading and the table of hauls are read on
+  examples.
 - **The exit codes,** and that `--svg` doesn't replace a route.
 
 In that code, and in dividing out an average distance, overflow and indexes are checked at run time.

@@ -24,6 +24,8 @@ pub type Estimate {
   claim @totals.dug == @plan.packed.sum()
   claim @totals.bought == @plan.bought.sum()
   claim @totals.dumped == @plan.dumped.sum()
+  // No station both dumps and buys.
+  claim every i in 0..@stations.size { @plan.dumped[i] == 0 or @plan.bought[i] == 0 }
   // The hauls that are charged for are the loads that are carried.
   claim every haul in @plan.hauls { haul.work > 0 }
   claim @plan.hauls.sum(haul => haul.work) * @rates.haul.units

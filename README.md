@@ -90,5 +90,5 @@ that are handed to the report and the drawing. For every route:
 - **The exit codes,** and that `--svg` doesn't replace a route.
 
 In that code, and in dividing out an average distance, overflow and indexes are checked at run time.
-A million stations take about a second and 400 MB. With `--svg`, they take about six seconds and up to
-1.2 GB.
+A million stations take about a second and 400 MB. With `--svg`, they took up to seven seconds and
+1.7 GB, on routes that were made to have long tables.

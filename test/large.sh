@@ -28,3 +28,14 @@ awk 'BEGIN {
 "$PROGRAM" bumps.csv --haul 0.01 --dump 2 --buy 3 --svg bumps.svg > out
 expect_text out 'Total    $35,000.00'
 expect_text bumps.svg '>H50000<'
+
+# A spreadsheet's export, with a row in the sheet's table for every station.
+awk 'BEGIN {
+  print " ,station,cut,fill, ,"
+  most = "\"1,000,000,000\""
+  for (i = 1; i <= 100000; i++) printf ",%d,%s,,\r\n", 1000 * i, i % 2 ? most ",0" : "0," most
+}' > export.csv
+"$PROGRAM" export.csv --haul 0.01 --dump 2 --buy 3 --svg export.svg > out
+expect_text out 'Total    $250,000,000,000,000.00'
+rows=$(grep -c "class='cell end'.*>1,000,000,000 yd³<" export.svg)
+[ "$rows" = 100000 ] || { echo "expected 100000 dumps and purchases, but got $rows"; exit 1; }

@@ -1,33 +1,45 @@
 # Notes
 
+## Open question
+- Is `Knoll` repeated by `knoll`? The ticket says "in any case" only of a site's kind, so for now these
+  are two sites. Spaces around a name don't count.
+
 ## What must always hold
 1. After shrinkage, soil dug plus soil bought equals soil placed plus soil dumped, in whole cubic
-   yards.
+   yards. Pits count as bought, and tips as dumped.
 2. No haul crosses a point marked impassable.
 3. Soil is never carried so far that dumping it and buying more would be cheaper.
-4. No other way of moving the soil that keeps clear of the impassable stations costs less.
+4. No other way of moving the soil that keeps clear of the impassable stations, and within the sites'
+   capacities, costs less before rounding.
 5. Rounding doesn't pile up: the packed total is within half a cubic yard of the exact one, however
    many stations there are. Each station is within a cubic yard.
 6. Wherever soil is carried, just one haul shows it, from end to end, and points the way that it goes.
-7. Hauls only pair cuts with fills. Nothing is bought and then hauled, or hauled and then dumped.
+7. A pit's soil only goes into fills, and a tip only takes soil from cuts, even when they're free. Soil
+   that's dumped or bought at the flat prices is never hauled.
 8. The volumes, distances and dollars shown are the plan's own, apart from rounding.
-9. The sheet's rows add up to just the soil dumped and the soil bought that its heading gives, and each
-   station's dump or purchase is in exactly one row.
+9. The sheet's rows of sites, dumps and purchases add up to just the soil dumped and the soil bought
+   that its heading gives. Each site, and each station's dump or purchase, is in exactly one row.
 10. Thousands separators and empty columns never change the report or the diagram, and nothing that's
-    written in a route is silently dropped because of them.
+    written in a route or a sites file is silently dropped because of them.
+11. No pit gives, and no tip takes, more than its capacity.
 
 ## Other rules
 - Stations are whole yards along the road, not feet or `12+50`, and no distance is hauled free.
-- Soil is dumped or bought at any station, for a flat price that includes the trip to the tip or from
-  the pit.
+- Soil can be dumped or bought at any station, without limit, for a flat price that includes its trip.
+  The flat prices alone set how far "hauling pays for".
+- A site serves its own station with no haul. Along the road, its soil is part of the haul that carries
+  it. Its track is charged in the site's own cost, and isn't part of any haul.
+- A site's soil isn't dug, and doesn't shrink.
 - Digging is paid on the volume in the ground. Hauling, dumping and buying are paid on the packed
   volume, which is the one that balances.
 - A station's volumes sit at that one point. Its cut goes into its own fill first, with no haul.
 - No haul starts or ends at an impassable station, since its row can't say which bank it means. So its
   own difference is dumped or bought there.
 - At exactly the distance where hauling costs the same as dumping and buying, either may be chosen.
+  So may any other plan that ties for the cheapest.
 - Shrinkage is rounded along the whole road, so two equal cuts may pack to volumes that differ by one.
-- Each haul's cost, and the digging, dumping and buying, are rounded half up to a cent, and then added.
+- Each haul's cost, each site's, the digging, and the dumping and buying at the flat prices are rounded
+  half up to a cent, and then added.
 - A haul's From and To are its farthest ends. Its average distance is rounded to a whole yard.
 - Prices have up to four decimal places, and go up to $1,000,000. The haul price must be above 0.
 - Shrinkage has up to two decimal places, and is from 0 to under 100. Soil can't swell.
@@ -42,10 +54,15 @@
 - Lines end in LF or CR LF. CR alone is refused.
 - A quoted name may run over several lines, but not if it has as many commas as a row, leaving out any
   empty columns. That's refused, so that two ditto marks (`"`) can't hide the rows between them.
+- A sites file is read by all those rules for a route's CSV. It needs its four required headings even
+  if it has no sites, so an empty file is a mistake.
+- Sites are listed in road order, and then file order, whether or not they're used.
 - With fewer than two `ground` heights, the profile is sketched from the volumes, and says so.
 - On the diagram, dumps at neighboring stations share one label, which names the first and last of
   those stations. So do purchases.
 - From 100 billion, a number on the surplus axis is written as in `2.5e12`.
 - A label or an arrow that has no room is left out. The tables under the diagram still have every haul,
-  dump and purchase.
-- `--svg` replaces an existing file, unless it holds a valid route, whether or not it's this run's.
+  site, dump and purchase.
+- Sites that share a station share a place on the curve, so their marks lie on top of each other.
+- `--svg` replaces an existing file, unless it holds a valid route or sites file, whether or not it's
+  this run's. Such a sites file may be for another route, so its stations aren't looked up.

@@ -1,6 +1,6 @@
 // The surveyed route, and how it's read from CSV.
 import csv
-import ./thousands
+import ./spreadsheet
 
 // These ranges are far beyond any road's, and keep every total exact.
 pub const max_position = 100_000_000
@@ -40,9 +40,6 @@ pub type Problem =
   | not_text
   | no_stations
   | unknown_column(Text)
-  | missing_heading(line: Int, column: Int)
-  | stray_comma(line: Int, column: Text)
-  | stray_quote(line: Int)
   | out_of_order(line: Int, position: Int, previous: Int)
 
 pub Problem is Shown {
@@ -52,11 +49,6 @@ pub Problem is Shown {
       :no_stations => "the route has no stations"
       :unknown_column(name) =>
         "unknown column \"{name}\" (the columns are {csv.column_names<Row>().join(", ")})"
-      :missing_heading(line, column) =>
-        "line {line}: column {column} has no heading, but isn't blank"
-      :stray_comma(line, column) =>
-        "line {line}: a comma in {column} can only separate thousands, as in 12,500"
-      :stray_quote(line) => "line {line}: a quotation mark isn't closed until a later row"
       :out_of_order(line, position, previous) =>
         "line {line}: stations must increase, but {position} follows {previous}"
     }
@@ -75,7 +67,10 @@ data Row {
 
 Row is csv.Csv
 
-const number_columns = ["station", "cut", "fill", "ground", "grade"]
+const columns = spreadsheet.Columns {
+  optional: ["ground", "grade", "impassable", "name"],
+  numbers: ["station", "cut", "fill", "ground", "grade"],
+}
 
 // A blank cell means no soil, no barrier or no name.
 fn Row.to_station(self) -> Station {
@@ -90,101 +85,16 @@ fn Row.to_station(self) -> Station {
   }
 }
 
-fn is_blank_row(line: Str) -> Bool {
-  line.split(',').all(cell => {
-    cell.count("\"") is 0 | 2 and cell.bytes.all(byte => byte == '"' or byte.is_space())
-  })
-}
-
-// Empties each line that has only blank cells. The reader skips an empty line, but would take
-// these for the headings, or for a row of the wrong length. Every line keeps its number.
-fn clear_blank_lines(text: Str) -> Text {
-  var cleared = "", is_in_quotes = false
-  for line in text.trim_prefix("\u{feff}").split('\n') {
-    if is_in_quotes or not is_blank_row(line) { cleared.add(line) }
-
-    cleared.add("\n")
-    if line.count("\"") % 2 == 1 { is_in_quotes = not is_in_quotes }
-  }
-
-  cleared
-}
-
-// Empties each blank heading. The reader lets empty ones repeat, but would refuse two that are both
-// a space. Every row keeps its line number.
-fn clear_blank_headings(take text: Text) -> Text {
-  var reader = csv.reader(text, ','), changes = List<csv.Change>(), line_breaks = 0
-  if not reader.next() { return text }
-  for column, heading in reader.row {
-    if heading.is_empty() or not heading.is_blank() { continue }
-    changes.push(:set(reader.row_number, column, ""))
-    line_breaks += heading.count("\n")
-  }
-
-  if changes.is_empty() { return text }
-  "\n".repeat(line_breaks) + csv.with_changes(text, csv.Writer.for_programs(','), changes)
-}
-
-// Two stray quotes, such as ditto marks, join their rows into one, with all that's between them in
-// a single cell. Unlike a name that's only wrapped, that cell has a whole row's commas.
-fn hides_another_row(cells: [Text], named_columns: Size) -> Bool {
-  cells.any(cell => cell.has('\n') and cell.count(",") >= named_columns - 1)
-}
-
-// Anything under a blank heading might be a barrier that lost its own.
-fn check_empty_columns(reader: csv.Reader) {
-  for column, name in reader.names {
-    if name.is_empty() and not reader.row[column].is_blank() {
-      fail Problem.missing_heading(reader.line, column + 1)
-    }
-  }
-}
-
-fn decode_row(reader: csv.Reader) -> Row {
-  optional = ["ground", "grade", "impassable", "name"]
-  options = csv.RecordOptions { allow_missing: optional, trim_cells: true }
-  var grouped = List<Size>()
-  for column, cell in reader.row {
-    if cell.has(',') and number_columns.has(reader.names[column]) { grouped.push(column) }
-  }
-
-  if grouped.is_empty() { return reader.decode<Row>(options) }
-
-  var cells = copy reader.row
-  for column in grouped {
-    cells[column] = thousands.remove_separators(cells[column])
-      else fail Problem.stray_comma(reader.line, reader.names[column])
-  }
-
-  // A reader's cells can't be changed, so these are decoded as a file of one row. That gives them
-  // the same limits and messages as any others.
-  var plain = ""
-  csv.add_exact_row(edit plain, reader.names, ',')
-  csv.add_exact_row(edit plain, cells, ',')
-  rows = csv.decode<Row>(plain, ',', options) catch csv.RecordError(e) {
-    fail csv.RecordError { ..e, line: reader.line }
-  }
-
-  rows[0]
-}
-
 pub fn parse(input: [u8]) -> Route {
-  text = clear_blank_headings(clear_blank_lines(input.utf8() else fail Problem.not_text))
-  var reader = csv.named_reader(text, ',')
-  reader.rename_columns(name => name.trim().lower_ascii())
+  text = spreadsheet.clear_blanks(input.utf8() else fail Problem.not_text)
+  var reader = spreadsheet.open(text)
 
   // If unknown columns were ignored, a heading of "impassible" would send trucks across a river.
-  named = reader.names.filter(name => not name.is_empty())
-  for name in named {
-    if not csv.column_names<Row>().has(name) { fail Problem.unknown_column(name) }
-  }
+  if spreadsheet.unknown_heading<Row>(reader) is some(name) { fail Problem.unknown_column(name) }
 
   var stations = List<Station>()
-  while reader.next() {
-    if reader.row.all(cell => cell.is_blank()) { continue }
-    if hides_another_row(reader.row, named.size) { fail Problem.stray_quote(reader.line) }
-    check_empty_columns(reader)
-    station = decode_row(reader).to_station()
+  while spreadsheet.next_row<Row>(edit reader, columns) is some(row) {
+    station = row.to_station()
     if stations.last() is some(previous) and previous.position >= station.position {
       fail Problem.out_of_order(reader.line, station.position, previous.position)
     }

@@ -1,0 +1,129 @@
+// The rules for reading CSV as a spreadsheet exports it, whatever its rows are about.
+import csv
+import ./thousands
+
+pub type Problem =
+  | missing_heading(line: Int, column: Int)
+  | stray_comma(line: Int, column: Text)
+  | stray_quote(line: Int)
+
+pub Problem is Shown {
+  fn text(self) -> Text {
+    match self {
+      :missing_heading(line, column) =>
+        "line {line}: column {column} has no heading, but isn't blank"
+      :stray_comma(line, column) =>
+        "line {line}: a comma in {column} can only separate thousands, as in 12,500"
+      :stray_quote(line) => "line {line}: a quotation mark isn't closed until a later row"
+    }
+  }
+}
+
+// The columns that a file may leave out, and those that may have thousands separators.
+pub data Columns { optional: [Str], numbers: [Str] }
+
+// Returns the text to give to `open`.
+pub fn clear_blanks(text: Str) -> Text { clear_blank_headings(clear_blank_lines(text)) }
+
+// Reads the headings, which may be in any case.
+pub fn open(text: Str) -> csv.Reader {
+  var reader = csv.named_reader(text, ',')
+  reader.rename_columns(name => name.trim().lower_ascii())
+  reader
+}
+
+// Returns the first heading that's neither blank nor one of a row's fields.
+pub fn unknown_heading<Row: csv.Csv>(reader: csv.Reader) -> Text? {
+  reader.names.first_where(name => not name.is_empty() and not csv.column_names<Row>().has(name))
+}
+
+// Returns the next row that isn't blank, and leaves the reader at its line.
+pub fn next_row<Row: csv.Csv + Owned>(edit reader: csv.Reader, columns: Columns) -> Row? {
+  while reader.next() {
+    if reader.row.all(cell => cell.is_blank()) { continue }
+    if hides_another_row(reader) { fail Problem.stray_quote(reader.line) }
+    check_empty_columns(reader)
+    return decode_row<Row>(reader, columns)
+  }
+
+  none
+}
+
+fn is_blank_row(line: Str) -> Bool {
+  line.split(',').all(cell => {
+    cell.count("\"") is 0 | 2 and cell.bytes.all(byte => byte == '"' or byte.is_space())
+  })
+}
+
+// Empties each line that has only blank cells. The reader skips an empty line, but would take
+// these for the headings, or for a row of the wrong length. Every line keeps its number.
+fn clear_blank_lines(text: Str) -> Text {
+  var cleared = "", is_in_quotes = false
+  for line in text.trim_prefix("\u{feff}").split('\n') {
+    if is_in_quotes or not is_blank_row(line) { cleared.add(line) }
+
+    cleared.add("\n")
+    if line.count("\"") % 2 == 1 { is_in_quotes = not is_in_quotes }
+  }
+
+  cleared
+}
+
+// Empties each blank heading. The reader lets empty ones repeat, but would refuse two that are both
+// a space. Every row keeps its line number.
+fn clear_blank_headings(take text: Text) -> Text {
+  var reader = csv.reader(text, ','), changes = List<csv.Change>(), line_breaks = 0
+  if not reader.next() { return text }
+  for column, heading in reader.row {
+    if heading.is_empty() or not heading.is_blank() { continue }
+    changes.push(:set(reader.row_number, column, ""))
+    line_breaks += heading.count("\n")
+  }
+
+  if changes.is_empty() { return text }
+  "\n".repeat(line_breaks) + csv.with_changes(text, csv.Writer.for_programs(','), changes)
+}
+
+// Two stray quotes, such as ditto marks, join their rows into one, with all that's between them in
+// a single cell. Unlike a name that's only wrapped, that cell has a whole row's commas.
+fn hides_another_row(reader: csv.Reader) -> Bool {
+  reader.row.any(cell => {
+    cell.has('\n') and cell.count(",") >= reader.names.count(name => not name.is_empty()) - 1
+  })
+}
+
+// Anything under a blank heading might be a barrier that lost its own.
+fn check_empty_columns(reader: csv.Reader) {
+  for column, name in reader.names {
+    if name.is_empty() and not reader.row[column].is_blank() {
+      fail Problem.missing_heading(reader.line, column + 1)
+    }
+  }
+}
+
+fn decode_row<Row: csv.Csv + Owned>(reader: csv.Reader, columns: Columns) -> Row {
+  options = csv.RecordOptions { allow_missing: columns.optional, trim_cells: true }
+  var grouped = List<Size>()
+  for column, cell in reader.row {
+    if cell.has(',') and columns.numbers.has(reader.names[column]) { grouped.push(column) }
+  }
+
+  if grouped.is_empty() { return reader.decode<Row>(options) }
+
+  var cells = copy reader.row
+  for column in grouped {
+    cells[column] = thousands.remove_separators(cells[column])
+      else fail Problem.stray_comma(reader.line, reader.names[column])
+  }
+
+  // A reader's cells can't be changed, so these are decoded as a file of one row. That gives them
+  // the same limits and messages as any others.
+  var plain = ""
+  csv.add_exact_row(edit plain, reader.names, ',')
+  csv.add_exact_row(edit plain, cells, ',')
+  var rows = csv.decode<Row>(plain, ',', options) catch csv.RecordError(e) {
+    fail csv.RecordError { ..e, line: reader.line }
+  }
+
+  rows.remove(0)
+}

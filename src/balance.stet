@@ -1,282 +1,185 @@
-// Places the balance lines.
+// Places the balance lines, and chooses each site's volume.
 //
-// The *level* after a station is all that has been dumped so far, less all that has been bought.
-// Whatever the running surplus has above that level is on its way to the next station, and whatever
-// it lacks is on its way back. So the levels decide the whole job, and a run of equal ones is a
-// balance line.
+// The *level* after a station is all that has been dumped or tipped so far, less all that has been
+// bought. Whatever the route's own running surplus has above that level is on its way to the next
+// station, and whatever it lacks is on its way back. So the levels decide the whole job.
 //
-// The cheapest levels are found by dynamic programming. The least cost of reaching each level is a
-// convex curve of straight pieces, so it's enough to keep its bends (the "slope trick").
-part proofs/balance
+// The cheapest levels are found by dynamic programming. A pass along the road keeps the least cost
+// of reaching each level, and notes where each way of changing the level starts to pay. A pass back
+// from the end then follows those notes.
+import sorted
+import ./cost_curve { Curve, Fee, Level, Toll, best_volume }
+import ./sites { Sites, are_within_capacity, traded_at }
 
-import sorted { SortedMap }
+// No route has more soil than this, in cubic yards.
+pub const max_surplus = 1 << 57
 
-// What one cubic yard costs, in any one unit of money.
-pub type Fee = Int where 0 <= it <= 1 << 60
-pub type Toll = Int where 1 <= it <= 1 << 60
-
-// A running surplus or a level, in cubic yards. No route has more soil than this.
-pub const max_level = 1 << 57
-type Level = Int where -max_level <= it <= max_level
-
-pub spec fn are_in_range(levels: [Int]) -> Bool {
-  every level in levels { -max_level <= level <= max_level }
+pub spec fn are_in_range(surplus: [Int]) -> Bool {
+  every total in surplus { -max_surplus <= total <= max_surplus }
 }
 
 pub data Job {
-  surplus: List<Int>,  // The running surplus after each station.
+  surplus: List<Int>,  // The running surplus after each station, without the sites.
   tolls: List<Toll>,   // For carrying soil between each station and the next.
   dump: Fee,
   buy: Fee,
-} where surplus.size == tolls.size + 1
+  sites: Sites = [],
+  fees: List<Fee> = [],  // For each site's soil, where its track meets the road.
+}
+  where surplus.size == tolls.size + 1,
+    fees.size == sites.size,
+    every site in sites { site.at < surplus.size }
+
+pub data Flow {
+  loads: List<Int>,    // What goes from each station to the next. It's negative if it goes back.
+  rises: List<Int>,    // What each station dumps at the flat price. It's negative if it buys.
+  volumes: List<Int>,  // What each site gives or takes.
+}
+
+// How much a running total changes at one station.
+pub spec fn change(totals: [Int], at: Int) -> Int {
+  (totals.get(at) else 0) - (totals.get(at - 1) else 0)
+}
+
+// No soil appears or vanishes at the station.
+pub spec fn is_balanced(job: Job, flow: Flow, at: Int) -> Bool {
+  change(job.surplus, at) + traded_at(job.sites, flow.volumes, :pit, at)
+    == change(flow.loads, at)
+      + (flow.rises.get(at) else 0)
+      + traded_at(job.sites, flow.volumes, :tip, at)
+}
+
+pub spec fn fits(job: Job, flow: Flow) -> Bool {
+  flow.loads.size == job.tolls.size
+    and flow.rises.size == job.surplus.size
+    and flow.volumes.size == job.sites.size
+}
+
+pub spec fn is_complete(job: Job, flow: Flow) -> Bool {
+  fits(job, flow)
+    and are_within_capacity(job.sites, flow.volumes)
+    and every at in 0..job.surplus.size { is_balanced(job, flow, at) }
+}
 
 // The cost of raising the level by dumping, or of lowering it by buying.
 pub spec fn fee(job: Job, rise: Int) -> Int {
   if rise > 0 { rise * job.dump } else { -rise * job.buy }
 }
 
-// The cost of hauling between a station and the next.
-pub spec fn haulage(job: Job, at: Int, level: Int) -> Int {
-  require 0 <= at < job.tolls.size
+// The cost of hauling on the first `count` stretches of road.
+pub spec fn haulage(job: Job, loads: [Int], count: Int) -> Int {
+  require 0 <= count <= loads.size, loads.size == job.tolls.size
 
-  job.tolls[at] * max(job.surplus[at] - level, level - job.surplus[at])
+  if count == 0 { return 0 }
+  haulage(job, loads, count - 1) + job.tolls[count - 1] * max(loads[count - 1], -loads[count - 1])
 }
 
-// The cost of these levels, up to and including the station `last`.
-pub spec fn cost_through(job: Job, levels: [Int], last: Int) -> Int {
-  require 0 <= last < job.surplus.size, levels.size == job.surplus.size
+// The cost of dumping and buying at the first `count` stations.
+pub spec fn flat_fees(job: Job, rises: [Int], count: Int) -> Int {
+  require 0 <= count <= rises.size
 
-  if last == 0 { return fee(job, levels[0]) }
-  cost_through(job, levels, last - 1)
-    + haulage(job, last - 1, levels[last - 1])
-    + fee(job, levels[last] - levels[last - 1])
+  if count == 0 { return 0 }
+  flat_fees(job, rises, count - 1) + fee(job, rises[count - 1])
 }
 
-// There's a level for each station, and no soil is left over at the end.
-pub spec fn is_complete(job: Job, levels: [Int]) -> Bool {
-  levels.size == job.surplus.size and levels[job.tolls.size] == job.surplus[job.tolls.size]
+// The cost of the first `count` sites.
+pub spec fn site_fees(job: Job, volumes: [Int], count: Int) -> Int {
+  require 0 <= count <= volumes.size, volumes.size == job.fees.size
+
+  if count == 0 { return 0 }
+  site_fees(job, volumes, count - 1) + job.fees[count - 1] * volumes[count - 1]
 }
 
-pub spec fn is_cheapest(job: Job, levels: [Int]) -> Bool {
-  is_complete(job, levels) and every other: [Int] {
-    if is_complete(job, other) {
-      cost_through(job, levels, job.tolls.size) <= cost_through(job, other, job.tolls.size)
-    }
+pub spec fn cost(job: Job, flow: Flow) -> Int {
+  require fits(job, flow)
+
+  haulage(job, flow.loads, flow.loads.size)
+    + flat_fees(job, flow.rises, flow.rises.size)
+    + site_fees(job, flow.volumes, flow.volumes.size)
+}
+
+pub spec fn is_cheapest(job: Job, flow: Flow) -> Bool {
+  is_complete(job, flow) and every other: Flow {
+    if is_complete(job, other) { cost(job, flow) <= cost(job, other) }
   }
 }
 
-// The tolls along a haul never add up to more than dumping and buying. If they did, carrying one
-// cubic yard less would be cheaper. `sign` is 1 for a haul ahead, and -1 for one that goes back.
-pub proof fn every_haul_pays(job: Job, levels: [Int], first: Int, last: Int, sign: Int) {
-  require is_cheapest(job, levels), 0 <= first < last <= job.tolls.size, sign == 1 or sign == -1
-  require every i in first..last {
-    if sign == 1 { levels[i] < job.surplus[i] } else { levels[i] > job.surplus[i] }
-  }
-
-  claim job.tolls[first..last].sum() <= job.dump + job.buy
-
-  other = range_list(0, levels.size)
-    .map(i => if first <= i < last { levels[i] + sign } else { levels[i] })
-  one_yard_less(job, levels, other, first, last, sign, job.tolls.size)
-  prove is_complete(job, other)
+// Soil comes onto the road at this station, from a pit or at the flat price.
+pub spec fn imports(job: Job, flow: Flow, at: Int) -> Bool {
+  (flow.rises.get(at) else 0) < 0 or traded_at(job.sites, flow.volumes, :pit, at) > 0
 }
 
-// Soil is never bought and then carried, or carried and then dumped. Doing either at the other end
-// of the stretch would save the toll. `sign` is 1 if the soil goes ahead, and -1 if it goes back.
-pub proof fn no_load_is_wasted(job: Job, levels: [Int], at: Int, sign: Int) {
-  require is_cheapest(job, levels), 0 <= at < job.tolls.size, sign == 1 or sign == -1
-  require if sign == 1 { levels[at] < job.surplus[at] } else { levels[at] > job.surplus[at] }
-  claim sign * (levels[at] - (levels.get(at - 1) else 0)) >= 0
-  claim sign * (levels[at + 1] - levels[at]) <= 0
-
-  other = levels.with_item_at(at, levels[at] + sign)
-  one_level_moved(job, levels, other, at, job.tolls.size)
+// Soil leaves the road at this station, to a tip or at the flat price.
+pub spec fn exports(job: Job, flow: Flow, at: Int) -> Bool {
+  (flow.rises.get(at) else 0) > 0 or traded_at(job.sites, flow.volumes, :tip, at) > 0
 }
 
-// How much the cost curve's slope rises at each level. Below them all, the slope is `-buy`.
-type Bends = SortedMap<Level, Int>
+// No station does both. If both were free, that would be no dearer.
+pub spec fn is_frugal(job: Job, flow: Flow) -> Bool {
+  every at in 0..job.surplus.size { not (imports(job, flow, at) and exports(job, flow, at)) }
+}
 
 // The levels that are worth having on one stretch of road. If the next level is outside them, it's
-// cheaper to dump or buy the difference at the end of the stretch.
-data Window { low: Level, high: Level }
+// cheaper to dump or buy the difference at the end of the stretch. Either end may be open.
+data Window { low: Level?, high: Level? }
 
-fn Window.nearest(self, level: Int) -> Int { max(@low, min(level, @high)) }
+fn Window.nearest(self, level: Level) -> Level {
+  capped = if @high is some(high) { min(level, high) } else { level }
+  if @low is some(low) { max(capped, low) } else { capped }
+}
 
-// Returns the level after each station.
-pub fn cheapest_levels(job: Job) -> List<Int> {
+// A window for each stretch, and the level beyond which each site saves money, if it ever does.
+data Notes { windows: List<Window>, starts: List<Level?> }
+
+pub fn cheapest_flow(job: Job) -> Flow {
   proved require are_in_range(job.surplus)
   claim never panics except [sorted.SortedMap.count_one_more]
-  claim is_cheapest(job, result) and are_in_range(result)
+  claim is_cheapest(job, result) and is_frugal(job, result)
 
-  windows = find_windows(job)
-  var levels = copy job.surplus
-  for at in reverse 0..windows.size {
-    invariant is_complete(job, levels) and are_in_range(levels)
-
-    levels[at] = windows[at].nearest(levels[at + 1])
-  }
-
-  proof levels_follow_windows(job, windows, levels)
-  levels
+  follow_notes(job, take_notes(job))
 }
 
-fn find_windows(job: Job) -> List<Window> {
-  proved require are_in_range(job.surplus)
-  claim result.size == job.tolls.size
-  claim beats_all_levels(job, result)
-
-  var bends: Bends = SortedMap.new(), windows = List<Window>()
-  add_bend(edit bends, 0, job.dump + job.buy)
-  spec var base = 0
-  for at in 0..job.tolls.size {
-    // The bends give the cost of reaching each level.
-    invariant every level: Int {
-      cost_by_windows(job, windows, level) == base + curve(job, bends, level)
+// At each station, the flat prices come first, and then its sites.
+fn take_notes(job: Job) -> Notes {
+  var curve = Curve(job.dump, job.buy), windows = List<Window>(), starts = List<Level?>()
+  while windows.size < job.tolls.size or starts.size < job.sites.size {
+    at = windows.size
+    if job.sites.get(starts.size) is some(site) and site.at == at {
+      starts.push(curve.allow(site.kind, job.fees[starts.size], site.capacity))
+    } else {
+      curve.add_toll(job.surplus[at], job.tolls[at])
+      low = curve.allow(:pit, job.buy, none)
+      high = curve.allow(:tip, job.dump, none)
+      windows.push(Window { low, high })
     }
-
-    // No other levels get there for less.
-    invariant beats_all_levels(job, windows)
-
-    spec before = bends
-    window = advance(edit bends, job, at)
-    proof one_more_window(job, windows, before, bends, window, base)
-    spec base += dropped(job, at, before, bends, window)
-    windows.push(window)
   }
 
-  windows
+  Notes { windows, starts }
 }
 
-// Turns one station's cost curve into the next one's. Hauling adds a V, with its point where
-// nothing is carried. Dumping or buying at the next station then limits how steep the curve's ends
-// can be.
-fn advance(edit bends: Bends, job: Job, at: Size) -> Window {
-  require at < job.tolls.size
-  proved require is_convex(bends) and total_rise(bends.entries()) == job.dump + job.buy
-  proved require are_in_range(job.surplus)
-  claim is_convex(bends) and total_rise(bends.entries()) == job.dump + job.buy
-  claim is_next_curve(job, at, old bends, bends, result)
-
-  toll = job.tolls[at]
-  add_bend(edit bends, job.surplus[at], 2 * toll)
-  low = flatten_low_end(edit bends, toll)
-  high = flatten_high_end(edit bends, toll)
-  prove low <= high and none_below(bends.entries(), low)
-  prove every level: Int {
-    if level <= low { height(bends.entries(), level) == 0 }
+fn follow_notes(job: Job, notes: Notes) -> Flow {
+  var flow = Flow {
+    loads: List.filled(job.tolls.size, 0),
+    rises: List.filled(job.surplus.size, 0),
+    volumes: List.filled(job.sites.size, 0),
   }
 
-  prove every level: Int {
-    if level >= high {
-      height(bends.entries(), level)
-        == height(bends.entries(), high) + (job.dump + job.buy) * (level - high)
-    }
-  } by {
-    straight_above(bends.entries(), high, level)
-  }
-
-  Window { low, high }
-}
-
-fn add_bend(edit bends: Bends, level: Level, rise: Int) {
-  proved require is_convex(bends) and rise >= 0
-  proved require total_rise(bends.entries()) + rise <= 1 << 62
-  claim is_convex(bends)
-  claim total_rise(bends.entries()) == total_rise((old bends).entries()) + rise
-  claim every x: Int {
-    height(bends.entries(), x) == height((old bends).entries(), x) + rise * max(x - level, 0)
-  }
-
-  claim every x: Int {
-    if x <= level and none_below((old bends).entries(), x) { none_below(bends.entries(), x) }
-  }
-
-  claim every x: Int {
-    if x >= level and none_above((old bends).entries(), x) { none_above(bends.entries(), x) }
-  }
-
-  _ = bends.put(level, (bends.get(level) else 0) + rise)
-}
-
-// Takes `rise` out of the lowest bends, and returns the level of the last one that it touched.
-fn flatten_low_end(edit bends: Bends, rise: Toll) -> Level {
-  proved require is_convex(bends)
-  proved require rise <= total_rise(bends.entries()) <= 1 << 62
-  claim is_convex(bends) and none_below(bends.entries(), result)
-  claim total_rise(bends.entries()) == total_rise((old bends).entries()) - rise
-  claim every x: Int {
-    lost(old bends, bends, x) >= lost(old bends, bends, result) + rise * (x - result)
-  }
-
-  claim every x: Int {
-    if x >= result {
-      lost(old bends, bends, x) == lost(old bends, bends, result) + rise * (x - result)
+  var at = job.tolls.size, count = job.sites.size, level: Level = job.surplus[at]
+  while at > 0 or count > 0 {
+    if job.sites.get(count - 1) is some(site) and site.at == at {
+      count -= 1
+      volume = best_volume(site.kind, site.capacity, notes.starts[count], level)
+      flow.volumes[count] = volume
+      level = if site.kind is :tip { level - volume } else { level + volume }
+    } else {
+      before = notes.windows[at - 1].nearest(level)
+      flow.rises[at] = level - before
+      at -= 1
+      flow.loads[at] = job.surplus[at] - before
+      level = before
     }
   }
 
-  var left: Int = rise
-  spec var offset = 0
-  spec var reached = Int.min_value()
-  loop {
-    invariant is_convex(bends) and left > 0 and none_below(bends.entries(), reached)
-    invariant total_rise(bends.entries()) == total_rise((old bends).entries()) - (rise - left)
-    invariant every x: Int { lost(old bends, bends, x) >= (rise - left) * x - offset }
-    invariant every x: Int {
-      if x >= reached { lost(old bends, bends, x) == (rise - left) * x - offset }
-    }
-
-    bend = bends.pop_first() else panic("the bends add up to at least the toll")
-    if bend.value > left { add_bend(edit bends, bend.key, bend.value - left) }
-    if bend.value >= left {
-      // What's lost above the last bend is a straight line. Saying so keeps the proof short.
-      prove every x: Int {
-        if x >= bend.key {
-          lost(old bends, bends, x) == rise * x - offset - left * bend.key
-        }
-      }
-
-      return bend.key
-    }
-
-    left -= bend.value
-    spec offset += bend.value * bend.key
-    spec reached = bend.key
-  }
-}
-
-// Takes `rise` out of the highest bends, and returns the level of the last one that it touched.
-fn flatten_high_end(edit bends: Bends, rise: Toll) -> Level {
-  proved require is_convex(bends)
-  proved require rise <= total_rise(bends.entries()) <= 1 << 62
-  claim is_convex(bends) and none_above(bends.entries(), result)
-  claim total_rise(bends.entries()) == total_rise((old bends).entries()) - rise
-  claim every x: Int { lost(old bends, bends, x) >= 0 }
-  claim every x: Int {
-    if x <= result { lost(old bends, bends, x) == 0 }
-  }
-
-  claim every x: Int {
-    if none_below((old bends).entries(), x) { x <= result and none_below(bends.entries(), x) }
-  }
-
-  var left: Int = rise
-  spec var reached = Int.max_value()
-  loop {
-    invariant is_convex(bends) and left > 0 and none_above(bends.entries(), reached)
-    invariant total_rise(bends.entries()) == total_rise((old bends).entries()) - (rise - left)
-    invariant every x: Int { lost(old bends, bends, x) >= 0 }
-    invariant every x: Int {
-      if x <= reached { lost(old bends, bends, x) == 0 }
-    }
-
-    invariant every x: Int {
-      if none_below((old bends).entries(), x) { none_below(bends.entries(), x) }
-    }
-
-    bend = bends.pop_last() else panic("the bends add up to at least the toll")
-    if bend.value > left { add_bend(edit bends, bend.key, bend.value - left) }
-    if bend.value >= left { return bend.key }
-    left -= bend.value
-    spec reached = bend.key
-  }
+  flow.rises[0] = level
+  flow
 }

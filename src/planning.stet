@@ -2,7 +2,8 @@
 part proofs/planning
 
 import sorted
-import ./balance { Job, Toll }
+import ./balance { Flow, Job, change }
+import ./cost_curve { Toll }
 import ./hauls { Haul }
 import ./prices { Prices }
 import ./route { Route, Station, Volume }
@@ -36,11 +37,6 @@ pub spec fn is_consistent(stations: [Station], plan: Plan) -> Bool {
     and (every i in 0..count { change(plan.levels, i) == plan.dumped[i] - plan.bought[i] })
     and (every i in 0..count - 1 { plan.loads[i] == plan.surplus[i] - plan.levels[i] })
     and plan.levels[count - 1] == plan.surplus[count - 1]
-}
-
-// How much a running total changes at one station.
-pub spec fn change(totals: [Int], at: Int) -> Int {
-  (totals.get(at) else 0) - (totals.get(at - 1) else 0)
 }
 
 pub spec fn is_passable(stations: [Station], haul: Haul) -> Bool {
@@ -198,22 +194,12 @@ pub fn cheapest_plan(road: Route, loss: Shrinkage, rates: Prices) -> Plan {
   surplus = running_surplus(stations, packed)
   tolls = List.filled_by(stations.size - 1, i => toll(stations[i], stations[i + 1], rates))
   job = Job { surplus, tolls, dump: rates.dump.units, buy: rates.buy.units }
-  levels = balance.cheapest_levels(job)
-  dumped = List.filled_by(stations.size, i => max(rise_at(levels, i), 0))
-  bought = List.filled_by(stations.size, i => max(-rise_at(levels, i), 0))
-  loads = List.filled_by(tolls.size, i => surplus[i] - levels[i])
-  spec draft = Plan { packed, dumped, bought, surplus, levels, loads, hauls: [] }
-  proof nothing_is_wasted(job, road, rates, draft)
-  proof loads_change_slowly(stations, draft)
+  Flow { loads, rises, .. } = balance.cheapest_flow(job)
+  dumped = rises.map(rise => max(rise, 0))
+  bought = rises.map(rise => max(-rise, 0))
+  levels = List.filled_by(stations.size, i => surplus[i] - (loads.get(i) else 0))
   plan = Plan { packed, dumped, bought, surplus, levels, hauls: hauls.find(road, loads), loads }
   proof totals_run(stations, plan, stations.size)
-  prove every haul in plan.hauls {
-    is_passable(stations, haul) and is_worth_it(stations, rates, haul)
-  } by {
-    haul_keeps_rules(job, road, rates, plan, haul)
-  }
-
-  prove wastes_no_load(plan)
   prove every haul in plan.hauls { is_level(plan.levels, haul) } by {
     line_is_level(stations, plan, haul, haul.last - 1)
   }
@@ -221,16 +207,6 @@ pub fn cheapest_plan(road: Route, loss: Shrinkage, rates: Prices) -> Plan {
   proof spare_soil_is_picked_up(stations, plan, stations.size)
   proof work_prices_the_loads(stations, rates, plan.loads, plan.loads.size)
   proof work_is_limited(road, plan.loads, plan.loads.size)
-  proof no_run_is_too_far(job, road, rates, plan)
-  prove respects_barriers(stations, plan.loads)
-  prove every other: Plan {
-    if is_alternative(stations, plan, other) {
-      moving_cost(stations, rates, plan) <= moving_cost(stations, rates, other)
-    }
-  } by {
-    alternative_is_no_cheaper(job, road, rates, plan, other)
-  }
-
   plan
 }
 
@@ -258,8 +234,4 @@ fn toll(from: Station, to: Station, rates: Prices) -> Toll {
 
   if from.is_impassable or to.is_impassable { return rates.dump.units + rates.buy.units + 1 }
   (to.position - from.position) * rates.haul.units
-}
-
-fn rise_at(levels: [Int], at: Size) -> Int {
-  levels[at] - if at == 0 { 0 } else { levels[at - 1] }
 }

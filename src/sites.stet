@@ -26,6 +26,25 @@ pub data Site {
 pub type Sites = List<Site>
   where it.size <= max_sites and every i in 1..it.size { it[i - 1].at <= it[i].at }
 
+// There's a volume for each site, and no site gives or takes more than it can.
+pub spec fn are_within_capacity(sites: [Site], volumes: [Int]) -> Bool {
+  volumes.size == sites.size and every k in 0..sites.size {
+    volumes[k] >= 0 and if sites[k].capacity is some(most) { volumes[k] <= most }
+  }
+}
+
+// What the sites of one kind give or take at the stations from `first`, up to but not at `end`.
+pub spec fn traded_between(sites: [Site], volumes: [Int], kind: Kind, first: Int, end: Int) -> Int {
+  site = sites.last() else return 0
+  is_counted = site.kind == kind and first <= site.at < end
+  traded_between(sites[..sites.size - 1], volumes, kind, first, end)
+    + if is_counted { volumes.get(sites.size - 1) else 0 } else { 0 }
+}
+
+pub spec fn traded_at(sites: [Site], volumes: [Int], kind: Kind, at: Int) -> Int {
+  traded_between(sites, volumes, kind, at, at + 1)
+}
+
 pub data Mistake { line: Int, problem: Problem }
 
 pub type Problem =

@@ -4,6 +4,8 @@ part proofs/hauls
 
 import ./route { Route, Station }
 
+const max_volume = 1 << 58
+
 // Ahead is toward the higher stations.
 pub table Direction | sign: Int {
   ahead             | 1
@@ -94,17 +96,13 @@ pub spec fn picked_up(loads: [Int], count: Int) -> Int {
     + max((loads.get(count - 1) else 0) - (loads.get(count - 2) else 0), 0)
 }
 
-// No station adds or removes more than it could dig or fill. That keeps a haul's volume in range.
-pub spec fn are_gradual(loads: [Int]) -> Bool {
-  every i in 0..loads.size {
-    (loads[i] - (loads.get(i - 1) else 0)).abs() <= route.max_volume
-  }
-}
+// No more is picked up than any route could dig and buy. That keeps a haul's volume in range.
+pub spec fn are_limited(loads: [Int]) -> Bool { picked_up(loads, loads.size + 1) <= max_volume }
 
 // `loads` has what's carried from each station to the next, which is negative if it goes back.
 pub fn find(road: Route, loads: [Int]) -> List<Haul> {
   require loads.size + 1 == road.stations.size
-  proved require are_gradual(loads)
+  proved require are_limited(loads)
   claim every haul in result { is_carried(haul, loads) and is_whole(haul, loads) }
   claim every i in 0..loads.size { loads[i] == 0 or covers(result, i) }
   claim every i in 1..result.size { result[i - 1].last <= result[i].first }
@@ -141,7 +139,7 @@ pub fn find(road: Route, loads: [Int]) -> List<Haul> {
 // Returns the haul whose low end is at `first`.
 fn follow(road: Route, loads: [Int], first: Size) -> Haul {
   proved require first < loads.size < road.stations.size and loads[first] != 0
-  proved require are_gradual(loads) and loads[first].abs() <= route.max_volume
+  proved require are_limited(loads)
   claim never panics
   claim result.first == first and is_carried(result, loads)
   claim not goes(result.direction, loads, result.last)
@@ -155,7 +153,6 @@ fn follow(road: Route, loads: [Int], first: Size) -> Haul {
     invariant first <= last <= loads.size
     invariant previous == if last == first { 0 } else { loads[last - 1].abs() }
     invariant volume == rises(loads, first, last)
-    invariant volume <= (last - first) * route.max_volume
     invariant work == work_between(stations, loads, first, last)
     invariant 0 <= previous <= volume <= work and (last == first or volume > 0)
     invariant stations[first].position <= stations[last].position

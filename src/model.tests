@@ -1,6 +1,7 @@
 // Small routes to generate, and a slow way to price them that shares no code with the planner.
 import ./prices { Prices }
 import ./route { Route, Station }
+import ./sites { Kind, Site, Sites }
 
 pub type Gap = Int where 1 <= it <= 4
 pub type Little = Int where 0 <= it <= 3
@@ -23,23 +24,71 @@ pub fn route_of(spots: [Spot]) -> Route {
   Route { stations }
 }
 
-// Tries every fate for each cubic yard that's dug: the dump, or any fill that it can reach.
-pub fn least_cost(stations: [Station], rates: Prices, edit known: Map<List<Int>, Int>) -> Int {
-  from = stations.find_where(station => station.cut > 0)
-    else return stations.sum(station => station.fill) * rates.buy.units
+// A site that's often free, and often shares its station.
+pub data Quote { kind: Kind, place: u8, price: Little, capacity: Little?, offset: Little }
+pub type Quotes = List<Quote> where it.size <= 4
+
+// A quote for an impassable station is left out.
+pub fn sites_of(quotes: [Quote], road: Route) -> Sites {
+  var listed = List<Site>()
+  for index, quote in quotes {
+    at = Int(quote.place) % road.stations.size
+    if road.stations[at].is_impassable { continue }
+    listed.push(Site {
+      name: "S{index}",
+      kind: quote.kind,
+      at,
+      price: prices.Price(quote.price),
+      capacity: quote.capacity.map(most => route.Volume(most)),
+      offset: quote.offset / 2,
+    })
+  }
+
+  listed.sorted_by(site => site.at)
+}
+
+// Returns none if a barrier is in the way.
+fn trip_cost(stations: [Station], rates: Prices, from: Size, to: Size) -> Int? {
+  way = stations[min(from, to)..max(from, to) + 1]
+  if to != from and way.any(passed => passed.is_impassable) { return none }
+  (stations[to].position - stations[from].position).abs() * rates.haul.units
+}
+
+// Tries every fate for each cubic yard that's dug: the dump, or any fill or tip that it can reach.
+// Then it tries every source for each one that's still needed: a purchase, or any pit in reach.
+pub fn least_cost(
+  stations: [Station],
+  rates: Prices,
+  edit known: Map<List<Int>, Int>,
+  quoted: [Site] = [],
+) -> Int {
+  at = stations.find_where(station => station.cut > 0)
+    else stations.find_where(station => station.fill > 0)
+    else return 0
   key = stations.map(station => 10 * station.cut + station.fill)
+    + quoted.map(site => Int(site.capacity else 0))
   if known.get(key) is some(cost) { return cost }
 
+  is_cut = stations[at].cut > 0
   var rest = copy stations
-  rest[from].cut -= 1
-  var best = rates.dump.units + least_cost(rest, rates, edit known)
+  if is_cut { rest[at].cut -= 1 } else { rest[at].fill -= 1 }
+  flat_price = if is_cut { rates.dump } else { rates.buy }
+  var best = flat_price.units + least_cost(rest, rates, edit known, quoted)
   for to, station in stations {
-    way = stations[min(from, to)..max(from, to) + 1]
-    if station.fill == 0 or (to != from and way.any(passed => passed.is_impassable)) { continue }
-    trip = (station.position - stations[from].position).abs() * rates.haul.units
+    if not is_cut or station.fill == 0 { continue }
+    trip = trip_cost(stations, rates, at, to) else continue
     rest[to].fill -= 1
-    best = min(best, trip + least_cost(rest, rates, edit known))
+    best = min(best, trip + least_cost(rest, rates, edit known, quoted))
     rest[to].fill += 1
+  }
+
+  for index, site in quoted {
+    if (site.kind is :tip) != is_cut or site.capacity == 0 { continue }
+    trip = trip_cost(stations, rates, at, site.at) else continue
+    var left = copy quoted
+    left[index].capacity = site.capacity.map(room => route.Volume(room - 1))
+    charge = site.price.units + site.offset * rates.haul.units
+    best = min(best, trip + charge + least_cost(rest, rates, edit known, left))
   }
 
   known[key] = best

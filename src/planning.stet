@@ -3,11 +3,12 @@ part proofs/planning
 
 import sorted
 import ./balance { Flow, Job, change }
-import ./cost_curve { Toll }
+import ./cost_curve { Fee, Toll }
 import ./hauls { Haul }
 import ./prices { Prices }
 import ./route { Route, Station, Volume }
 import ./shrinkage { Shrinkage, packed_cuts }
+import ./sites { Site, Sites, are_within_capacity, roadside_price, traded, traded_at }
 
 // More than any route's hauls could add up to. At the highest price, it still fits in an i128.
 pub const max_work: i128 = 1 << 86
@@ -15,15 +16,24 @@ pub const max_work: i128 = 1 << 86
 // Volumes are in packed cubic yards. The first five lists have an item for each station.
 pub data Plan {
   packed: List<Volume>,  // Its cut, after shrinkage.
-  dumped: List<Int>,
-  bought: List<Int>,
-  surplus: List<Int>,  // All the cut up to and including it, less all the fill.
-  levels: List<Int>,   // The height of the balance line after it.
-  loads: List<Int>,    // What goes from each station to the next. It's negative if it goes back.
+  dumped: List<Int>,     // At the flat price.
+  bought: List<Int>,     // At the flat price.
+  // All the cut and pits' soil up to and including it, less the fill and tips'.
+  surplus: List<Int>,
+  levels: List<Int>,  // The height of the balance line after it.
+  loads: List<Int>,   // What goes from each station to the next. It's negative if it goes back.
   hauls: List<Haul>,
+  sites: Sites,
+  volumes: List<Int>,  // What each site gives or takes.
 }
 
-// The plan's lists agree with each other and with the route, and no soil is left over at the end.
+// What a station's pits give, less what its tips take.
+pub spec fn from_sites(plan: Plan, at: Int) -> Int {
+  traded_at(plan.sites, plan.volumes, :pit, at) - traded_at(plan.sites, plan.volumes, :tip, at)
+}
+
+// The plan's lists agree with each other and with the route, no site is over its capacity, and no
+// soil is left over at the end.
 pub spec fn is_consistent(stations: [Station], plan: Plan) -> Bool {
   count = stations.size
   plan.packed.size == count
@@ -33,7 +43,10 @@ pub spec fn is_consistent(stations: [Station], plan: Plan) -> Bool {
     and plan.levels.size == count
     and plan.loads.size == count - 1
     and (every i in 0..count { plan.dumped[i] >= 0 and plan.bought[i] >= 0 })
-    and (every i in 0..count { change(plan.surplus, i) == plan.packed[i] - stations[i].fill })
+    and are_within_capacity(plan.sites, plan.volumes)
+    and (every i in 0..count {
+      change(plan.surplus, i) == plan.packed[i] - stations[i].fill + from_sites(plan, i)
+    })
     and (every i in 0..count { change(plan.levels, i) == plan.dumped[i] - plan.bought[i] })
     and (every i in 0..count - 1 { plan.loads[i] == plan.surplus[i] - plan.levels[i] })
     and plan.levels[count - 1] == plan.surplus[count - 1]
@@ -78,7 +91,8 @@ pub spec fn respects_barriers(stations: [Station], loads: [Int]) -> Bool {
   }
 }
 
-// Nothing that's dumped was carried there, and nothing that's bought is carried away.
+// At the flat prices, nothing that's dumped was carried there, and nothing that's bought is carried
+// away.
 pub spec fn wastes_no_load(plan: Plan) -> Bool {
   plan.dumped.size == plan.bought.size == plan.loads.size + 1 and every i, load in plan.loads {
     (if load > 0 { plan.bought[i] == 0 and plan.dumped[i + 1] == 0 })
@@ -86,12 +100,27 @@ pub spec fn wastes_no_load(plan: Plan) -> Bool {
   }
 }
 
-// What the first `count` stations have left after their own fills.
-pub spec fn spare_soil(stations: [Station], packed: [Volume], count: Int) -> Int {
-  require 0 <= count <= stations.size, packed.size == stations.size
+// Soil that's bought, from a pit or at the flat price, has no way to get to where any is tipped or
+// dumped, even at its own station.
+pub spec fn never_passes_through(plan: Plan) -> Bool {
+  every from, bought in plan.bought {
+    every to, dumped in plan.dumped {
+      if can_travel(plan.loads, from, to) {
+        bought + traded_at(plan.sites, plan.volumes, :pit, from) == 0
+          or dumped + traded_at(plan.sites, plan.volumes, :tip, to) == 0
+      }
+    }
+  }
+}
+
+// What the first `count` stations have left after their own fills and tips, counting their pits.
+pub spec fn spare_soil(stations: [Station], plan: Plan, count: Int) -> Int {
+  require 0 <= count <= stations.size, plan.packed.size == stations.size
 
   if count == 0 { return 0 }
-  spare_soil(stations, packed, count - 1) + max(packed[count - 1] - stations[count - 1].fill, 0)
+  at = count - 1
+  spare_soil(stations, plan, at)
+    + max(plan.packed[at] - stations[at].fill + from_sites(plan, at), 0)
 }
 
 // The haul's balance line is level.
@@ -102,6 +131,7 @@ pub spec fn is_level(levels: [Int], haul: Haul) -> Bool {
 
 pub spec fn is_alternative(stations: [Station], plan: Plan, other: Plan) -> Bool {
   other.packed == plan.packed
+    and other.sites == plan.sites
     and is_consistent(stations, other)
     and respects_barriers(stations, other.loads)
 }
@@ -116,6 +146,15 @@ pub spec fn hauling_cost(stations: [Station], rates: Prices, loads: [Int], count
     + yards * rates.haul.units * max(loads[count - 1], -loads[count - 1])
 }
 
+// The exact cost of the first `count` sites, with their tracks.
+pub spec fn site_cost(sites: [Site], rates: Prices, volumes: [Int], count: Int) -> Int {
+  require 0 <= count <= sites.size, volumes.size == sites.size
+
+  if count == 0 { return 0 }
+  site_cost(sites, rates, volumes, count - 1)
+    + volumes[count - 1] * roadside_price(sites[count - 1], rates.haul)
+}
+
 // The exact cost of all but digging, which is the same for every plan.
 pub spec fn moving_cost(stations: [Station], rates: Prices, plan: Plan) -> Int {
   require is_consistent(stations, plan)
@@ -123,9 +162,10 @@ pub spec fn moving_cost(stations: [Station], rates: Prices, plan: Plan) -> Int {
   hauling_cost(stations, rates, plan.loads, plan.loads.size)
     + plan.dumped.sum() * rates.dump.units
     + plan.bought.sum() * rates.buy.units
+    + site_cost(plan.sites, rates, plan.volumes, plan.sites.size)
 }
 
-// No other plan for the same soil costs less.
+// No other plan for the same soil and sites costs less.
 pub spec fn is_cheapest(stations: [Station], rates: Prices, plan: Plan) -> Bool {
   is_consistent(stations, plan) and every other: Plan {
     if is_alternative(stations, plan, other) {
@@ -134,20 +174,29 @@ pub spec fn is_cheapest(stations: [Station], rates: Prices, plan: Plan) -> Bool 
   }
 }
 
-pub fn cheapest_plan(road: Route, loss: Shrinkage, rates: Prices) -> Plan {
+pub fn cheapest_plan(road: Route, loss: Shrinkage, rates: Prices, sites: Sites = []) -> Plan {
+  require every site in sites { site.at < road.stations.size }
+
   // Every route gets a plan. The exception is for 2^48 bends, and there's at most one to a station.
   claim never panics except [sorted.SortedMap.count_one_more]
   claim terminates
-  claim is_consistent(road.stations, result)
+  claim is_consistent(road.stations, result) and result.sites == sites
+
+  // No pit gives, and no tip takes, more than its capacity.
+  claim every k, site in sites {
+    0 <= result.volumes[k] <= (site.capacity else result.volumes[k])
+  }
 
   // Soil dug plus soil bought equals soil placed plus soil dumped.
   claim result.packed == packed_cuts(road.stations, loss)
-  claim result.packed.sum() + result.bought.sum()
-    == road.stations.sum(station => station.fill) + result.dumped.sum()
+  claim result.packed.sum() + result.bought.sum() + traded(sites, result.volumes, :pit)
+    == road.stations.sum(station => station.fill)
+      + result.dumped.sum()
+      + traded(sites, result.volumes, :tip)
 
   // Nor does soil appear or vanish at any one station.
   claim every i, station in road.stations {
-    (result.loads.get(i - 1) else 0) + result.packed[i] + result.bought[i]
+    (result.loads.get(i - 1) else 0) + result.packed[i] + result.bought[i] + from_sites(result, i)
       == station.fill + result.dumped[i] + (result.loads.get(i) else 0)
   }
 
@@ -161,7 +210,14 @@ pub fn cheapest_plan(road: Route, loss: Shrinkage, rates: Prices) -> Plan {
   // Each haul's volume and work are those of its loads.
   claim every haul in result.hauls { hauls.is_measured(haul, road.stations, result.loads) }
 
-  // Hauls only pair cuts with fills, along level lines.
+  // A pit's soil only goes into fills, and a tip only takes soil from cuts. So no more is bought
+  // than is placed, and no more is dumped than is dug.
+  claim never_passes_through(result)
+  claim result.bought.sum() + traded(sites, result.volumes, :pit)
+    <= road.stations.sum(station => station.fill)
+  claim result.dumped.sum() + traded(sites, result.volumes, :tip) <= result.packed.sum()
+
+  // Soil at the flat prices is never hauled, so hauls run along level lines.
   claim wastes_no_load(result)
   claim every haul in result.hauls { is_level(result.levels, haul) }
   claim every i, station in road.stations {
@@ -169,9 +225,9 @@ pub fn cheapest_plan(road: Route, loss: Shrinkage, rates: Prices) -> Plan {
       and result.bought[i] <= max(station.fill - result.packed[i], 0)
   }
 
-  // So the hauls' volumes add up to all that the cuts have to spare, less what's dumped.
+  // So the hauls' volumes add up to all that the stations have to spare, less what's dumped.
   claim result.hauls.sum(haul => haul.volume)
-    == spare_soil(road.stations, result.packed, road.stations.size) - result.dumped.sum()
+    == spare_soil(road.stations, result, road.stations.size) - result.dumped.sum()
 
   // No haul crosses an impassable station, or goes so far that dumping and buying would be cheaper.
   claim every haul in result.hauls {
@@ -191,14 +247,33 @@ pub fn cheapest_plan(road: Route, loss: Shrinkage, rates: Prices) -> Plan {
   stations = road.stations
   proof route.stations_are_few(road)
   packed = packed_cuts(stations, loss)
-  surplus = running_surplus(stations, packed)
   tolls = List.filled_by(stations.size - 1, i => toll(stations[i], stations[i + 1], rates))
-  job = Job { surplus, tolls, dump: rates.dump.units, buy: rates.buy.units }
-  Flow { loads, rises, .. } = balance.cheapest_flow(job)
+  job = Job {
+    surplus: running_surplus(stations, packed),
+    tolls,
+    dump: rates.dump.units,
+    buy: rates.buy.units,
+    sites,
+    fees: sites.map(site => Fee(site.fee(rates.haul))),
+  }
+
+  Flow { loads, rises, volumes } = balance.cheapest_flow(job)
+  surplus = with_sites(job, volumes)
   dumped = rises.map(rise => max(rise, 0))
   bought = rises.map(rise => max(-rise, 0))
   levels = List.filled_by(stations.size, i => surplus[i] - (loads.get(i) else 0))
-  plan = Plan { packed, dumped, bought, surplus, levels, hauls: hauls.find(road, loads), loads }
+  plan = Plan {
+    packed,
+    dumped,
+    bought,
+    surplus,
+    levels,
+    hauls: hauls.find(road, loads),
+    loads,
+    sites,
+    volumes,
+  }
+
   proof totals_run(stations, plan, stations.size)
   prove every haul in plan.hauls { is_level(plan.levels, haul) } by {
     line_is_level(stations, plan, haul, haul.last - 1)
@@ -222,6 +297,22 @@ fn running_surplus(stations: [Station], packed: [Volume]) -> List<Int> {
 
     total += packed[at] - station.fill
     surplus.push(total)
+  }
+
+  surplus
+}
+
+// Returns the running surplus, with a pit's soil counted as cut and a tip's as fill.
+fn with_sites(job: Job, volumes: [Int]) -> List<Int> {
+  var surplus = List<Int>(), given = 0, taken = 0, count: Size = 0
+  surplus.reserve(job.surplus.size)
+  for at, own in job.surplus {
+    while job.sites.get(count) is some(site) and site.at == at {
+      if site.kind is :pit { given += volumes[count] } else { taken += volumes[count] }
+      count += 1
+    }
+
+    surplus.push(own + given - taken)
   }
 
   surplus

@@ -1,4 +1,4 @@
-import ./model { Dollars, Spot, Spots, least_cost, route_of }
+import ./model { Dollars, Quotes, Spot, Spots, least_cost, route_of, sites_of }
 
 // Hauling pays for up to 500 yards.
 const usual = Prices { haul: 0.01, dump: 2, buy: 3 }
@@ -63,4 +63,51 @@ test "hauls only pair cuts with fills, along a level line" (
   for haul in plan.hauls {
     expect plan.levels[haul.first..haul.last].all(level => level == plan.levels[haul.first])
   }
+}
+
+test "with sites, the plan costs the same as the best fate for each cubic yard" (
+  spots: Spots,
+  quotes: Quotes,
+  dump: Dollars,
+  buy: Dollars,
+) {
+  road = route_of(spots)
+  quoted = sites_of(quotes, road)
+  rates = Prices { haul: 1, dump: prices.Price(dump), buy: prices.Price(buy) }
+  plan = cheapest_plan(road, 0, rates, quoted)
+  var dollars =
+    plan.hauls.sum(haul => Int(haul.work)) + plan.dumped.sum() * dump + plan.bought.sum() * buy
+  for index, site in quoted {
+    dollars += plan.volumes[index] * (site.price.units / 10_000 + site.offset)
+  }
+
+  var known = Map<List<Int>, Int>()
+  expect 10_000 * dollars == least_cost(road.stations, rates, edit known, quoted)
+}
+
+test "free soil is never passed from a pit to a tip or a dump" {
+  road = route.parse("station,cut,fill\n0,{each(0, 5)},{each(0, 3)}\n10,{each(0, 2)},{each(0, 4)}")
+  capacity: Volume? = each(none, 1, 100)
+  free = each(["pit", "tip"], ["tip", "pit"], ["pit", "tip", "pit", "tip"]).map(name => {
+    Site { name, kind: if name == "pit" { :pit } else { :tip }, at: 0, price: 0, capacity }
+  })
+
+  plan = cheapest_plan(road, 0, Prices { haul: 0.01, dump: each(0, 2), buy: each(0, 3) }, free)
+  var bought = plan.bought.sum(), dumped = plan.dumped.sum()
+  for index, site in free {
+    if site.kind is :pit { bought += plan.volumes[index] } else { dumped += plan.volumes[index] }
+  }
+
+  expect bought <= road.stations.sum(station => max(station.fill - station.cut, 0))
+  expect dumped <= road.stations.sum(station => max(station.cut - station.fill, 0))
+}
+
+test "an unlimited pit can give more than any station holds" {
+  road = Route {
+    stations: List.filled_by(4, at => Station { position: at, fill: route.max_volume }),
+  }
+
+  plan = cheapest_plan(road, 0, usual, [Site { name: "Knoll", kind: :pit, at: 0, price: 1 }])
+  expect plan.volumes == [4_000_000_000]
+  expect plan.hauls.map(haul => haul.volume) == [3_000_000_000]
 }

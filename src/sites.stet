@@ -1,7 +1,7 @@
 // Borrow pits and tips, and how they're read from CSV.
 import csv
 import unicode
-import ./prices { Price }
+import ./prices { HaulPrice, Price }
 import ./route { Position, Route, Volume }
 import ./spreadsheet
 
@@ -22,6 +22,17 @@ pub data Site {
   offset: Offset = 0,
 }
 
+// What a cubic yard costs where the track meets the road, in a price's units.
+pub spec fn roadside_price(site: Site, haul: HaulPrice) -> Int {
+  site.price.units + site.offset * haul.units
+}
+
+pub fn Site.fee(self, haul: HaulPrice) -> Int {
+  claim result == roadside_price(self, haul)
+
+  @price.units + @offset * haul.units
+}
+
 // In road order.
 pub type Sites = List<Site>
   where it.size <= max_sites and every i in 1..it.size { it[i - 1].at <= it[i].at }
@@ -39,6 +50,13 @@ pub spec fn traded_between(sites: [Site], volumes: [Int], kind: Kind, first: Int
   is_counted = site.kind == kind and first <= site.at < end
   traded_between(sites[..sites.size - 1], volumes, kind, first, end)
     + if is_counted { volumes.get(sites.size - 1) else 0 } else { 0 }
+}
+
+// What all the sites of one kind give or take.
+pub spec fn traded(sites: [Site], volumes: [Int], kind: Kind) -> Int {
+  site = sites.last() else return 0
+  traded(sites[..sites.size - 1], volumes, kind)
+    + if site.kind == kind { volumes.get(sites.size - 1) else 0 } else { 0 }
 }
 
 pub spec fn traded_at(sites: [Site], volumes: [Int], kind: Kind, at: Int) -> Int {

@@ -4,7 +4,10 @@ part of planning
 proof fn totals_run(stations: [Station], plan: Plan, count: Int) {
   require is_consistent(stations, plan), 1 <= count <= stations.size
   claim plan.surplus[count - 1]
-    == plan.packed[..count].sum() - stations[..count].sum(station => station.fill)
+    == plan.packed[..count].sum()
+      - stations[..count].sum(station => station.fill)
+      + sites.traded_between(plan.sites, plan.volumes, :pit, 0, count)
+      - sites.traded_between(plan.sites, plan.volumes, :tip, 0, count)
   claim plan.levels[count - 1] == plan.dumped[..count].sum() - plan.bought[..count].sum()
 
   if count > 1 { totals_run(stations, plan, count - 1) }
@@ -28,7 +31,7 @@ proof fn spare_soil_is_picked_up(stations: [Station], plan: Plan, count: Int) {
   require is_consistent(stations, plan), wastes_no_load(plan), is_frugal(plan)
   require 0 <= count <= stations.size
   claim hauls.picked_up(plan.loads, count)
-    == spare_soil(stations, plan.packed, count) - plan.dumped[..count].sum()
+    == spare_soil(stations, plan, count) - plan.dumped[..count].sum()
 
   if count > 0 {
     at = count - 1

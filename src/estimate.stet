@@ -5,8 +5,10 @@ import ./planning { Plan }
 import ./prices { Price, Prices }
 import ./route { Route, Station }
 import ./shrinkage { Shrinkage }
+import ./sites { Kind, Site, Sites, roadside_price, traded }
 
-// Cubic yards over the whole route. All but `cut` are packed.
+// Cubic yards over the whole route. All but `cut` are packed. Pits count as bought, and tips as
+// dumped.
 pub data Totals { cut: Int, dug: Int, bought: Int, placed: Int, dumped: Int }
 
 // All that the report and the diagram show. Other modules can't make or change one.
@@ -22,8 +24,8 @@ pub type Estimate {
   claim @totals.cut == @stations.sum(station => station.cut)
   claim @totals.placed == @stations.sum(station => station.fill)
   claim @totals.dug == @plan.packed.sum()
-  claim @totals.bought == @plan.bought.sum()
-  claim @totals.dumped == @plan.dumped.sum()
+  claim @totals.bought == @plan.bought.sum() + traded(@plan.sites, @plan.volumes, :pit)
+  claim @totals.dumped == @plan.dumped.sum() + traded(@plan.sites, @plan.volumes, :tip)
   // No station both dumps and buys.
   claim every i in 0..@stations.size { @plan.dumped[i] == 0 or @plan.bought[i] == 0 }
   // The hauls that are charged for are the loads that are carried.
@@ -37,25 +39,35 @@ pub type Estimate {
   claim @totals.cut >= 0 and @totals.dumped >= 0 and @totals.bought >= 0
   claim @plan.hauls.sum(haul => haul.work) <= planning.max_work
 
-pub fn Estimate.new(road: Route, loss: Shrinkage, rates: Prices) -> Estimate {
+pub fn Estimate.new(road: Route, loss: Shrinkage, rates: Prices, sites: Sites = []) -> Estimate {
+  require every site in sites { site.at < road.stations.size }
   claim never panics except [sorted.SortedMap.count_one_more]
   claim terminates
   claim identical(result.stations, road.stations) and result.loss == loss and result.rates == rates
-  claim result.plan == planning.cheapest_plan(road, loss, rates)
+  claim result.plan == planning.cheapest_plan(road, loss, rates, sites)
   claim -5_000 <= shrinkage.rounding_error(result.totals.dug, result.totals.cut, loss) <= 5_000
   claim result.totals.dug + result.totals.bought == result.totals.placed + result.totals.dumped
 
-  plan = planning.cheapest_plan(road, loss, rates)
+  plan = planning.cheapest_plan(road, loss, rates, sites)
   proof route.stations_are_few(road)
   totals = Totals {
     cut: road.stations.sum(station => station.cut),
     dug: plan.packed.sum(),
-    bought: plan.bought.sum(),
+    bought: plan.bought.sum() + volume_traded(plan, :pit),
     placed: road.stations.sum(station => station.fill),
-    dumped: plan.dumped.sum(),
+    dumped: plan.dumped.sum() + volume_traded(plan, :tip),
   }
 
   Estimate { stations: road.stations, loss, rates, plan, totals }
+}
+
+fn volume_traded(plan: Plan, kind: Kind) -> Int {
+  var total = 0
+  for index, site in plan.sites {
+    if site.kind == kind { total += plan.volumes[index] }
+  }
+
+  total
 }
 
 // A Decimal would be too narrow for the largest volumes at the highest prices.
@@ -81,8 +93,10 @@ fn charge(quantity: i128, price: Price) -> Money {
   require quantity >= 0
   claim result.cents == nearest_cent(quantity * price.units)
 
-  Money { cents: (quantity * price.units + 50) / 100 }
+  rounded(quantity * price.units)
 }
+
+fn rounded(exact: i128) -> Money { Money { cents: (exact + 50) / 100 } }
 
 pub data Costs { digging: Money, hauling: Money, dumping: Money, buying: Money }
 
@@ -98,6 +112,29 @@ pub fn Estimate.haul_cost(self, haul: Haul) -> Money {
   charge(haul.work, @rates.haul)
 }
 
+// A site's volume at its price, and along its track at the haul price.
+pub spec fn site_cents(job: Estimate, index: Int) -> Int {
+  require 0 <= index < job.plan.sites.size
+
+  nearest_cent(job.plan.volumes[index] * roadside_price(job.plan.sites[index], job.rates.haul))
+}
+
+pub fn Estimate.site_cost(self, index: Size) -> Money {
+  require index < @plan.sites.size
+  claim result.cents == site_cents(self, index)
+
+  rounded(i128(@plan.volumes[index]) * @plan.sites[index].fee(@rates.haul))
+}
+
+// What the sites of one kind cost, among the first `count`.
+pub spec fn cents_at_sites(job: Estimate, kind: Kind, count: Int) -> Int {
+  require 0 <= count <= job.plan.sites.size
+
+  if count == 0 { return 0 }
+  cents_at_sites(job, kind, count - 1)
+    + if job.plan.sites[count - 1].kind == kind { site_cents(job, count - 1) } else { 0 }
+}
+
 // What a plan for this estimate's route costs in all, before any rounding.
 pub spec fn exact_cost(job: Estimate, plan: Plan) -> Int {
   require planning.is_consistent(job.stations, plan)
@@ -106,17 +143,23 @@ pub spec fn exact_cost(job: Estimate, plan: Plan) -> Int {
     + planning.moving_cost(job.stations, job.rates, plan)
 }
 
-// Half a cent for each haul, and for each of digging, dumping and buying.
-pub spec fn rounding_allowance(job: Estimate) -> Int { 50 * (job.plan.hauls.size + 3) }
+// Half a cent for each haul and each site, and for each of digging, dumping and buying.
+pub spec fn rounding_allowance(job: Estimate) -> Int {
+  50 * (job.plan.hauls.size + job.plan.sites.size + 3)
+}
 
-// Each haul is rounded before it's added, so that the printed costs add up.
+// Each haul and each site is rounded before it's added, so that the printed costs add up.
 pub fn Estimate.costs(self) -> Costs {
   claim never panics
   claim terminates
   claim result.total() returns _
   claim result.digging.cents == nearest_cent(@totals.cut * @rates.dig.units)
-  claim result.dumping.cents == nearest_cent(@totals.dumped * @rates.dump.units)
-  claim result.buying.cents == nearest_cent(@totals.bought * @rates.buy.units)
+  claim result.dumping.cents
+    == nearest_cent(@plan.dumped.sum() * @rates.dump.units)
+      + cents_at_sites(self, :tip, @plan.sites.size)
+  claim result.buying.cents
+    == nearest_cent(@plan.bought.sum() * @rates.buy.units)
+      + cents_at_sites(self, :pit, @plan.sites.size)
   claim result.hauling.cents == @plan.hauls.sum(haul => nearest_cent(haul.work * @rates.haul.units))
 
   // Apart from that rounding, the total is what the plan costs.
@@ -138,11 +181,18 @@ pub fn Estimate.costs(self) -> Costs {
     hauling += @haul_cost(haul).cents
   }
 
+  var dumping = charge(@plan.dumped.sum(), @rates.dump).cents
+  var buying = charge(@plan.bought.sum(), @rates.buy).cents
+  for index, site in @plan.sites {
+    cents = @site_cost(index).cents
+    if site.kind is :tip { dumping += cents } else { buying += cents }
+  }
+
   Costs {
     digging: charge(@totals.cut, @rates.dig),
     hauling: Money { cents: hauling },
-    dumping: charge(@totals.dumped, @rates.dump),
-    buying: charge(@totals.bought, @rates.buy),
+    dumping: Money { cents: dumping },
+    buying: Money { cents: buying },
   }
 }
 

@@ -1,5 +1,6 @@
-// A run is a series of neighboring stations that all dump soil, or all buy it.
+// A run is a series of neighboring stations that all dump soil, or all buy it, at the flat price.
 import ./estimate { Estimate }
+import ./sites { traded }
 
 pub table Action | word: Str {
   dump           | "Dump"
@@ -34,7 +35,8 @@ pub spec fn covers(runs: [Run], action: Action, station: Int) -> Bool {
 pub fn find(job: Estimate) -> List<Run> {
   claim never panics
   claim terminates
-  claim total(result, :dump) == job.totals.dumped and total(result, :buy) == job.totals.bought
+  claim total(result, :dump) + traded(job.plan.sites, job.plan.volumes, :tip) == job.totals.dumped
+  claim total(result, :buy) + traded(job.plan.sites, job.plan.volumes, :pit) == job.totals.bought
   claim every run in result {
     is_whole(run, if run.action is :dump { job.plan.dumped } else { job.plan.bought })
   }

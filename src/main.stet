@@ -6,8 +6,9 @@ import ./diagram/sheet
 import ./estimate { Estimate }
 import ./prices { HaulPrice, Price, Prices }
 import ./report
-import ./route
+import ./route { Route }
 import ./shrinkage { Shrinkage }
+import ./sites { Sites }
 
 // Plans the cheapest way to move soil along a road.
 data Options {
@@ -17,6 +18,7 @@ data Options {
   buy: Price,             // dollars to buy a packed cubic yard, delivered
   dig: Price = 0,         // dollars to dig a cubic yard out of the ground
   shrink: Shrinkage = 0,  // the percentage of its volume that soil loses when it's packed
+  sites: cli.File?,       // a CSV file of borrow pits and tips: name,kind,station,price
   svg: cli.FileOrDash?,   // where to save the diagram, or - to print it in place of the report
 }
 
@@ -26,11 +28,12 @@ Options is cli.Cli {
   dump as "--dump PRICE",
   buy as "--buy PRICE",
   dig as "--dig PRICE",
-  shrink as "--shrink PERCENT"
+  shrink as "--shrink PERCENT",
+  sites as "--sites FILE"
 }
 
 // The ways that a run can fail. Each one holds the message for the user.
-type Failure = invalid_route(Text) | cannot_start(Text) | write_failed(Text)
+type Failure = invalid_input(Text) | cannot_start(Text) | write_failed(Text)
 
 // This goes by what the file holds, since a route that comes through a pipe has no name to compare.
 fn would_overwrite_route(options: Options) -> Bool {
@@ -45,6 +48,11 @@ fn would_overwrite_route(options: Options) -> Bool {
   contents = reader.read_all()
   _ = route.parse(contents) catch _ { return false }
   true
+}
+
+fn read_sites(file: cli.File, road: Route) -> Sites {
+  input = io.read(file.path()) catch e { fail Failure.cannot_start("{e}") }
+  sites.parse(input, road) catch e { fail Failure.invalid_input("{file.text()}: {e}") }
 }
 
 fn write_results(job: Estimate, svg: cli.FileOrDash?) {
@@ -64,9 +72,10 @@ fn run(options: Options) {
     fail Failure.cannot_start("{e}")
   }
 
-  road = route.parse(input) catch e { fail Failure.invalid_route("{e}") }
+  road = route.parse(input) catch e { fail Failure.invalid_input("{e}") }
+  quoted: Sites = if options.sites is some(file) { read_sites(file, road) } else { [] }
   rates = Prices { dig: options.dig, haul: options.haul, dump: options.dump, buy: options.buy }
-  job = Estimate(road, options.shrink, rates)
+  job = Estimate(road, options.shrink, rates, quoted)
   write_results(job, options.svg) catch e { fail Failure.write_failed("{e}") }
 }
 
@@ -79,7 +88,7 @@ fn main() -> u8 {
   options = cli.read<Options>("masshaul") catch e { return cli.report(e) }
   run(options) catch failure {
     return match failure {
-      :invalid_route(message) => report_error(1, message)
+      :invalid_input(message) => report_error(1, message)
       :cannot_start(message) => report_error(2, message)
       :write_failed(message) => report_error(3, message)
     }

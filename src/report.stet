@@ -3,7 +3,9 @@ import unicode
 import ./estimate { Estimate }
 
 pub fn write(job: Estimate) -> Text {
-  [haul_table(job), dump_and_buy_table(job), soil_balance(job), cost_table(job)].join("\n")
+  var sections: List<Text> = [haul_table(job)]
+  if not job.plan.sites.is_empty() { sections.push(site_table(job)) }
+  (sections + [dump_and_buy_table(job), soil_balance(job), cost_table(job)]).join("\n")
 }
 
 pub const haul_headings: List<Text> = [
@@ -33,9 +35,32 @@ fn haul_table(job: Estimate) -> Text {
   "{limit}\n{unicode.format_table(rows, [:left, :left, :right, :right, :right, :right, :right])}"
 }
 
-fn dump_and_buy_table(job: Estimate) -> Text {
-  if job.totals.dumped == 0 and job.totals.bought == 0 { return "Nothing is dumped or bought.\n" }
+pub const site_headings: List<Text> = ["Site", "Kind", "Station", "Volume", "Capacity", "Cost"]
 
+pub fn site_cells(job: Estimate, index: Size) -> List<Text> {
+  site = job.plan.sites[index]
+  [
+    site.name,
+    site.kind.name,
+    job.stations[site.at].position.with_commas(),
+    cubic_yards(job.plan.volumes[index]),
+    site.capacity.map(most => cubic_yards(most)) else "unlimited",
+    "{job.site_cost(index)}",
+  ]
+}
+
+fn site_table(job: Estimate) -> Text {
+  rows = [site_headings] + List.filled_by(job.plan.sites.size, index => site_cells(job, index))
+  unicode.format_table(rows, [:left, :left, :right, :right, :right, :right])
+}
+
+// Stands in for an empty table of dumps and purchases at the flat prices.
+pub fn nothing_dumped_or_bought(job: Estimate) -> Text {
+  if job.plan.sites.is_empty() { return "Nothing is dumped or bought." }
+  "Nothing else is dumped or bought."
+}
+
+fn dump_and_buy_table(job: Estimate) -> Text {
   var rows: List<List<Text>> = [["", "Station", "Volume"]]
   for at, station in job.stations {
     for (action, volume) in [("Dump", job.plan.dumped[at]), ("Buy", job.plan.bought[at])] {
@@ -45,6 +70,7 @@ fn dump_and_buy_table(job: Estimate) -> Text {
     }
   }
 
+  if rows.size == 1 { return "{nothing_dumped_or_bought(job)}\n" }
   unicode.format_table(rows, [:left, :right, :right])
 }
 

@@ -35,19 +35,21 @@ Options is cli.Cli {
 // The ways that a run can fail. Each one holds the message for the user.
 type Failure = invalid_input(Text) | cannot_start(Text) | write_failed(Text)
 
-// This goes by what the file holds, since a route that comes through a pipe has no name to compare.
-fn would_overwrite_route(options: Options) -> Bool {
-  output = options.svg?.path() else return false
-  found = io.stat(output) else return false
-  if found.kind is not :file or found.size == 0 { return false }
+// Returns the kind of input that the diagram would replace, if any. This goes by what the file
+// holds, since an input that comes through a pipe has no name to compare.
+fn overwritten_input(options: Options) -> Text? {
+  output = try options.svg?.path()
+  found = try io.stat(output)
+  if found.kind is not :file or found.size == 0 { return none }
 
   // An earlier diagram can be far larger than its route, so it isn't read to the end.
   var reader = io.reader(output)
-  if reader.fill(4) >= 4 and reader.buffered().starts_with("<svg") { return false }
+  if reader.fill(4) >= 4 and reader.buffered().starts_with("<svg") { return none }
 
   contents = reader.read_all()
-  _ = route.parse(contents) catch _ { return false }
-  true
+  if sites.is_valid(contents) { return "a sites file" }
+  _ = route.parse(contents) catch _ { return none }
+  "a route"
 }
 
 fn read_sites(file: cli.File, road: Route) -> Sites {
@@ -65,8 +67,8 @@ fn write_results(job: Estimate, svg: cli.FileOrDash?) {
 }
 
 fn run(options: Options) {
-  is_overwrite = would_overwrite_route(options) catch e { fail Failure.cannot_start("{e}") }
-  if is_overwrite { fail Failure.cannot_start("--svg would overwrite a route") }
+  overwritten = overwritten_input(options) catch e { fail Failure.cannot_start("{e}") }
+  if overwritten is some(what) { fail Failure.cannot_start("--svg would overwrite {what}") }
 
   input = io.reader_or_stdin(options.route?.path()).read_all() catch e {
     fail Failure.cannot_start("{e}")

@@ -586,3 +586,22 @@ test "headings alone change neither the report nor the diagram" with scenarios {
       == run_command(options, input: rows)
   })
 }
+
+test "the diagram can't replace a sites file, whether or not it's this run's" with scenarios {
+  quotes = "name,kind,station,price\n" + each("Knoll,pit,100,1\n", "", "Elsewhere,tip,7,1\n")
+  option = each("--sites sites.csv", "")
+  with_tool(() => {
+    write_file("sites.csv", quotes)
+    expect run_command("{option} {rates} --svg sites.csv", input: barred_road)
+      == CommandResult { exit_code: 2, stderr: "masshaul: --svg would overwrite a sites file\n" }
+    expect read_file("sites.csv") == quotes
+  })
+}
+
+test "a sites file with a mistake isn't replaced by the run that reads it" with scenarios {
+  quotes = "name,kind,station,price\nKnoll,pit,100,\n"
+  with_tool(() => {
+    expect run_with_sites("{rates} --svg sites.csv", road, quotes).exit_code == 1
+    expect read_file("sites.csv") == quotes
+  })
+}

@@ -1,6 +1,6 @@
 // These tests run the real main on a simulated machine.
 import server/scenarios { CommandResult, read_file, run_command, start_command, write_file }
-import ./model { Dollars, Spots, least_cost, route_of }
+import ./model { Dollars, Quotes, Spots, least_cost, route_of, sites_of }
 import ./route { Station }
 
 const road = "station,cut,fill\n0,1000,0\n100,0,300\n200,0,200\n900,0,600\n950,100,0\n"
@@ -603,5 +603,66 @@ test "a sites file with a mistake isn't replaced by the run that reads it" with 
   with_tool(() => {
     expect run_with_sites("{rates} --svg sites.csv", road, quotes).exit_code == 1
     expect read_file("sites.csv") == quotes
+  })
+}
+
+test "with sites, a printed report adds up, and has the cheapest total" (
+  spots: Spots,
+  quotes: Quotes,
+  dump: Dollars,
+  buy: Dollars,
+) with scenarios {
+  (stations, percent) = (route_of(spots).stations, each(0, 30))
+  (packed, quoted) = (shrunk(stations, percent), sites_of(quotes, route_of(spots)))
+  var file = "name,kind,station,price,capacity,offset\n", known = Map<List<Int>, Int>()
+  for site in reverse quoted {
+    (position, capacity) = (stations[site.at].position, site.capacity.map(most => "{most}") else "")
+    file.add("{site.name},{site.kind.name},{position},{site.price},{capacity},{site.offset}\n")
+  }
+
+  flat = Prices { haul: 1, dump: Price(dump), buy: Price(buy) }
+  cheapest = least_cost(packed, flat, edit known, quoted)
+  with_tool(() => {
+    options = "--haul 1 --dump {dump} --buy {buy} --shrink {percent}"
+    printed = run_with_sites(options, csv_of(stations), file)
+    expect printed.exit_code == 0
+
+    // Each row of the three tables is its total's name, its volume and its cents.
+    var rows = List<(Text, Int, Int)>(), totals = Map<Text, Int>(), listed = 0
+    for line in printed.stdout.lines() {
+      match line.words().list() {
+        [name, "pit" | "tip", position, volume, "yd³", ..] => {
+          site = quoted.first_where(site => site.name == name) else panic("that's a site")
+          cents = number(volume) * (site.price.units / 100 + 100 * site.offset)
+          expect number(position) == stations[site.at].position
+          expect number(volume) <= (site.capacity else number(volume))
+          expect number(line.words().last() else "") == cents
+          rows.push((if site.kind is :pit { "Buying" } else { "Dumping" }, number(volume), cents))
+          listed += 1
+        }
+        [_, _, _, _, volume, "yd³", _, "yd", cost] =>
+          rows.push(("Hauling", number(volume), number(cost)))
+        ["Dump", _, volume, "yd³"] =>
+          rows.push(("Dumping", number(volume), 100 * dump * number(volume)))
+        ["Buy", _, volume, "yd³"] =>
+          rows.push(("Buying", number(volume), 100 * buy * number(volume)))
+        [item, cost] => if cost.starts_with("$") { totals[item] = number(cost) }
+        else => {}
+      }
+    }
+
+    expect listed == quoted.size and totals.get("Total") == cheapest / 100
+    for item in ["Hauling", "Dumping", "Buying"] {
+      expect totals.get(item) == rows.filter(row => row.0 == item).sum(row => row.2)
+    }
+
+    [dumped, bought] = ["Dumping", "Buying"].map(
+      item => rows.filter(row => row.0 == item).sum(row => row.1)
+    ) else panic("those are two totals")
+    (dug, placed) = (packed.sum(station => station.cut), packed.sum(station => station.fill))
+    expect dug + bought == placed + dumped and bought <= placed and dumped <= dug
+    expect printed.stdout.contains(
+      "{dug} yd³ dug + {bought} yd³ bought = {placed} yd³ placed + {dumped} yd³ dumped"
+    )
   })
 }

@@ -1,8 +1,11 @@
-// The arrows and labels on the hauls, dumps and purchases.
+// The arrows and labels on the hauls, sites, dumps and purchases.
 part of mass_curve
 
 // A label that needs room outside the curve. Those for the largest volumes choose first.
-data Note { label: Label, target: Point, volume: Int }
+data Note { label: Label, target: Point, volume: Int, reach: Int = 1 }
+
+// A site is often partway along a haul, so its label may have to go beyond the end of that.
+const site_reach = 3
 
 fn annotate(job: Estimate, panel: Panel) -> Html {
   var out: Html = "", notes = List<Note>()
@@ -22,11 +25,18 @@ fn annotate(job: Estimate, panel: Panel) -> Html {
     notes.push(run_note(job, panel, run))
   }
 
-  notes.sort_by_int(note => -note.volume)
-
   var skyline = Skyline(panel, curve(job, panel))
+  for index, site in job.plan.sites {
+    (volume, target) = (job.plan.volumes[index], site_point(job, panel, site))
+    if volume == 0 { continue }
+    label = Label { class: site.kind.name, lines: [site.name, cubic_yards(volume)] }
+    notes.push(Note { label, target, volume, reach: site_reach })
+    skyline.avoid(site_marks.outline(site.kind, target))
+  }
+
+  notes.sort_by_int(note => -note.volume)
   for haul in job.plan.hauls { skyline.avoid(balance_line(job, panel, haul)) }
-  callouts = notes.filter_map(note => skyline.call_out(note.label, note.target))
+  callouts = notes.filter_map(note => skyline.call_out(note.label, note.target, note.reach))
   for callout in callouts { out.add(callout.leader) }
   for callout in callouts { out.add(callout.words) }
   out

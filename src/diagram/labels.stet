@@ -99,13 +99,18 @@ fn Skyline.openings(self, label: Label, x: F64, y: F64) -> List<Point> {
 }
 
 // Takes the opening that's nearest to `target`, and returns its center, or none if there's no room.
-fn Skyline.reserve(edit self, label: Label, target: Point) -> Point? {
+// It looks `reach` times as far as usual.
+fn Skyline.reserve(edit self, label: Label, target: Point, reach: Int = 1) -> Point? {
   across = label.width() / 2.0 + 2.0 * clearance
-  openings = [0.0, -0.5, 0.5, -1.0, 1.0].flat_map(
-    shift => @openings(label, target.x + shift * across, target.y)
-  )
+  var openings = @openings(label, target.x, target.y)
+  for halves in 1..=2 * reach {
+    shift = F64(halves) / 2.0 * across
+    openings.append(@openings(label, target.x - shift, target.y))
+    openings.append(@openings(label, target.x + shift, target.y))
+  }
+
   center = try openings.min_by(point => distance(point, target))
-  if distance(center, target) > max_leader { return none }
+  if distance(center, target) > max_leader * F64(reach) { return none }
 
   (top_left, bottom_right) = label.corners(center)
   @occupy(top_left, bottom_right)
@@ -115,8 +120,8 @@ fn Skyline.reserve(edit self, label: Label, target: Point) -> Point? {
 // A label that has been placed, and the line from it to what it's about.
 pub data Callout { leader: Html, words: Html }
 
-pub fn Skyline.call_out(edit self, label: Label, target: Point) -> Callout? {
-  center = try @reserve(label, target)
+pub fn Skyline.call_out(edit self, label: Label, target: Point, reach: Int = 1) -> Callout? {
+  center = try @reserve(label, target, reach)
   (top_left, bottom_right) = label.corners(center)
   edge = target.y.clamp(top_left.y, bottom_right.y)
   Callout {

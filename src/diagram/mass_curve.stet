@@ -9,9 +9,11 @@ import ../estimate { Estimate }
 import ../hauls { Haul }
 import ../report { cubic_yards, haul_name }
 import ../runs { Run }
+import ../sites { Site }
 import ./axes { Panel }
 import ./labels { Callout, Label, Skyline }
 import ./shapes { Point }
+import ./site_marks
 
 pub fn draw(job: Estimate, top: F64, bottom: F64) -> Html {
   values = job.plan.surplus.map(volume => F64(volume)) + [0.0]
@@ -27,7 +29,18 @@ pub fn draw(job: Estimate, top: F64, bottom: F64) -> Html {
 
   out.add(dumps_and_purchases(job, panel))
   out.add(annotate(job, panel))
+  for index, site in job.plan.sites {
+    if job.plan.volumes[index] > 0 {
+      out.add(site_marks.draw(site.kind, site_point(job, panel, site)))
+    }
+  }
+
   out
+}
+
+// A site is marked where the curve leaves its station, since it may make no step there of its own.
+fn site_point(job: Estimate, panel: Panel, site: Site) -> Point {
+  panel.point(job.stations[site.at], F64(job.plan.surplus[site.at]))
 }
 
 // Returns the corners of the curve between two stations.

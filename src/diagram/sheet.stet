@@ -3,11 +3,13 @@ import markup
 import ../estimate { Estimate }
 import ../report
 import ../runs
+import ../sites
 import ./axes { left, right, sheet_width }
 import ./mass_curve
 import ./profile
 import ./schedule
 import ./shapes { Point }
+import ./site_marks
 
 const style: Html = embed "style.html"
 
@@ -23,14 +25,17 @@ pub fn draw(job: Estimate) -> Text {
   runs_top = hauls_top + schedule.height(job.plan.hauls.size) + table_gap
   height = runs_top + schedule.height(listed.size) + 16
   paper = shapes.rectangle("paper", Point(0.0, 0.0), Point(F64(sheet_width), F64(height)))
+  has_sites = not job.plan.sites.is_empty()
+  site_keys: List<LegendKey> = if has_sites { [:pit, :tip] } else { [] }
   parts = Html.join([
     style,
+    if has_sites { site_marks.style } else { "" },
     paper,
     header(job),
     profile.draw(job, profile_top, profile_bottom),
     mass_curve.draw(job, curve_top, curve_bottom),
     legend([:cut, :fill, :grade], profile_top - 14.0),
-    legend([:ahead, :back, :balance, :dump, :buy], curve_top - 14.0),
+    legend([LegendKey.ahead, :back, :balance] + site_keys + [:dump, :buy], curve_top - 14.0),
     schedule.draw_hauls(job, hauls_top),
     schedule.draw_runs(job, listed, runs_top),
   ])
@@ -62,29 +67,32 @@ fn header(job: Estimate) -> Html {
   ])
 }
 
-// Each case is named after its class in style.html.
-table LegendKey | words: Str     | is_area: Bool | width: F64 {
-  cut           | "Cut"          | true          | 72.0
-  fill          | "Fill"         | true          | 70.0
-  grade         | "Road"         | false         | 58.0
-  ahead         | "Hauled ahead" | true          | 130.0
-  back          | "Hauled back"  | true          | 122.0
-  balance       | "Balance line" | false         | 120.0
-  dump          | "Dumped"       | false         | 100.0
-  buy           | "Bought"       | false         | 70.0
+type Swatch = area | line | mark(sites.Kind)
+
+// Each case is named after its class in the style.
+table LegendKey | words: Str     | swatch: Swatch | width: F64 {
+  cut           | "Cut"          | :area          | 72.0
+  fill          | "Fill"         | :area          | 70.0
+  grade         | "Road"         | :line          | 58.0
+  ahead         | "Hauled ahead" | :area          | 130.0
+  back          | "Hauled back"  | :area          | 122.0
+  balance       | "Balance line" | :line          | 120.0
+  pit           | "From a pit"   | :mark(:pit)    | 104.0
+  tip           | "To a tip"     | :mark(:tip)    | 92.0
+  dump          | "Dumped"       | :line          | 100.0
+  buy           | "Bought"       | :line          | 70.0
 }
 
 fn legend(keys: [LegendKey], y: F64) -> Html {
   var out: Html = "", x = right
   for key in reverse keys {
     x -= key.width
-    out.add(
-      if key.is_area {
-        shapes.rectangle(key.name, Point(x, y - 6.0), Point(x + 22.0, y + 6.0))
-      } else {
-        shapes.line(key.name, [Point(x, y), Point(x + 22.0, y)])
-      }
-    )
+    out.add(match key.swatch {
+      :area => shapes.rectangle(key.name, Point(x, y - 6.0), Point(x + 22.0, y + 6.0))
+      :line => shapes.line(key.name, [Point(x, y), Point(x + 22.0, y)])
+      :mark(kind) => site_marks.draw(kind, Point(x + 15.0, y))
+    })
+
     out.add(shapes.text("muted", Point(x + 28.0, y + 4.0), key.words))
   }
 

@@ -1,4 +1,4 @@
-import ../model { Dollars, Spot, route_of }
+import ../model { Dollars, Quotes, Spot, route_of, sites_of }
 import ../prices { Prices }
 import ../route
 import ./axes { Scale }
@@ -546,4 +546,103 @@ test "an axis of any size has numbers that fit, at the right heights" (leading: 
     expect words.size <= longest_tick
     expect (panel.up.at(number(words)) - (at.y - 4.0)).abs() < 0.1
   }
+}
+
+fn sheet_with_sites(rows: Str, quotes: Str) -> Text {
+  road = route.parse("station,cut,fill\n{rows}")
+  quoted = sites.parse("name,kind,station,price,capacity\n{quotes}", road)
+  draw(Estimate(road, 10, Prices { haul: 0.01, dump: 4, buy: 8 }, quoted))
+}
+
+const quarry_road = "0,500,0\n100,0,0\n200,0,700\n3000,1000,0\n3100,0,0\n3200,0,500"
+const quarry_sites = "Old Quarry,tip,3100,0.3335,\nGravel Lane,pit,100,2.0015,1200\nDear,pit,0,9,"
+
+test "the curve counts a pit's soil as cut and a tip's as fill" {
+  svg = sheet_with_sites(quarry_road, quarry_sites)
+  expect Ruler(svg)
+      .measure(svg, "curve")[0]
+      .chunks(2)
+      .map(step => step[1].1)
+      .map(height => (height + 5) / 10 * 10)
+    == [450, 700, 0, 900, 500, 0]
+}
+
+test "a used site has its name and volume, and an unused one has no label" {
+  words = words_of(sheet_with_sites(quarry_road, quarry_sites).cut_text("y='{hauls_top}'").0)
+  expect words.contains("|Gravel Lane|250 yd³|") and words.contains("|Old Quarry|400 yd³|")
+  expect not words.contains("Dear")
+}
+
+test "the legend explains pits and tips, which point opposite ways, but only if there are sites" {
+  (class, words, way) = each(("pit", "From a pit", -1.0), ("tip", "To a tip", 1.0))
+  svg = sheet_with_sites(quarry_road, quarry_sites)
+  (_, at) = texts_of(svg, "muted").first_where(((text, _)) => text == words)
+    else panic("the legend has those words")
+  expect shapes_of(svg, class)
+    .any(key => 0.0 < at.x - key[1].x < 10.0 and (at.y - key[1].y).abs() <= 10.0)
+  expect shapes_of(svg, class).all(mark => (mark[0].y - mark[1].y) * way > 0.0)
+  expect svg.contains("polygon.{class} ") and not sheet_of(two_hauls).contains(class)
+}
+
+fn job_with_sites(spots: [Spot], quotes: Quotes, buy: Dollars) -> Estimate {
+  road = route_of(spots)
+  Estimate(road, 0, Prices { haul: 1, dump: 3, buy: prices.Price(buy) }, sites_of(quotes, road))
+}
+
+test "read against its own axes, each used site is on the curve, and each haul is a whole loop" (
+  first: Spot,
+  second: Spot,
+  rest: MoreSpots,
+  quotes: Quotes,
+  buy: Dollars,
+) {
+  job = job_with_sites([first, second] + rest, quotes, buy)
+  (svg, plan) = (draw(job), job.plan)
+  var corners = List<(Int, Int)>(), surplus = 0, marks = List<(Text, Int, Int)>()
+  for at, station in job.stations {
+    corners.push((station.position, surplus))
+    surplus += station.cut - station.fill
+    for index, site in plan.sites {
+      if site.at == at {
+        surplus += plan.volumes[index] * if site.kind is :pit { 1 } else { -1 }
+      }
+    }
+
+    corners.push((station.position, surplus))
+    for index, site in plan.sites {
+      if site.at == at and plan.volumes[index] > 0 {
+        marks.push((site.kind.name, station.position, surplus))
+      }
+    }
+  }
+
+  ruler = Ruler(svg)
+  expect ruler.measure(svg, "curve") == [corners]
+  for class in ["pit", "tip"] {
+    centers = shapes_of(svg, class)
+      .filter(mark => curve_top < mark[0].y < curve_bottom)
+      .map(mark => (ruler.station(mark[0]), whole(ruler.up.at((mark[0].y + mark[1].y) / 2.0))))
+    expect centers == marks.filter(mark => mark.0 == class).map(mark => (mark.1, mark.2))
+  }
+
+  // Each balance line is level, and meets the curve's steps at both its ends.
+  for line in ruler.measure(svg, "balance") {
+    expect line[0].1 == line[1].1
+    for (position, level) in line {
+      step = corners.filter(corner => corner.0 == position).map(corner => corner.1)
+      expect min(step[0], step[1]) <= level <= max(step[0], step[1])
+    }
+  }
+}
+
+test "on an uncrowded sheet, a used site has its label" (volumes: [(u16, u16); 3], capacity: u16?) {
+  (gap, at, kind) = (each(100, 1000), each(0..3), each(sites.Kind.all))
+  stations = List.filled_by(3, i => {
+    route.Station { position: gap * i, cut: volumes[i].0, fill: volumes[i].1 }
+  })
+
+  limit = capacity.map(most => route.Volume(most))
+  site = sites.Site { name: "Old Quarry, north face", kind, at, price: 0.5, capacity: limit }
+  job = Estimate(route.Route { stations }, 0, Prices { haul: 0.01, dump: 2, buy: 3 }, [site])
+  expect labeled_volumes(draw(job), site.name).sum() == job.plan.volumes[0]
 }

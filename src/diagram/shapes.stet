@@ -28,6 +28,12 @@ pub fn text(class: Str, at: Point, words: Str) -> Html {
   "<text class='{class}' x='{pixels(at.x)}' y='{pixels(at.y)}'>{words}</text>\n"
 }
 
+// Makes the words just as wide as `width`.
+pub fn squeezed_text(class: Str, at: Point, words: Str, width: F64) -> Html {
+  (x, y, length) = (pixels(at.x), pixels(at.y), pixels(width))
+  "<text class='{class}' x='{x}' y='{y}' textLength='{length}' lengthAdjust='spacingAndGlyphs'>{words}</text>\n"
+}
+
 // Draws a level arrow, with its head at `to`.
 pub fn arrow(from: F64, to: F64, y: F64) -> Html {
   neck = to + (from - to).clamp(-9.0, 9.0)

@@ -22,10 +22,12 @@ const table_gap = 22
 
 pub fn draw(job: Estimate) -> Text {
   listed = runs.find(job)
-  runs_top = hauls_top + schedule.height(job.plan.hauls.size) + table_gap
+  has_sites = not job.plan.sites.is_empty()
+  sites_top = hauls_top + schedule.height(job.plan.hauls.size) + table_gap
+  runs_top = sites_top
+    + if has_sites { schedule.height(job.plan.sites.size) + table_gap } else { 0 }
   height = runs_top + schedule.height(listed.size) + 16
   paper = shapes.rectangle("paper", Point(0.0, 0.0), Point(F64(sheet_width), F64(height)))
-  has_sites = not job.plan.sites.is_empty()
   site_keys: List<LegendKey> = if has_sites { [:pit, :tip] } else { [] }
   parts = Html.join([
     style,
@@ -37,6 +39,7 @@ pub fn draw(job: Estimate) -> Text {
     legend([:cut, :fill, :grade], profile_top - 14.0),
     legend([LegendKey.ahead, :back, :balance] + site_keys + [:dump, :buy], curve_top - 14.0),
     schedule.draw_hauls(job, hauls_top),
+    schedule.draw_sites(job, sites_top),
     schedule.draw_runs(job, listed, runs_top),
   ])
   sheet: Html = """

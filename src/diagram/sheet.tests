@@ -646,3 +646,54 @@ test "on an uncrowded sheet, a used site has its label" (volumes: [(u16, u16); 3
   job = Estimate(route.Route { stations }, 0, Prices { haul: 0.01, dump: 2, buy: 3 }, [site])
   expect labeled_volumes(draw(job), site.name).sum() == job.plan.volumes[0]
 }
+
+test "the sites are listed between the hauls and the dumps, with the report's cells" {
+  expect words_of(sheet_with_sites(quarry_road, quarry_sites)).ends_with(
+    [
+      "|$1,400.00",
+      "Site|Kind|Station|Volume|Capacity|Cost",
+      "Dear|pit|0|0 yd³|unlimited|$0.00",
+      "Gravel Lane|pit|100|250 yd³|1,200 yd³|$500.38",
+      "Old Quarry|tip|3,100|400 yd³|unlimited|$133.40",
+      "Nothing else is dumped or bought.|",
+    ].join("|")
+  )
+}
+
+test "a site's name is escaped, and a long one is kept whole inside its column" {
+  svg = sheet_with_sites("0,0,5", "<B&O>{" yard".repeat(30)},pit,0,1,")
+  expect words_of(svg).contains("|&lt;B&amp;O&gt;{" yard".repeat(30)}|pit|0|5 yd³|")
+  expect svg.count("textLength") == 1 and not svg.contains("<B&O>")
+}
+
+test "the rows of sites, dumps and purchases add up to the heading, and keep clear of each other" (
+  first: Spot,
+  rest: MoreSpots,
+  quotes: Quotes,
+  buy: Dollars,
+) {
+  job = job_with_sites([first] + rest, quotes, buy)
+  svg = draw(job)
+  (words, numbers) = (texts_of(svg, "cell start"), texts_of(svg, "cell end"))
+  expect words.count(((word, _)) => word is "pit" | "tip") == job.plan.sites.size
+  for (kind, action, done) in [("pit", "Buy", "bought"), ("tip", "Dump", "dumped")] {
+    var total = listed_runs(svg).filter(row => row.action == action).sum(row => row.volume)
+    for (word, start) in words {
+      if word != kind { continue }
+      volume = numbers.filter(((_, at)) => at.y == start.y)[1].0
+      total += whole(number(volume.trim_suffix(" yd³")))
+    }
+
+    expect texts_of(svg, "note")[0].0.contains("+ {total} yd³ {done}")
+  }
+
+  var lines = ["note", "bold end", "cell start"]
+    .flat_map(class => texts_of(svg, class).map(((_, at)) => whole(at.y)))
+    .filter(y => y >= hauls_top)
+    .sorted()
+  lines.dedup()
+  site_lines = job.plan.sites.size + min(job.plan.sites.size, 1)
+  expect lines.size == 2 + job.plan.hauls.size + site_lines + listed_runs(svg).size
+  for at in 1..lines.size { expect lines[at] - lines[at - 1] >= 20 }
+  expect F64(lines[lines.size - 1] + 20) < shapes_of(svg, "paper")[0][2].y
+}

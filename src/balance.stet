@@ -7,9 +7,12 @@
 // The cheapest levels are found by dynamic programming. A pass along the road keeps the least cost
 // of reaching each level, and notes where each way of changing the level starts to pay. A pass back
 // from the end then follows those notes.
+part proofs/balance
+
 import sorted
-import ./cost_curve { Curve, Fee, Level, Toll, best_volume }
-import ./sites { Sites, are_within_capacity, traded_at }
+import ./cost_curve { Curve, Fee, Level, Toll, best_volume, has_room, margin, signed, volume_for }
+import ./route
+import ./sites { Kind, Site, Sites, are_within_capacity, traded_at }
 
 // No route has more soil than this, in cubic yards.
 pub const max_surplus = 1 << 57
@@ -119,11 +122,18 @@ pub spec fn is_frugal(job: Job, flow: Flow) -> Bool {
   every at in 0..job.surplus.size { not (imports(job, flow, at) and exports(job, flow, at)) }
 }
 
+pub spec fn is_in_range(flow: Flow) -> Bool {
+  (every load in flow.loads { load.abs() <= 2 * cost_curve.max_level })
+    and every rise in flow.rises { rise.abs() <= 2 * cost_curve.max_level }
+}
+
 // The levels that are worth having on one stretch of road. If the next level is outside them, it's
 // cheaper to dump or buy the difference at the end of the stretch. Either end may be open.
 data Window { low: Level?, high: Level? }
 
 fn Window.nearest(self, level: Level) -> Level {
+  claim result == nearest(self, level)
+
   capped = if @high is some(high) { min(level, high) } else { level }
   if @low is some(low) { max(capped, low) } else { capped }
 }
@@ -134,22 +144,49 @@ data Notes { windows: List<Window>, starts: List<Level?> }
 pub fn cheapest_flow(job: Job) -> Flow {
   proved require are_in_range(job.surplus)
   claim never panics except [sorted.SortedMap.count_one_more]
-  claim is_cheapest(job, result) and is_frugal(job, result)
+  claim is_cheapest(job, result) and is_frugal(job, result) and is_in_range(result)
 
-  follow_notes(job, take_notes(job))
+  notes = take_notes(job)
+  flow = follow_notes(job, notes)
+  prove every other: Flow {
+    if is_complete(job, other) { cost(job, flow) <= cost(job, other) }
+  } by {
+    notes_beat_flow(job, notes, other)
+  }
+
+  flow
 }
 
 // At each station, the flat prices come first, and then its sites.
 fn take_notes(job: Job) -> Notes {
+  proved require are_in_range(job.surplus)
+  claim are_finished(job, result)
+
   var curve = Curve(job.dump, job.buy), windows = List<Window>(), starts = List<Level?>()
   while windows.size < job.tolls.size or starts.size < job.sites.size {
+    invariant is_place(job, windows.size, starts.size) and are_best(job, windows, starts)
+    invariant curve.fall <= job.buy and curve.climb <= job.dump
+    invariant curve.reach <= max_surplus + starts.size * route.max_volume
+    invariant every level: i128 {
+      curve.cost(level) == cost_by_notes(job, windows, starts, level)
+    }
+
+    decreases job.tolls.size - windows.size + job.sites.size - starts.size
+
     at = windows.size
+    spec before = curve
     if job.sites.get(starts.size) is some(site) and site.at == at {
-      starts.push(curve.allow(site.kind, job.fees[starts.size], site.capacity))
+      start = curve.allow(site.kind, job.fees[starts.size], site.capacity)
+      proof one_more_start(job, windows, starts, before, curve, start)
+      starts.push(start)
     } else {
       curve.add_toll(job.surplus[at], job.tolls[at])
+      spec tolled = curve
       low = curve.allow(:pit, job.buy, none)
+      spec bought = curve
       high = curve.allow(:tip, job.dump, none)
+      proof flat_prices_make_window(job, tolled, bought, curve, Window { low, high })
+      proof one_more_window(job, windows, starts, before, tolled, curve, Window { low, high })
       windows.push(Window { low, high })
     }
   }
@@ -158,6 +195,10 @@ fn take_notes(job: Job) -> Notes {
 }
 
 fn follow_notes(job: Job, notes: Notes) -> Flow {
+  proved require are_in_range(job.surplus) and are_finished(job, notes)
+  claim is_complete(job, result) and is_frugal(job, result) and is_in_range(result)
+  claim cost(job, result) == least_cost(job, notes)
+
   var flow = Flow {
     loads: List.filled(job.tolls.size, 0),
     rises: List.filled(job.surplus.size, 0),
@@ -165,21 +206,30 @@ fn follow_notes(job: Job, notes: Notes) -> Flow {
   }
 
   var at = job.tolls.size, count = job.sites.size, level: Level = job.surplus[at]
+  proof tracing_starts(job, notes, flow)
   while at > 0 or count > 0 {
+    invariant is_traced(job, notes, flow, at, count, level) and is_in_range(flow)
+    decreases at + count
+
+    spec earlier = flow
     if job.sites.get(count - 1) is some(site) and site.at == at {
       count -= 1
       volume = best_volume(site.kind, site.capacity, notes.starts[count], level)
       flow.volumes[count] = volume
+      proof site_is_traced(job, notes, earlier, flow, at, count, level)
       level = if site.kind is :tip { level - volume } else { level + volume }
     } else {
       before = notes.windows[at - 1].nearest(level)
       flow.rises[at] = level - before
       at -= 1
       flow.loads[at] = job.surplus[at] - before
+      proof stretch_is_traced(job, notes, earlier, flow, at, count, level)
       level = before
     }
   }
 
+  spec earlier = flow
   flow.rises[0] = level
+  proof tracing_ends(job, notes, earlier, flow, level)
   flow
 }

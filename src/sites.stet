@@ -1,4 +1,6 @@
 // Borrow pits and tips, and how they're read from CSV.
+part proofs/sites
+
 import csv
 import unicode
 import ./prices { HaulPrice, Price }

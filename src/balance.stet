@@ -7,7 +7,7 @@
 // The cheapest levels are found by dynamic programming. A pass along the road keeps the least cost
 // of reaching each level, and notes where each way of changing the level starts to pay. A pass back
 // from the end then follows those notes.
-part proofs/balance
+part proofs/balance, proofs/savings
 
 import sorted
 import ./cost_curve { Curve, Fee, Level, Toll, best_volume, has_room, margin, signed, volume_for }
@@ -127,6 +127,19 @@ pub spec fn is_in_range(flow: Flow) -> Bool {
     and every rise in flow.rises { rise.abs() <= 2 * cost_curve.max_level }
 }
 
+// Soil can get from one station to the other along an unbroken run of loads.
+pub spec fn carries(loads: [Int], from: Int, to: Int) -> Bool {
+  0 <= from <= loads.size
+    and 0 <= to <= loads.size
+    and (every i in from..to { loads[i] > 0 })
+    and every i in to..from { loads[i] < 0 }
+}
+
+// All that's known of the flow that `cheapest_flow` returns.
+pub spec fn is_best(job: Job, flow: Flow) -> Bool {
+  is_cheapest(job, flow) and is_frugal(job, flow) and is_in_range(flow)
+}
+
 // The levels that are worth having on one stretch of road. If the next level is outside them, it's
 // cheaper to dump or buy the difference at the end of the stretch. Either end may be open.
 data Window { low: Level?, high: Level? }
@@ -144,7 +157,7 @@ data Notes { windows: List<Window>, starts: List<Level?> }
 pub fn cheapest_flow(job: Job) -> Flow {
   proved require are_in_range(job.surplus)
   claim never panics except [sorted.SortedMap.count_one_more]
-  claim is_cheapest(job, result) and is_frugal(job, result) and is_in_range(result)
+  claim is_best(job, result)
 
   notes = take_notes(job)
   flow = follow_notes(job, notes)

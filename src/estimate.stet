@@ -1,5 +1,8 @@
 // Adds up a plan's volumes and what they cost.
+part proofs/estimate
+
 import sorted
+import ./balance { max_surplus }
 import ./hauls { Haul }
 import ./planning { Plan }
 import ./prices { Price, Prices }
@@ -36,7 +39,8 @@ pub type Estimate {
   claim planning.respects_barriers(@stations, @plan.loads)
   claim planning.is_cheapest(@stations, @rates, @plan)
   // These keep the costs in range.
-  claim @totals.cut >= 0 and @totals.dumped >= 0 and @totals.bought >= 0
+  claim @totals.cut >= 0
+  claim 0 <= @plan.dumped.sum() <= @totals.dumped and 0 <= @plan.bought.sum() <= @totals.bought
   claim @plan.hauls.sum(haul => haul.work) <= planning.max_work
 
 pub fn Estimate.new(road: Route, loss: Shrinkage, rates: Prices, sites: Sites = []) -> Estimate {
@@ -50,6 +54,7 @@ pub fn Estimate.new(road: Route, loss: Shrinkage, rates: Prices, sites: Sites = 
 
   plan = planning.cheapest_plan(road, loss, rates, sites)
   proof route.stations_are_few(road)
+  proof totals_fit(road, plan)
   totals = Totals {
     cut: road.stations.sum(station => station.cut),
     dug: plan.packed.sum(),
@@ -62,8 +67,16 @@ pub fn Estimate.new(road: Route, loss: Shrinkage, rates: Prices, sites: Sites = 
 }
 
 fn volume_traded(plan: Plan, kind: Kind) -> Int {
+  proved require sites.are_within_capacity(plan.sites, plan.volumes)
+  proved require traded(plan.sites, plan.volumes, kind) <= max_surplus
+  claim result == traded(plan.sites, plan.volumes, kind)
+
   var total = 0
   for index, site in plan.sites {
+    invariant total == traded(plan.sites[..index], plan.volumes, kind)
+
+    proof sites.trade_so_far(plan.sites, plan.volumes, kind, index)
+    proof sites.trade_so_far(plan.sites, plan.volumes, kind, index + 1)
     if site.kind == kind { total += plan.volumes[index] }
   }
 
@@ -112,6 +125,9 @@ pub fn Estimate.haul_cost(self, haul: Haul) -> Money {
   charge(haul.work, @rates.haul)
 }
 
+// Far more than a site could cost, and far less than would overflow.
+const max_site_cents: i128 = 1 << 110
+
 // A site's volume at its price, and along its track at the haul price.
 pub spec fn site_cents(job: Estimate, index: Int) -> Int {
   require 0 <= index < job.plan.sites.size
@@ -121,7 +137,8 @@ pub spec fn site_cents(job: Estimate, index: Int) -> Int {
 
 pub fn Estimate.site_cost(self, index: Size) -> Money {
   require index < @plan.sites.size
-  claim result.cents == site_cents(self, index)
+  claim never panics
+  claim result.cents == site_cents(self, index) and result.cents <= max_site_cents
 
   rounded(i128(@plan.volumes[index]) * @plan.sites[index].fee(@rates.haul))
 }
@@ -133,6 +150,25 @@ pub spec fn cents_at_sites(job: Estimate, kind: Kind, count: Int) -> Int {
   if count == 0 { return 0 }
   cents_at_sites(job, kind, count - 1)
     + if job.plan.sites[count - 1].kind == kind { site_cents(job, count - 1) } else { 0 }
+}
+
+// What it costs to dump, for a tip, or to buy, for a pit, at the flat price and at all the sites.
+fn Estimate.trade_cost(self, kind: Kind, flat_volume: Int, flat_price: Price) -> Money {
+  require flat_volume >= 0
+  claim result.cents
+    == nearest_cent(flat_volume * flat_price.units) + cents_at_sites(self, kind, @plan.sites.size)
+  claim result.cents <= (sites.max_sites + 1) * max_site_cents
+
+  var cents = charge(flat_volume, flat_price).cents
+  for index, site in @plan.sites {
+    invariant cents
+      == nearest_cent(flat_volume * flat_price.units) + cents_at_sites(self, kind, index)
+    invariant 0 <= cents <= (index + 1) * max_site_cents
+
+    if site.kind == kind { cents += @site_cost(index).cents }
+  }
+
+  Money { cents }
 }
 
 // What a plan for this estimate's route costs in all, before any rounding.
@@ -181,18 +217,12 @@ pub fn Estimate.costs(self) -> Costs {
     hauling += @haul_cost(haul).cents
   }
 
-  var dumping = charge(@plan.dumped.sum(), @rates.dump).cents
-  var buying = charge(@plan.bought.sum(), @rates.buy).cents
-  for index, site in @plan.sites {
-    cents = @site_cost(index).cents
-    if site.kind is :tip { dumping += cents } else { buying += cents }
-  }
-
+  proof sites_are_rounded(self, @plan.sites.size)
   Costs {
     digging: charge(@totals.cut, @rates.dig),
     hauling: Money { cents: hauling },
-    dumping: Money { cents: dumping },
-    buying: Money { cents: buying },
+    dumping: @trade_cost(:tip, @plan.dumped.sum(), @rates.dump),
+    buying: @trade_cost(:pit, @plan.bought.sum(), @rates.buy),
   }
 }
 

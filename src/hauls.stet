@@ -158,6 +158,7 @@ fn follow(road: Route, loads: [Int], first: Size) -> Haul {
     invariant stations[first].position <= stations[last].position
     invariant work <= volume * (stations[last].position - stations[first].position)
 
+    proof rises_are_limited(loads, first, last + 1)
     load = loads[last].abs()
     volume += max(load - previous, 0)
     work += i128(load) * (stations[last + 1].position - stations[last].position)

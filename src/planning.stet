@@ -100,6 +100,14 @@ pub spec fn wastes_no_load(plan: Plan) -> Bool {
   }
 }
 
+// At the flat prices, a station only dumps its own cut, and only buys for its own fill.
+pub spec fn is_own_soil(stations: [Station], plan: Plan) -> Bool {
+  is_consistent(stations, plan) and every i, station in stations {
+    plan.dumped[i] <= max(plan.packed[i] - station.fill, 0)
+      and plan.bought[i] <= max(station.fill - plan.packed[i], 0)
+  }
+}
+
 // Soil that's bought, from a pit or at the flat price, has no way to get to where any is tipped or
 // dumped, even at its own station.
 pub spec fn never_passes_through(plan: Plan) -> Bool {
@@ -177,7 +185,8 @@ pub spec fn is_cheapest(stations: [Station], rates: Prices, plan: Plan) -> Bool 
 pub fn cheapest_plan(road: Route, loss: Shrinkage, rates: Prices, sites: Sites = []) -> Plan {
   require every site in sites { site.at < road.stations.size }
 
-  // Every route gets a plan. The exception is for 2^48 bends, and there's at most one to a station.
+  // Every route gets a plan. The exception is for 2^48 bends, and there's at most one to a station
+  // or a site.
   claim never panics except [sorted.SortedMap.count_one_more]
   claim terminates
   claim is_consistent(road.stations, result) and result.sites == sites
@@ -220,10 +229,7 @@ pub fn cheapest_plan(road: Route, loss: Shrinkage, rates: Prices, sites: Sites =
   // Soil at the flat prices is never hauled, so hauls run along level lines.
   claim wastes_no_load(result)
   claim every haul in result.hauls { is_level(result.levels, haul) }
-  claim every i, station in road.stations {
-    result.dumped[i] <= max(result.packed[i] - station.fill, 0)
-      and result.bought[i] <= max(station.fill - result.packed[i], 0)
-  }
+  claim is_own_soil(road.stations, result)
 
   // So the hauls' volumes add up to all that the stations have to spare, less what's dumped.
   claim result.hauls.sum(haul => haul.volume)
@@ -257,24 +263,28 @@ pub fn cheapest_plan(road: Route, loss: Shrinkage, rates: Prices, sites: Sites =
     fees: sites.map(site => Fee(site.fee(rates.haul))),
   }
 
-  Flow { loads, rises, volumes } = balance.cheapest_flow(job)
-  surplus = with_sites(job, volumes)
-  dumped = rises.map(rise => max(rise, 0))
-  bought = rises.map(rise => max(-rise, 0))
-  levels = List.filled_by(stations.size, i => surplus[i] - (loads.get(i) else 0))
-  plan = Plan {
-    packed,
-    dumped,
-    bought,
-    surplus,
-    levels,
-    hauls: hauls.find(road, loads),
-    loads,
-    sites,
-    volumes,
+  flow = balance.cheapest_flow(job)
+  proof trade_is_in_range(job, road, packed, flow)
+  surplus = with_sites(job, flow.volumes)
+  dumped = flow.rises.map(rise => max(rise, 0))
+  bought = flow.rises.map(rise => max(-rise, 0))
+  levels = List.filled_by(stations.size, i => surplus[i] - (flow.loads.get(i) else 0))
+  spec best = flow
+  Flow { loads, volumes, .. } = take flow
+  spec draft = Plan { packed, dumped, bought, surplus, levels, loads, hauls: [], sites, volumes }
+  proof flow_makes_plan(job, road, rates, best, draft)
+  proof loads_are_limited(job, road, rates, best, draft)
+  found = hauls.find(road, loads)
+  plan = Plan { packed, dumped, bought, surplus, levels, loads, hauls: found, sites, volumes }
+  proof flow_makes_plan(job, road, rates, best, plan)
+  proof totals_balance(job, road, rates, best, plan)
+  proof nothing_is_wasted(job, road, rates, best, plan)
+  prove every haul in plan.hauls {
+    is_passable(stations, haul) and is_worth_it(stations, rates, haul)
+  } by {
+    haul_keeps_rules(job, road, rates, best, plan, haul)
   }
 
-  proof totals_run(stations, plan, stations.size)
   prove every haul in plan.hauls { is_level(plan.levels, haul) } by {
     line_is_level(stations, plan, haul, haul.last - 1)
   }
@@ -282,6 +292,8 @@ pub fn cheapest_plan(road: Route, loss: Shrinkage, rates: Prices, sites: Sites =
   proof spare_soil_is_picked_up(stations, plan, stations.size)
   proof work_prices_the_loads(stations, rates, plan.loads, plan.loads.size)
   proof work_is_limited(road, plan.loads, plan.loads.size)
+  proof no_run_is_too_far(job, road, rates, best, plan)
+  proof no_plan_is_cheaper(job, road, rates, best, plan)
   plan
 }
 
@@ -304,14 +316,29 @@ fn running_surplus(stations: [Station], packed: [Volume]) -> List<Int> {
 
 // Returns the running surplus, with a pit's soil counted as cut and a tip's as fill.
 fn with_sites(job: Job, volumes: [Int]) -> List<Int> {
+  proved require balance.are_in_range(job.surplus) and are_within_capacity(job.sites, volumes)
+  proved require traded(job.sites, volumes, :pit) <= balance.max_surplus
+  proved require traded(job.sites, volumes, :tip) <= balance.max_surplus
+  claim result.size == job.surplus.size and counts_sites(job, volumes, result)
+
   var surplus = List<Int>(), given = 0, taken = 0, count: Size = 0
   surplus.reserve(job.surplus.size)
   for at, own in job.surplus {
+    invariant surplus.size == at and counts_sites(job, volumes, surplus)
+    invariant has_counted(job, volumes, count, given, taken) and is_first_from(job.sites, count, at)
+    invariant every k in 0..count { job.sites[k].at < at }
+
     while job.sites.get(count) is some(site) and site.at == at {
+      invariant has_counted(job, volumes, count, given, taken)
+        and is_first_from(job.sites, count, at)
+      decreases job.sites.size - count
+
+      proof one_more_is_counted(job, volumes, count, given, taken)
       if site.kind is :pit { given += volumes[count] } else { taken += volumes[count] }
       count += 1
     }
 
+    proof station_is_counted(job, volumes, count, given, taken, at)
     surplus.push(own + given - taken)
   }
 

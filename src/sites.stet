@@ -56,6 +56,8 @@ pub spec fn traded_between(sites: [Site], volumes: [Int], kind: Kind, first: Int
 
 // What all the sites of one kind give or take.
 pub spec fn traded(sites: [Site], volumes: [Int], kind: Kind) -> Int {
+  claim if (every volume in volumes { volume >= 0 }) { result >= 0 }
+
   site = sites.last() else return 0
   traded(sites[..sites.size - 1], volumes, kind)
     + if site.kind == kind { volumes.get(sites.size - 1) else 0 } else { 0 }

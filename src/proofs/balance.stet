@@ -171,7 +171,7 @@ proof fn allowed_at(
   }
 }
 
-proof fn fee_is_least(job: Job, dumped: Int, bought: Int) {
+pub proof fn fee_is_least(job: Job, dumped: Int, bought: Int) {
   require dumped >= 0, bought >= 0
   claim fee(job, dumped - bought) <= dumped * job.dump + bought * job.buy
 }

@@ -41,3 +41,33 @@ proof fn volume_adds_up(haul: Haul, loads: [Int], last: Int) {
 
   if last > haul.first { volume_adds_up(haul, loads, last - 1) }
 }
+
+proof fn accounts_only_grow(loads: [Int], from: Int, to: Int) {
+  require 0 <= from <= to
+  decreases to
+  claim 0 <= accounted_for(loads, from) <= accounted_for(loads, to)
+
+  if to > from {
+    accounts_only_grow(loads, from, to - 1)
+  } else if from > 0 {
+    accounts_only_grow(loads, from - 1, from - 1)
+  }
+}
+
+proof fn rises_are_accounted_for(loads: [Int], first: Int, last: Int) {
+  require 0 <= first <= last <= loads.size
+  claim rises(loads, first, last) <= accounted_for(loads, last)
+  claim (loads.get(last - 1) else 0).abs() <= accounted_for(loads, last)
+
+  if last > 0 {
+    rises_are_accounted_for(loads, min(first, last - 1), last - 1)
+  }
+}
+
+proof fn rises_are_limited(loads: [Int], first: Int, last: Int) {
+  require 0 <= first < last <= loads.size, are_limited(loads)
+  claim rises(loads, first, last) <= max_volume and loads[last - 1].abs() <= max_volume
+
+  rises_are_accounted_for(loads, first, last)
+  accounts_only_grow(loads, last, loads.size + 1)
+}

@@ -1,4 +1,4 @@
-// Why the cheapest levels give a plan that keeps the rules.
+// Why the cheapest flow gives a plan that keeps the rules.
 part of planning
 
 proof fn totals_run(stations: [Station], plan: Plan, count: Int) {
@@ -10,7 +10,347 @@ proof fn totals_run(stations: [Station], plan: Plan, count: Int) {
       - sites.traded_between(plan.sites, plan.volumes, :tip, 0, count)
   claim plan.levels[count - 1] == plan.dumped[..count].sum() - plan.bought[..count].sum()
 
+  sites.trades_add_up(plan.sites, plan.volumes, :pit, count)
+  sites.trades_add_up(plan.sites, plan.volumes, :tip, count)
+  sites.trades_add_up(plan.sites, plan.volumes, :pit, 0)
+  sites.trades_add_up(plan.sites, plan.volumes, :tip, 0)
   if count > 1 { totals_run(stations, plan, count - 1) }
+}
+
+// The running surplus with the sites.
+
+spec fn counts_sites(job: Job, volumes: [Int], surplus: [Int]) -> Bool {
+  surplus.size <= job.surplus.size and every i in 0..surplus.size {
+    surplus[i].abs() <= cost_curve.max_level
+      and surplus[i]
+        == job.surplus[i]
+          + sites.traded_between(job.sites, volumes, :pit, 0, i + 1)
+          - sites.traded_between(job.sites, volumes, :tip, 0, i + 1)
+  }
+}
+
+spec fn is_first_from(listed: [Site], count: Int, at: Int) -> Bool {
+  0 <= count <= listed.size
+    and (every k in 0..count { listed[k].at <= at })
+    and every k in count..listed.size { listed[k].at >= at }
+}
+
+spec fn has_counted(job: Job, volumes: [Int], count: Int, given: Int, taken: Int) -> Bool {
+  0 <= count <= job.sites.size
+    and given == traded(job.sites[..count], volumes, :pit)
+    and 0 <= given <= balance.max_surplus
+    and taken == traded(job.sites[..count], volumes, :tip)
+    and 0 <= taken <= balance.max_surplus
+}
+
+proof fn one_more_is_counted(job: Job, volumes: [Int], count: Int, given: Int, taken: Int) {
+  require has_counted(job, volumes, count, given, taken), count < job.sites.size
+  require are_within_capacity(job.sites, volumes)
+  require traded(job.sites, volumes, :pit) <= balance.max_surplus
+  require traded(job.sites, volumes, :tip) <= balance.max_surplus
+  claim if job.sites[count].kind is :pit {
+    has_counted(job, volumes, count + 1, given + volumes[count], taken)
+  } else {
+    has_counted(job, volumes, count + 1, given, taken + volumes[count])
+  }
+
+  sites.trade_so_far(job.sites, volumes, :pit, count)
+  sites.trade_so_far(job.sites, volumes, :tip, count)
+  sites.trade_so_far(job.sites, volumes, job.sites[count].kind, count + 1)
+}
+
+proof fn station_is_counted(job: Job, volumes: [Int], count: Int, given: Int, taken: Int, at: Int) {
+  require has_counted(job, volumes, count, given, taken), is_first_from(job.sites, count, at)
+  require count == job.sites.size or job.sites[count].at != at
+  claim is_first_from(job.sites, count, at + 1)
+  claim given == sites.traded_between(job.sites, volumes, :pit, 0, at + 1)
+  claim taken == sites.traded_between(job.sites, volumes, :tip, 0, at + 1)
+
+  if count < job.sites.size { sites.are_in_order(job.sites, count) }
+  sites.first_are_traded(job.sites, volumes, :pit, count, at + 1)
+  sites.first_are_traded(job.sites, volumes, :tip, count, at + 1)
+}
+
+// The job has the route's own running surplus.
+spec fn has_soil(job: Job, stations: [Station], packed: [Volume]) -> Bool {
+  job.surplus.size == stations.size == packed.size
+    and every i in 0..stations.size { change(job.surplus, i) == packed[i] - stations[i].fill }
+}
+
+proof fn need_is_limited(job: Job, stations: [Station], packed: [Volume], count: Int) {
+  require has_soil(job, stations, packed), 0 <= count <= stations.size
+  claim balance.needed(job, :tip, count) <= packed[..count].sum() <= count * route.max_volume
+  claim balance.needed(job, :pit, count)
+    <= stations[..count].sum(station => station.fill)
+    <= count * route.max_volume
+
+  if count > 0 { need_is_limited(job, stations, packed, count - 1) }
+}
+
+proof fn trade_is_in_range(job: Job, road: Route, packed: [Volume], flow: Flow) {
+  require has_soil(job, road.stations, packed), balance.is_best(job, flow)
+
+  spec count = road.stations.size
+  claim balance.flat_total(flow.rises, :tip, count) + traded(job.sites, flow.volumes, :tip)
+    <= packed.sum()
+    <= balance.max_surplus
+  claim balance.flat_total(flow.rises, :pit, count) + traded(job.sites, flow.volumes, :pit)
+    <= road.stations.sum(station => station.fill)
+    <= balance.max_surplus
+
+  route.stations_are_few(road)
+  need_is_limited(job, road.stations, packed, count)
+  balance.trade_is_needed(job, flow, :pit)
+  balance.trade_is_needed(job, flow, :tip)
+}
+
+// The job has the route's tolls, and the plan's soil and sites.
+spec fn describes(job: Job, road: Route, rates: Prices, plan: Plan) -> Bool {
+  has_soil(job, road.stations, plan.packed)
+    and job.sites == plan.sites
+    and job.dump == rates.dump.units
+    and job.buy == rates.buy.units
+    and (every k in 0..job.sites.size { job.fees[k] == roadside_price(job.sites[k], rates.haul) })
+    and every i in 0..job.tolls.size {
+      (from, to) = (road.stations[i], road.stations[i + 1])
+      if from.is_impassable or to.is_impassable {
+        job.tolls[i] > job.dump + job.buy
+      } else {
+        job.tolls[i] == (to.position - from.position) * rates.haul.units
+      }
+    }
+}
+
+spec fn is_flow_of(flow: Flow, plan: Plan) -> Bool {
+  flow.loads == plan.loads
+    and flow.volumes == plan.volumes
+    and flow.rises.size == plan.dumped.size == plan.bought.size
+    and every i in 0..flow.rises.size { flow.rises[i] == plan.dumped[i] - plan.bought[i] }
+}
+
+// The plan is the job's cheapest flow.
+spec fn is_solved(job: Job, road: Route, rates: Prices, flow: Flow, plan: Plan) -> Bool {
+  describes(job, road, rates, plan)
+    and balance.is_best(job, flow)
+    and is_consistent(road.stations, plan)
+    and is_flow_of(flow, plan)
+    and is_frugal(plan)
+}
+
+proof fn flow_makes_plan(job: Job, road: Route, rates: Prices, flow: Flow, plan: Plan) {
+  spec count = road.stations.size
+
+  require describes(job, road, rates, plan), balance.is_best(job, flow)
+  require plan.loads == flow.loads, plan.volumes == flow.volumes
+  require plan.dumped.size == count, plan.bought.size == count
+  require plan.surplus.size == count, plan.levels.size == count
+  require counts_sites(job, flow.volumes, plan.surplus)
+  require every i in 0..count { plan.dumped[i] == max(flow.rises[i], 0) }
+  require every i in 0..count { plan.bought[i] == max(-flow.rises[i], 0) }
+  require every i in 0..count {
+    plan.levels[i] == plan.surplus[i] - (flow.loads.get(i) else 0)
+  }
+
+  claim is_solved(job, road, rates, flow, plan)
+
+  prove every i in 0..count {
+    change(plan.surplus, i) == plan.packed[i] - road.stations[i].fill + from_sites(plan, i)
+  } by {
+    sites.trades_add_up(job.sites, flow.volumes, :pit, i + 1)
+    sites.trades_add_up(job.sites, flow.volumes, :tip, i + 1)
+    sites.trades_add_up(job.sites, flow.volumes, :pit, 0)
+    sites.trades_add_up(job.sites, flow.volumes, :tip, 0)
+  }
+
+  prove every i in 0..count { change(plan.levels, i) == plan.dumped[i] - plan.bought[i] } by {
+    prove balance.is_balanced(job, flow, i)
+  }
+
+  prove is_consistent(road.stations, plan)
+}
+
+proof fn flat_totals_agree(flow: Flow, plan: Plan, count: Int) {
+  require is_flow_of(flow, plan), is_frugal(plan), 0 <= count <= flow.rises.size
+  require every i in 0..count { plan.dumped[i] >= 0 and plan.bought[i] >= 0 }
+  claim balance.flat_total(flow.rises, :tip, count) == plan.dumped[..count].sum()
+  claim balance.flat_total(flow.rises, :pit, count) == plan.bought[..count].sum()
+
+  if count > 0 { flat_totals_agree(flow, plan, count - 1) }
+}
+
+proof fn totals_balance(job: Job, road: Route, rates: Prices, flow: Flow, plan: Plan) {
+  require is_solved(job, road, rates, flow, plan)
+
+  spec bought = plan.bought.sum() + traded(plan.sites, plan.volumes, :pit)
+  spec dumped = plan.dumped.sum() + traded(plan.sites, plan.volumes, :tip)
+  spec placed = road.stations.sum(station => station.fill)
+  claim plan.packed.sum() + bought == placed + dumped
+  claim bought <= placed <= balance.max_surplus
+    and dumped <= plan.packed.sum() <= balance.max_surplus
+
+  totals_run(road.stations, plan, road.stations.size)
+  sites.all_are_traded(plan.sites, plan.volumes, :pit, road.stations.size)
+  sites.all_are_traded(plan.sites, plan.volumes, :tip, road.stations.size)
+  trade_is_in_range(job, road, plan.packed, flow)
+  flat_totals_agree(flow, plan, road.stations.size)
+}
+
+proof fn affordable_road_is_open(
+  job: Job,
+  road: Route,
+  rates: Prices,
+  plan: Plan,
+  first: Int,
+  last: Int,
+) {
+  require describes(job, road, rates, plan), 0 <= first < last <= job.tolls.size
+  require job.tolls[first..last].sum() <= job.dump + job.buy
+  claim every i in first..last + 1 { not road.stations[i].is_impassable }
+  claim job.tolls[first..last].sum()
+    == (road.stations[last].position - road.stations[first].position) * rates.haul.units
+
+  if first < last - 1 {
+    affordable_road_is_open(job, road, rates, plan, first, last - 1)
+  }
+}
+
+proof fn travel_is_carrying(loads: [Int], from: Int, to: Int) {
+  require 0 <= from <= loads.size, 0 <= to <= loads.size, can_travel(loads, from, to)
+  claim balance.carries(loads, from, to)
+
+  prove every i in from..to { loads[i] > 0 } by { prove hauls.goes(:ahead, loads, i) }
+  prove every i in to..from { loads[i] < 0 } by { prove hauls.goes(:back, loads, i) }
+}
+
+proof fn trip_pays(
+  job: Job,
+  road: Route,
+  rates: Prices,
+  flow: Flow,
+  plan: Plan,
+  from: Int,
+  to: Int,
+) {
+  require is_solved(job, road, rates, flow, plan), balance.carries(plan.loads, from, to)
+  claim (road.stations[to].position - road.stations[from].position).abs() * rates.haul.units
+    <= rates.dump.units + rates.buy.units
+  claim from == to
+    or every i in min(from, to)..max(from, to) + 1 { not road.stations[i].is_impassable }
+
+  if from != to {
+    balance.every_haul_pays(job, flow, from, to)
+    affordable_road_is_open(job, road, rates, plan, min(from, to), max(from, to))
+    prove job.tolls[min(from, to)..max(from, to)].sum() >= 0
+  }
+}
+
+proof fn haul_keeps_rules(
+  job: Job,
+  road: Route,
+  rates: Prices,
+  flow: Flow,
+  plan: Plan,
+  haul: Haul,
+) {
+  require is_solved(job, road, rates, flow, plan), hauls.is_carried(haul, plan.loads)
+  claim is_passable(road.stations, haul) and is_worth_it(road.stations, rates, haul)
+
+  if haul.direction is :ahead {
+    trip_pays(job, road, rates, flow, plan, haul.first, haul.last)
+  } else {
+    trip_pays(job, road, rates, flow, plan, haul.last, haul.first)
+  }
+}
+
+proof fn no_run_is_too_far(job: Job, road: Route, rates: Prices, flow: Flow, plan: Plan) {
+  require is_solved(job, road, rates, flow, plan)
+  claim is_never_too_far(road.stations, rates, plan.loads)
+  claim respects_barriers(road.stations, plan.loads)
+
+  prove every from in 0..road.stations.size {
+    every to in 0..road.stations.size {
+      if can_travel(plan.loads, from, to) {
+        (road.stations[to].position - road.stations[from].position).abs() * rates.haul.units
+          <= rates.dump.units + rates.buy.units
+      }
+    }
+  } by {
+    travel_is_carrying(plan.loads, from, to)
+    trip_pays(job, road, rates, flow, plan, from, to)
+  }
+
+  prove every i in 0..plan.loads.size {
+    plan.loads[i] == 0 or not (road.stations[i].is_impassable or road.stations[i + 1].is_impassable)
+  } by {
+    if plan.loads[i] > 0 { trip_pays(job, road, rates, flow, plan, i, i + 1) }
+    if plan.loads[i] < 0 { trip_pays(job, road, rates, flow, plan, i + 1, i) }
+  }
+}
+
+proof fn nothing_is_wasted(job: Job, road: Route, rates: Prices, flow: Flow, plan: Plan) {
+  require is_solved(job, road, rates, flow, plan)
+  claim wastes_no_load(plan) and never_passes_through(plan) and is_own_soil(road.stations, plan)
+
+  prove every i in 0..plan.loads.size {
+    if plan.loads[i] > 0 { plan.bought[i] == 0 and plan.dumped[i + 1] == 0 }
+  } by {
+    balance.no_load_is_wasted(job, flow, i, i + 1)
+  }
+
+  prove every i in 0..plan.loads.size {
+    if plan.loads[i] < 0 { plan.dumped[i] == 0 and plan.bought[i + 1] == 0 }
+  } by {
+    balance.no_load_is_wasted(job, flow, i + 1, i)
+  }
+
+  prove every i in 0..road.stations.size {
+    plan.dumped[i] <= max(plan.packed[i] - road.stations[i].fill, 0)
+      and plan.bought[i] <= max(road.stations[i].fill - plan.packed[i], 0)
+  } by {
+    sites.trade_has_a_site(plan.sites, plan.volumes, :pit, i)
+    sites.trade_has_a_site(plan.sites, plan.volumes, :tip, i)
+    prove balance.is_balanced(job, flow, i)
+    prove not (balance.imports(job, flow, i) and balance.exports(job, flow, i))
+  }
+
+  prove every from in 0..road.stations.size {
+    every to in 0..road.stations.size {
+      if can_travel(plan.loads, from, to) {
+        plan.bought[from] + traded_at(plan.sites, plan.volumes, :pit, from) == 0
+          or plan.dumped[to] + traded_at(plan.sites, plan.volumes, :tip, to) == 0
+      }
+    }
+  } by {
+    travel_is_carrying(plan.loads, from, to)
+    balance.nothing_passes_through(job, flow, from, to)
+    sites.trade_has_a_site(plan.sites, plan.volumes, :pit, from)
+    sites.trade_has_a_site(plan.sites, plan.volumes, :tip, to)
+  }
+}
+
+proof fn spare_soil_is_limited(stations: [Station], plan: Plan, count: Int) {
+  require is_consistent(stations, plan), 0 <= count <= stations.size
+  claim spare_soil(stations, plan, count)
+    <= plan.packed[..count].sum() + sites.traded_between(plan.sites, plan.volumes, :pit, 0, count)
+
+  sites.trades_add_up(plan.sites, plan.volumes, :pit, count)
+  if count > 0 {
+    sites.trade_has_a_site(plan.sites, plan.volumes, :pit, count - 1)
+    sites.trade_has_a_site(plan.sites, plan.volumes, :tip, count - 1)
+    spare_soil_is_limited(stations, plan, count - 1)
+  }
+}
+
+proof fn loads_are_limited(job: Job, road: Route, rates: Prices, flow: Flow, plan: Plan) {
+  require is_solved(job, road, rates, flow, plan)
+  claim hauls.are_limited(plan.loads)
+
+  nothing_is_wasted(job, road, rates, flow, plan)
+  totals_balance(job, road, rates, flow, plan)
+  flat_totals_agree(flow, plan, road.stations.size)
+  spare_soil_is_picked_up(road.stations, plan, road.stations.size)
+  spare_soil_is_limited(road.stations, plan, road.stations.size)
+  sites.all_are_traded(plan.sites, plan.volumes, :pit, road.stations.size)
 }
 
 // No station both dumps and buys.
@@ -49,9 +389,82 @@ proof fn work_prices_the_loads(stations: [Station], rates: Prices, loads: [Int],
 
 proof fn work_is_limited(road: Route, loads: [Int], count: Int) {
   require 0 <= count <= loads.size < road.stations.size
-  require every load in loads { load.abs() <= 2 * balance.max_surplus }
+  require every load in loads { load.abs() <= 2 * cost_curve.max_level }
   claim hauls.work_between(road.stations, loads, 0, count)
-    <= 2 * balance.max_surplus * road.stations[count].position
+    <= 2 * cost_curve.max_level * road.stations[count].position
 
   if count > 0 { work_is_limited(road, loads, count - 1) }
+}
+
+proof fn tolls_price_the_loads(job: Job, road: Route, rates: Prices, plan: Plan, count: Int) {
+  require describes(job, road, rates, plan), respects_barriers(road.stations, plan.loads)
+  require 0 <= count <= plan.loads.size
+  claim balance.haulage(job, plan.loads, count)
+    == hauling_cost(road.stations, rates, plan.loads, count)
+
+  if count > 0 { tolls_price_the_loads(job, road, rates, plan, count - 1) }
+}
+
+proof fn fees_price_the_sites(job: Job, road: Route, rates: Prices, plan: Plan, count: Int) {
+  require describes(job, road, rates, plan), 0 <= count <= plan.sites.size == plan.volumes.size
+  claim balance.site_fees(job, plan.volumes, count)
+    == site_cost(plan.sites, rates, plan.volumes, count)
+
+  if count > 0 { fees_price_the_sites(job, road, rates, plan, count - 1) }
+}
+
+proof fn fees_price_the_rest(job: Job, flow: Flow, plan: Plan, count: Int) {
+  require is_flow_of(flow, plan), 0 <= count <= flow.rises.size
+  require every i in 0..count { plan.dumped[i] >= 0 and plan.bought[i] >= 0 }
+
+  spec spent = plan.dumped[..count].sum() * job.dump + plan.bought[..count].sum() * job.buy
+  claim balance.flat_fees(job, flow.rises, count) <= spent
+  claim if is_frugal(plan) { balance.flat_fees(job, flow.rises, count) == spent }
+
+  if count > 0 {
+    last = count - 1
+    balance.fee_is_least(job, plan.dumped[last], plan.bought[last])
+    prove plan.dumped[..count].sum() == plan.dumped[..last].sum() + plan.dumped[last]
+    prove plan.bought[..count].sum() == plan.bought[..last].sum() + plan.bought[last]
+    fees_price_the_rest(job, flow, plan, last)
+  }
+}
+
+proof fn flow_prices_the_plan(job: Job, road: Route, rates: Prices, flow: Flow, plan: Plan) {
+  require describes(job, road, rates, plan), is_consistent(road.stations, plan)
+  require is_flow_of(flow, plan), respects_barriers(road.stations, plan.loads)
+  claim balance.is_complete(job, flow)
+  claim balance.cost(job, flow) <= moving_cost(road.stations, rates, plan)
+  claim if is_frugal(plan) {
+    balance.cost(job, flow) == moving_cost(road.stations, rates, plan)
+  }
+
+  tolls_price_the_loads(job, road, rates, plan, plan.loads.size)
+  fees_price_the_sites(job, road, rates, plan, plan.sites.size)
+  fees_price_the_rest(job, flow, plan, road.stations.size)
+  prove every i in 0..road.stations.size { balance.is_balanced(job, flow, i) } by {
+    prove change(plan.surplus, i) == change(job.surplus, i) + from_sites(plan, i)
+    prove change(plan.levels, i) == flow.rises[i]
+  }
+}
+
+proof fn no_plan_is_cheaper(job: Job, road: Route, rates: Prices, flow: Flow, plan: Plan) {
+  require is_solved(job, road, rates, flow, plan), respects_barriers(road.stations, plan.loads)
+  claim is_cheapest(road.stations, rates, plan)
+
+  flow_prices_the_plan(job, road, rates, flow, plan)
+  prove every other: Plan {
+    if is_alternative(road.stations, plan, other) {
+      balance.cost(job, flow) <= moving_cost(road.stations, rates, other)
+    }
+  } by {
+    spec rises = range_list(0, road.stations.size).map(i => other.dumped[i] - other.bought[i])
+    flow_prices_the_plan(
+      job,
+      road,
+      rates,
+      Flow { loads: other.loads, rises, volumes: other.volumes },
+      other,
+    )
+  }
 }

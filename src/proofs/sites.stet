@@ -35,3 +35,53 @@ pub proof fn one_trade_changes(sites: [Site], volumes: [Int], other: [Int], k: I
     one_trade_changes(sites[..sites.size - 1], volumes, other, k)
   }
 }
+
+pub proof fn trades_add_up(sites: [Site], volumes: [Int], kind: Kind, end: Int) {
+  require end >= 0
+  claim traded_between(sites, volumes, kind, 0, end)
+    == if end == 0 {
+      0
+    } else {
+      traded_between(sites, volumes, kind, 0, end - 1) + traded_at(sites, volumes, kind, end - 1)
+    }
+
+  if sites.size > 0 { trades_add_up(sites[..sites.size - 1], volumes, kind, end) }
+}
+
+pub proof fn all_are_traded(sites: [Site], volumes: [Int], kind: Kind, end: Int) {
+  require every site in sites { site.at < end }
+  claim traded_between(sites, volumes, kind, 0, end) == traded(sites, volumes, kind)
+
+  if sites.size > 0 { all_are_traded(sites[..sites.size - 1], volumes, kind, end) }
+}
+
+pub proof fn first_are_traded(sites: [Site], volumes: [Int], kind: Kind, count: Int, end: Int) {
+  require 0 <= count <= sites.size, every k in 0..sites.size { (sites[k].at < end) == (k < count) }
+  claim traded_between(sites, volumes, kind, 0, end) == traded(sites[..count], volumes, kind)
+
+  if count == sites.size {
+    prove sites[..count] == sites
+    all_are_traded(sites, volumes, kind, end)
+  } else {
+    prove sites[..sites.size - 1][..count] == sites[..count]
+    first_are_traded(sites[..sites.size - 1], volumes, kind, count, end)
+  }
+}
+
+// The first sites trade no more than all of them do, and this is how the next one adds to that.
+pub proof fn trade_so_far(sites: [Site], volumes: [Int], kind: Kind, count: Int) {
+  require 0 <= count <= sites.size <= volumes.size, every volume in volumes { volume >= 0 }
+  decreases sites.size - count
+  claim traded(sites[..count], volumes, kind) <= traded(sites, volumes, kind)
+  claim count == sites.size
+    or traded(sites[..count + 1], volumes, kind)
+      == traded(sites[..count], volumes, kind)
+        + if sites[count].kind == kind { volumes[count] } else { 0 }
+
+  if count == sites.size {
+    prove sites[..count] == sites
+  } else {
+    prove sites[..count + 1][..count] == sites[..count]
+    trade_so_far(sites, volumes, kind, count + 1)
+  }
+}

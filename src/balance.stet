@@ -178,6 +178,8 @@ fn take_notes(job: Job) -> Notes {
   var curve = Curve(job.dump, job.buy), windows = List<Window>(), starts = List<Level?>()
   while windows.size < job.tolls.size or starts.size < job.sites.size {
     invariant is_place(job, windows.size, starts.size) and are_best(job, windows, starts)
+
+    // The flat prices keep the curve from getting any steeper.
     invariant curve.fall <= job.buy and curve.climb <= job.dump
     invariant curve.reach <= max_surplus + starts.size * route.max_volume
     invariant every level: i128 {

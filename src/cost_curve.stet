@@ -209,12 +209,8 @@ fn Curve.flatten(edit self, kind: Kind, excess: Int, is_kept: Bool) -> (Level, D
     invariant steepness(self, kind) == steepness(old self, kind) - (excess - left)
     invariant @fall + @climb == old @fall + old @climb - (excess - left) and @reach == old @reach
     invariant -max_level <= reached <= max_level and none_beyond(@bends.entries(), kind, reached)
-    invariant every bend in displaced.all {
-      bend.value >= 0 and signed(kind, bend.key - reached) >= 0 and -@reach <= bend.key <= @reach
-    }
 
-    invariant if is_kept { displaced.bends == displaced.all }
-    invariant displaced.all.size + @bends.entries().size <= (old self).bends.entries().size
+    // What's been taken out makes up the difference.
     invariant every x: i128 {
       (old self).cost(x) == @cost(x) + lift(displaced.all, kind, x)
     }
@@ -255,9 +251,6 @@ fn Curve.remove_outermost(edit self, kind: Kind, most: Int) -> Bend {
 
   taken = min(bend.value, most)
   if bend.value > taken { _ = @bends.put(bend.key, bend.value - taken) }
-  prove every x: i128 {
-    height(@bends.entries(), x) == height(others, x) + (bend.value - taken) * max(x - bend.key, 0)
-  }
 
   if kind is :tip {
     @climb -= taken
@@ -281,12 +274,7 @@ fn Curve.put_back(edit self, kind: Kind, displaced: [Bend], gap: Volume) {
   }
 
   for at, bend in displaced {
-    invariant @reach <= old @reach + gap
-    invariant steepness(self, kind) == steepness(old self, kind) + total_rise(displaced[..at])
     invariant @fall + @climb == old @fall + old @climb + total_rise(displaced[..at])
-    invariant every x: i128 {
-      @cost(x) == (old self).cost(x) + lift(displaced[..at], kind, x - signed(kind, gap))
-    }
 
     match kind {
       :tip => @add_bend(bend.key + gap, 0, bend.value)

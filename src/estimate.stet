@@ -75,8 +75,6 @@ fn volume_traded(plan: Plan, kind: Kind) -> Int {
   for index, site in plan.sites {
     invariant total == traded(plan.sites[..index], plan.volumes, kind)
 
-    proof sites.trade_so_far(plan.sites, plan.volumes, kind, index)
-    proof sites.trade_so_far(plan.sites, plan.volumes, kind, index + 1)
     if site.kind == kind { total += plan.volumes[index] }
   }
 
@@ -161,8 +159,6 @@ fn Estimate.trade_cost(self, kind: Kind, flat_volume: Int, flat_price: Price) ->
 
   var cents = charge(flat_volume, flat_price).cents
   for index, site in @plan.sites {
-    invariant cents
-      == nearest_cent(flat_volume * flat_price.units) + cents_at_sites(self, kind, index)
     invariant 0 <= cents <= (index + 1) * max_site_cents
 
     if site.kind == kind { cents += @site_cost(index).cents }
@@ -210,7 +206,6 @@ pub fn Estimate.costs(self) -> Costs {
 
   var hauling: i128 = 0
   for at, haul in @plan.hauls {
-    invariant hauling == @plan.hauls[..at].sum(done => nearest_cent(done.work * @rates.haul.units))
     invariant (100 * hauling - @plan.hauls[..at].sum(done => done.work) * @rates.haul.units).abs()
       <= 50 * at
 

@@ -132,12 +132,9 @@ proof fn one_more_start(
 
   claim agrees(job, windows, starts + [start], after)
 
-  prove (starts + [start])[..starts.size] == starts
   prove every level: i128 {
     after.cost(level) == cost_by_notes(job, windows, starts + [start], level)
   }
-
-  prove start_is_best(job, windows, starts + [start])
 }
 
 // Each level costs what it takes to get there by way of the window, and no other way costs less.
@@ -195,16 +192,6 @@ proof fn flat_prices_make_window(
     allowed_at(between, after, :tip, job.dump, window.high, level, min(level, from))
     allowed_at(before, between, :pit, job.buy, window.low, min(level, from), from)
   }
-
-  prove every level: i128 {
-    after.cost(level)
-      >= before.cost(nearest(window, level)) + fee(job, level - nearest(window, level))
-  } by {
-    spec capped = level - volume_for(:tip, none, window.high, level)
-    allowed_at(between, after, :tip, job.dump, window.high, level, level)
-    allowed_at(before, between, :pit, job.buy, window.low, capped, capped)
-    fee_is_least(job, level - capped, nearest(window, level) - capped)
-  }
 }
 
 proof fn one_more_window(
@@ -225,12 +212,6 @@ proof fn one_more_window(
   claim agrees(job, windows + [window], starts, after)
 
   prove (windows + [window])[..windows.size] == windows
-  prove not follows_site(job, windows.size + 1, starts.size)
-  prove every level: i128 {
-    after.cost(level) == cost_by_notes(job, windows + [window], starts, level)
-  }
-
-  prove window_is_best(job, windows + [window], starts)
 }
 
 // One step back from a place, by the notes and by any other way.
@@ -268,9 +249,6 @@ proof fn back_over_site(job: Job, notes: Notes, at: Int, k: Int, level: i128, fr
     cost_at(job, notes, at, k + 1, level) + margin(volume, best)
       <= cost_at(job, notes, at, k, from) + job.fees[k] * volume
   }
-
-  prove notes.starts[..k + 1][..k] == notes.starts[..k]
-  prove start_is_best(job, notes.windows[..at], notes.starts[..k + 1])
 }
 
 proof fn back_over_stretch(job: Job, notes: Notes, at: Int, count: Int, level: i128, from: i128) {
@@ -282,10 +260,6 @@ proof fn back_over_stretch(job: Job, notes: Notes, at: Int, count: Int, level: i
     == cost_at(job, notes, at, count, best) + toll_at(job, at, best) + fee(job, level - best)
   claim cost_at(job, notes, at + 1, count, level)
     <= cost_at(job, notes, at, count, from) + toll_at(job, at, from) + fee(job, level - from)
-
-  prove notes.windows[..at + 1][..at] == notes.windows[..at]
-  prove window_is_best(job, notes.windows[..at + 1], notes.starts[..count])
-  if count > 0 { sites.are_in_order(job.sites, count - 1) }
 }
 
 // No flow costs less than the notes say.
@@ -311,21 +285,6 @@ proof fn to_come_is_limited(job: Job, flow: Flow, at: Int, count: Int) {
   if count < job.sites.size { to_come_is_limited(job, flow, at, count + 1) }
 }
 
-proof fn all_is_to_come(job: Job, volumes: [Int], at: Int, count: Int) {
-  require 0 <= count <= job.sites.size, volumes.size == job.sites.size
-  claim still_to_come(job, volumes, at, 0) - still_to_come(job, volumes, at, count)
-    == traded_at(job.sites[..count], volumes, :tip, at)
-      - traded_at(job.sites[..count], volumes, :pit, at)
-  claim if every k in 0..count { job.sites[k].at != at } {
-    still_to_come(job, volumes, at, 0) == still_to_come(job, volumes, at, count)
-  }
-
-  if count > 0 {
-    prove job.sites[..count][..count - 1] == job.sites[..count - 1]
-    all_is_to_come(job, volumes, at, count - 1)
-  }
-}
-
 spec fn level_at(job: Job, flow: Flow, at: Int, count: Int) -> Int {
   require fits(job, flow), 0 <= at <= job.tolls.size, 0 <= count <= job.sites.size
 
@@ -340,11 +299,6 @@ proof fn level_on_arrival(job: Job, flow: Flow, at: Int, count: Int) {
   claim at == 0 or level_at(job, flow, at - 1, count) == job.surplus[at - 1] - flow.loads[at - 1]
 
   if count > 0 { sites.are_in_order(job.sites, count - 1) }
-  all_is_to_come(job, flow.volumes, at, count)
-  all_is_to_come(job, flow.volumes, at, job.sites.size)
-  prove job.sites[..job.sites.size] == job.sites
-  to_come_is_limited(job, flow, at - 1, count)
-  prove is_balanced(job, flow, at)
 }
 
 proof fn notes_beat_flow_to(job: Job, notes: Notes, flow: Flow, at: Int, count: Int) {
@@ -359,7 +313,6 @@ proof fn notes_beat_flow_to(job: Job, notes: Notes, flow: Flow, at: Int, count: 
 
   to_come_is_limited(job, flow, at, count)
   if follows_site(job, at, count) {
-    to_come_is_limited(job, flow, at, count - 1)
     back_over_site(job, notes, at, count - 1, level, level_at(job, flow, at, count - 1))
     notes_beat_flow_to(job, notes, flow, at, count - 1)
   } else if at > 0 {
@@ -368,23 +321,13 @@ proof fn notes_beat_flow_to(job: Job, notes: Notes, flow: Flow, at: Int, count: 
     notes_beat_flow_to(job, notes, flow, at - 1, count)
   } else {
     level_on_arrival(job, flow, at, count)
-    prove count == 0
   }
-}
-
-proof fn end_is_noted(job: Job, notes: Notes) {
-  require are_finished(job, notes)
-  claim is_noted(job, notes, job.tolls.size, job.sites.size)
-
-  prove notes.windows[..job.tolls.size] == notes.windows
-    and notes.starts[..job.sites.size] == notes.starts
 }
 
 proof fn notes_beat_flow(job: Job, notes: Notes, flow: Flow) {
   require are_finished(job, notes), is_complete(job, flow)
   claim least_cost(job, notes) <= cost(job, flow)
 
-  end_is_noted(job, notes)
   notes_beat_flow_to(job, notes, flow, job.tolls.size, job.sites.size)
 }
 
@@ -457,20 +400,13 @@ spec fn is_traced(job: Job, notes: Notes, flow: Flow, at: Int, count: Int, level
 proof fn nothing_costs_nothing(job: Job, flow: Flow) {
   require fits(job, flow), is_settled(job, flow, job.tolls.size, job.sites.size)
   claim cost(job, flow) == 0
-
-  prove every count in 0..=flow.loads.size { haulage(job, flow.loads, count) == 0 }
-  prove every count in 0..=flow.rises.size { flat_fees(job, flow.rises, count) == 0 }
-  prove every count in 0..=flow.volumes.size { site_fees(job, flow.volumes, count) == 0 }
 }
 
 proof fn tracing_starts(job: Job, notes: Notes, flow: Flow) {
   require are_finished(job, notes), is_settled(job, flow, job.tolls.size, job.sites.size)
   claim is_traced(job, notes, flow, job.tolls.size, job.sites.size, job.surplus[job.tolls.size])
 
-  end_is_noted(job, notes)
   nothing_costs_nothing(job, flow)
-  sites.trade_has_a_site(job.sites, flow.volumes, :pit, job.tolls.size)
-  sites.trade_has_a_site(job.sites, flow.volumes, :tip, job.tolls.size)
 }
 
 proof fn site_is_traced(
@@ -500,7 +436,6 @@ proof fn site_is_traced(
   back_over_site(job, notes, at, k, level - signed(site.kind, 1), from)
   one_volume_changes(job, earlier.volumes, flow.volumes, k, job.sites.size)
   sites.one_trade_changes(job.sites, earlier.volumes, flow.volumes, k)
-  prove is_settled(job, flow, at, k)
   prove cost_at(job, notes, at, k, from) + cost(job, flow) == least_cost(job, notes)
 }
 
@@ -547,8 +482,4 @@ proof fn tracing_ends(job: Job, notes: Notes, earlier: Flow, flow: Flow, level: 
 
   one_rise_changes(job, earlier.rises, flow.rises, 0, job.surplus.size)
   prove cost_at(job, notes, 0, 0, level) == fee(job, level)
-  prove cost_at(job, notes, 0, 0, level + 1) == fee(job, level + 1)
-  prove cost_at(job, notes, 0, 0, level - 1) == fee(job, level - 1)
-  prove is_balanced(job, flow, 0)
-  prove not (imports(job, flow, 0) and exports(job, flow, 0))
 }

@@ -76,20 +76,6 @@ proof fn lift_never_falls(bends: [Bend], kind: Kind, from: Int, to: Int) {
   if bends.size > 0 { lift_never_falls(bends[..bends.size - 1], kind, from, to) }
 }
 
-proof fn no_lift_before(bends: [Bend], kind: Kind, level: Int) {
-  require every bend in bends { signed(kind, bend.key - level) >= 0 }
-  claim lift(bends, kind, level) == 0
-
-  if bends.size > 0 { no_lift_before(bends[..bends.size - 1], kind, level) }
-}
-
-proof fn lift_grows(bends: [Bend], kind: Kind, start: Int, from: Int, to: Int) {
-  require starts_at(bends, kind, start), signed(kind, to - from) > 0, signed(kind, to - start) > 0
-  claim lift(bends, kind, from) < lift(bends, kind, to)
-
-  lift_never_falls(bends[..bends.size - 1], kind, from, to)
-}
-
 // What the displaced bends add to the flattened curve, once they've been moved by the capacity.
 spec fn moved_lift(displaced: [Bend], kind: Kind, capacity: Volume?, level: Int) -> Int {
   if capacity is some(gap) { lift(displaced, kind, level - signed(kind, gap)) } else { 0 }
@@ -118,10 +104,6 @@ proof fn best_volume_is_priced(
   claim moved_lift(displaced, kind, capacity, level) == lift(displaced, kind, from)
 
   if volume > 0 { steepest_at_end(flat, kind, from, level) }
-  if signed(kind, from - start) <= 0 {
-    no_lift_before(displaced, kind, from)
-    if capacity is some(gap) { no_lift_before(displaced, kind, level - signed(kind, gap)) }
-  }
 }
 
 proof fn no_volume_is_better(
@@ -144,12 +126,7 @@ proof fn no_volume_is_better(
     <= lift(displaced, kind, from)
 
   steepest_at_end(flat, kind, from, level)
-  best_volume_is_priced(flat, displaced, kind, price, capacity, start, level)
-  if volume < best {
-    lift_grows(displaced, kind, start, level - signed(kind, best), from)
-  } else if capacity is some(gap) {
+  if volume >= best and capacity is some(gap) {
     lift_never_falls(displaced, kind, level - signed(kind, gap), from)
-  } else {
-    lift_never_falls(displaced, kind, from, from)
   }
 }

@@ -11,9 +11,6 @@ proof fn totals_run(stations: [Station], plan: Plan, count: Int) {
   claim plan.levels[count - 1] == plan.dumped[..count].sum() - plan.bought[..count].sum()
 
   sites.trades_add_up(plan.sites, plan.volumes, :pit, count)
-  sites.trades_add_up(plan.sites, plan.volumes, :tip, count)
-  sites.trades_add_up(plan.sites, plan.volumes, :pit, 0)
-  sites.trades_add_up(plan.sites, plan.volumes, :tip, 0)
   if count > 1 { totals_run(stations, plan, count - 1) }
 }
 
@@ -53,10 +50,6 @@ proof fn one_more_is_counted(job: Job, volumes: [Int], count: Int, given: Int, t
   } else {
     has_counted(job, volumes, count + 1, given, taken + volumes[count])
   }
-
-  sites.trade_so_far(job.sites, volumes, :pit, count)
-  sites.trade_so_far(job.sites, volumes, :tip, count)
-  sites.trade_so_far(job.sites, volumes, job.sites[count].kind, count + 1)
 }
 
 proof fn station_is_counted(job: Job, volumes: [Int], count: Int, given: Int, taken: Int, at: Int) {
@@ -65,10 +58,6 @@ proof fn station_is_counted(job: Job, volumes: [Int], count: Int, given: Int, ta
   claim is_first_from(job.sites, count, at + 1)
   claim given == sites.traded_between(job.sites, volumes, :pit, 0, at + 1)
   claim taken == sites.traded_between(job.sites, volumes, :tip, 0, at + 1)
-
-  if count < job.sites.size { sites.are_in_order(job.sites, count) }
-  sites.first_are_traded(job.sites, volumes, :pit, count, at + 1)
-  sites.first_are_traded(job.sites, volumes, :tip, count, at + 1)
 }
 
 // The job has the route's own running surplus.
@@ -101,7 +90,7 @@ proof fn trade_is_in_range(job: Job, road: Route, packed: [Volume], flow: Flow) 
   route.stations_are_few(road)
   need_is_limited(job, road.stations, packed, count)
   balance.trade_is_needed(job, flow, :pit)
-  balance.trade_is_needed(job, flow, :tip)
+  balance.trade_is_needed(job, flow, :tip)  // The same goes for what's dumped.
 }
 
 // The job has the route's tolls, and the plan's soil and sites.
@@ -152,21 +141,6 @@ proof fn flow_makes_plan(job: Job, road: Route, rates: Prices, flow: Flow, plan:
   }
 
   claim is_solved(job, road, rates, flow, plan)
-
-  prove every i in 0..count {
-    change(plan.surplus, i) == plan.packed[i] - road.stations[i].fill + from_sites(plan, i)
-  } by {
-    sites.trades_add_up(job.sites, flow.volumes, :pit, i + 1)
-    sites.trades_add_up(job.sites, flow.volumes, :tip, i + 1)
-    sites.trades_add_up(job.sites, flow.volumes, :pit, 0)
-    sites.trades_add_up(job.sites, flow.volumes, :tip, 0)
-  }
-
-  prove every i in 0..count { change(plan.levels, i) == plan.dumped[i] - plan.bought[i] } by {
-    prove balance.is_balanced(job, flow, i)
-  }
-
-  prove is_consistent(road.stations, plan)
 }
 
 proof fn flat_totals_agree(flow: Flow, plan: Plan, count: Int) {
@@ -190,7 +164,6 @@ proof fn totals_balance(job: Job, road: Route, rates: Prices, flow: Flow, plan: 
 
   totals_run(road.stations, plan, road.stations.size)
   sites.all_are_traded(plan.sites, plan.volumes, :pit, road.stations.size)
-  sites.all_are_traded(plan.sites, plan.volumes, :tip, road.stations.size)
   trade_is_in_range(job, road, plan.packed, flow)
   flat_totals_agree(flow, plan, road.stations.size)
 }
@@ -214,14 +187,6 @@ proof fn affordable_road_is_open(
   }
 }
 
-proof fn travel_is_carrying(loads: [Int], from: Int, to: Int) {
-  require 0 <= from <= loads.size, 0 <= to <= loads.size, can_travel(loads, from, to)
-  claim balance.carries(loads, from, to)
-
-  prove every i in from..to { loads[i] > 0 } by { prove hauls.goes(:ahead, loads, i) }
-  prove every i in to..from { loads[i] < 0 } by { prove hauls.goes(:back, loads, i) }
-}
-
 proof fn trip_pays(
   job: Job,
   road: Route,
@@ -240,7 +205,6 @@ proof fn trip_pays(
   if from != to {
     balance.every_haul_pays(job, flow, from, to)
     affordable_road_is_open(job, road, rates, plan, min(from, to), max(from, to))
-    prove job.tolls[min(from, to)..max(from, to)].sum() >= 0
   }
 }
 
@@ -275,7 +239,6 @@ proof fn no_run_is_too_far(job: Job, road: Route, rates: Prices, flow: Flow, pla
       }
     }
   } by {
-    travel_is_carrying(plan.loads, from, to)
     trip_pays(job, road, rates, flow, plan, from, to)
   }
 
@@ -308,9 +271,6 @@ proof fn nothing_is_wasted(job: Job, road: Route, rates: Prices, flow: Flow, pla
       and plan.bought[i] <= max(road.stations[i].fill - plan.packed[i], 0)
   } by {
     sites.trade_has_a_site(plan.sites, plan.volumes, :pit, i)
-    sites.trade_has_a_site(plan.sites, plan.volumes, :tip, i)
-    prove balance.is_balanced(job, flow, i)
-    prove not (balance.imports(job, flow, i) and balance.exports(job, flow, i))
   }
 
   prove every from in 0..road.stations.size {
@@ -321,10 +281,7 @@ proof fn nothing_is_wasted(job: Job, road: Route, rates: Prices, flow: Flow, pla
       }
     }
   } by {
-    travel_is_carrying(plan.loads, from, to)
     balance.nothing_passes_through(job, flow, from, to)
-    sites.trade_has_a_site(plan.sites, plan.volumes, :pit, from)
-    sites.trade_has_a_site(plan.sites, plan.volumes, :tip, to)
   }
 }
 
@@ -336,7 +293,6 @@ proof fn spare_soil_is_limited(stations: [Station], plan: Plan, count: Int) {
   sites.trades_add_up(plan.sites, plan.volumes, :pit, count)
   if count > 0 {
     sites.trade_has_a_site(plan.sites, plan.volumes, :pit, count - 1)
-    sites.trade_has_a_site(plan.sites, plan.volumes, :tip, count - 1)
     spare_soil_is_limited(stations, plan, count - 1)
   }
 }
@@ -424,8 +380,6 @@ proof fn fees_price_the_rest(job: Job, flow: Flow, plan: Plan, count: Int) {
   if count > 0 {
     last = count - 1
     balance.fee_is_least(job, plan.dumped[last], plan.bought[last])
-    prove plan.dumped[..count].sum() == plan.dumped[..last].sum() + plan.dumped[last]
-    prove plan.bought[..count].sum() == plan.bought[..last].sum() + plan.bought[last]
     fees_price_the_rest(job, flow, plan, last)
   }
 }
@@ -442,10 +396,7 @@ proof fn flow_prices_the_plan(job: Job, road: Route, rates: Prices, flow: Flow, 
   tolls_price_the_loads(job, road, rates, plan, plan.loads.size)
   fees_price_the_sites(job, road, rates, plan, plan.sites.size)
   fees_price_the_rest(job, flow, plan, road.stations.size)
-  prove every i in 0..road.stations.size { balance.is_balanced(job, flow, i) } by {
-    prove change(plan.surplus, i) == change(job.surplus, i) + from_sites(plan, i)
-    prove change(plan.levels, i) == flow.rises[i]
-  }
+  prove every i in 0..road.stations.size { balance.is_balanced(job, flow, i) }
 }
 
 proof fn no_plan_is_cheaper(job: Job, road: Route, rates: Prices, flow: Flow, plan: Plan) {

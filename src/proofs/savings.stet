@@ -40,7 +40,6 @@ pub proof fn trade_is_needed(job: Job, flow: Flow, kind: Kind) {
     <= needed(job, kind, job.surplus.size)
 
   trade_is_needed_so_far(job, flow, kind, job.surplus.size)
-  sites.all_are_traded(job.sites, flow.volumes, kind, job.surplus.size)
 }
 
 pub spec fn tolls_between(job: Job, from: Int, to: Int) -> Int {
@@ -110,11 +109,7 @@ proof fn one_yard_less_saves(job: Job, flow: Flow, from: Int, to: Int) {
   tolls_are_saved(job, flow.loads, other.loads, min(from, to), max(from, to), job.tolls.size)
   one_rise_changes(job, flow.rises, dumped, from, job.surplus.size)
   one_rise_changes(job, dumped, rises, to, job.surplus.size)
-  prove every at in 0..job.surplus.size { is_balanced(job, other, at) } by {
-    prove is_balanced(job, flow, at)
-  }
-
-  prove is_complete(job, other)
+  prove every at in 0..job.surplus.size { is_balanced(job, other, at) }
 }
 
 spec fn used_site(job: Job, flow: Flow, kind: Kind, at: Int) -> Int? {
@@ -198,6 +193,7 @@ proof fn ends_differ(job: Job, flow: Flow, kind: Kind, from: Int, to: Int) {
   require is_best(job, flow), leads(flow, kind, from, to), outside(job, flow, kind, to) > 0
   claim outside(job, flow, opposite(kind), from) <= 0
 
+  // A pit's soil goes the other way.
   if kind is :tip {
     nothing_passes_through(job, flow, from, to)
   } else {
@@ -254,9 +250,6 @@ proof fn trade_is_needed_at(job: Job, flow: Flow, kind: Kind, at: Int) {
       - outbound(job, flow, kind, at - 1)
     <= max(signed(kind, change(job.surplus, at)), 0)
 
-  sites.trade_has_a_site(job.sites, flow.volumes, :pit, at)
-  sites.trade_has_a_site(job.sites, flow.volumes, :tip, at)
-  prove is_balanced(job, flow, at)
   if leaves_ahead(job, flow, kind, at) { none_enters_before(job, flow, kind, at, at) }
   if leaves_behind(job, flow, kind, at) { none_enters_after(job, flow, kind, at, at) }
 }

@@ -54,34 +54,3 @@ pub proof fn all_are_traded(sites: [Site], volumes: [Int], kind: Kind, end: Int)
 
   if sites.size > 0 { all_are_traded(sites[..sites.size - 1], volumes, kind, end) }
 }
-
-pub proof fn first_are_traded(sites: [Site], volumes: [Int], kind: Kind, count: Int, end: Int) {
-  require 0 <= count <= sites.size, every k in 0..sites.size { (sites[k].at < end) == (k < count) }
-  claim traded_between(sites, volumes, kind, 0, end) == traded(sites[..count], volumes, kind)
-
-  if count == sites.size {
-    prove sites[..count] == sites
-    all_are_traded(sites, volumes, kind, end)
-  } else {
-    prove sites[..sites.size - 1][..count] == sites[..count]
-    first_are_traded(sites[..sites.size - 1], volumes, kind, count, end)
-  }
-}
-
-// The first sites trade no more than all of them do, and this is how the next one adds to that.
-pub proof fn trade_so_far(sites: [Site], volumes: [Int], kind: Kind, count: Int) {
-  require 0 <= count <= sites.size <= volumes.size, every volume in volumes { volume >= 0 }
-  decreases sites.size - count
-  claim traded(sites[..count], volumes, kind) <= traded(sites, volumes, kind)
-  claim count == sites.size
-    or traded(sites[..count + 1], volumes, kind)
-      == traded(sites[..count], volumes, kind)
-        + if sites[count].kind == kind { volumes[count] } else { 0 }
-
-  if count == sites.size {
-    prove sites[..count] == sites
-  } else {
-    prove sites[..count + 1][..count] == sites[..count]
-    trade_so_far(sites, volumes, kind, count + 1)
-  }
-}

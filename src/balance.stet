@@ -176,6 +176,7 @@ fn take_notes(job: Job) -> Notes {
   claim are_finished(job, result)
 
   var curve = Curve(job.dump, job.buy), windows = List<Window>(), starts = List<Level?>()
+  windows.reserve(job.tolls.size)
   while windows.size < job.tolls.size or starts.size < job.sites.size {
     invariant is_place(job, windows.size, starts.size) and are_best(job, windows, starts)
 

@@ -39,3 +39,23 @@ awk 'BEGIN {
 expect_text out 'Total    $250,000,000,000,000.00'
 rows=$(grep -c "class='cell end'.*>1,000,000,000 yd³<" export.svg)
 [ "$rows" = 100000 ] || { echo "expected 100000 dumps and purchases, but got $rows"; exit 1; }
+
+# 100 sites on a long hill. Each one moves all the bends before it, which is the slowest case.
+awk 'BEGIN {
+  print "station,cut,fill"
+  for (i = 0; i < 100000; i++) printf "%d,1000000000,0\n", 1000 * i
+}' > ridge.csv
+awk 'BEGIN {
+  print "name,kind,station,price,capacity"
+  for (i = 0; i < 100; i++) printf "Tip %d,tip,99999000,%d,1000000000\n", i, 100 - i
+}' > tips.csv
+"$PROGRAM" ridge.csv --sites tips.csv --haul 0.0001 --dump 1000000 --buy 1000000 --svg ridge.svg > out
+expect_text out '99,900,000  99,999,000  99,000,000,000 yd³  50,000 yd  $495,000,000,000.00'
+expect_text out 'Dumping  $99,900,005,050,000,000,000.00'
+expect_text ridge.svg '>Tip 99<'
+
+# An unlimited tip takes the whole hill, at the end of the longest track.
+printf 'name,kind,station,price,offset\nSea,tip,0,900000,100000\n' > sea.csv
+"$PROGRAM" ridge.csv --sites sea.csv --haul 0.0001 --dump 1000000 --buy 0 --svg ridge.svg > out
+expect_text out '100,000,000,000,000 yd³  unlimited  $90,001,000,000,000,000,000.00'
+expect_text ridge.svg 'Nothing else is dumped or bought.'

@@ -33,6 +33,17 @@ expect_text road.csv 'station,cut,fill'
 expect_exit 2 "$PROGRAM" $rates --svg link.svg < road.csv
 expect_text road.csv 'station,cut,fill'
 
+printf 'name,kind,station,price\nHollow,tip,0,0.50\n' > sites.csv
+expect_exit 0 "$PROGRAM" road.csv $rates --sites sites.csv
+expect_text out 'Total    $750.00'
+
+ln -s sites.csv sites.svg
+expect_exit 2 "$PROGRAM" road.csv $rates --sites sites.csv --svg sites.svg
+expect_text err 'would overwrite a sites file'
+expect_text sites.csv 'Hollow'
+
+expect_exit 2 "$PROGRAM" road.csv $rates --sites .
+
 expect_exit 2 "$PROGRAM" missing $rates
 expect_text err 'no such file or folder'
 

@@ -10,9 +10,10 @@ running surplus, with its balance lines and shaded hauls.
 | Option | Meaning |
 |-|-|
 | `--haul` | Dollars to carry a packed cubic yard one yard. Required. |
-| `--dump`, `--buy` | Dollars to dump or to buy a packed cubic yard. Required. |
+| `--dump`, `--buy` | Dollars to dump or to buy a packed cubic yard, at any station and without limit. Required. |
 | `--dig` | Dollars to dig a cubic yard out of the ground. 0 by default. |
 | `--shrink` | The percentage of its volume that soil loses when it's packed. 0 by default. |
+| `--sites` | A CSV file of borrow pits and tips, each with its own place, price and limit. |
 | `--svg` | Where to save the diagram. With `-`, it's printed in place of the report. |
 
 ## The route
@@ -34,8 +35,61 @@ A spreadsheet's export can be read as it is. A quoted number may have thousands 
 `"5,000"` or `"-1,204.5"`, but a comma is never a decimal point. A column with a blank heading is
 ignored, so long as all its cells are blank.
 
-It exits with 1 for a mistake in the route, 2 for a bad option or an unreadable file, and 3 if it
+It exits with 1 for a mistake in the route or the sites, 2 for a bad option or an unreadable file, and 3 if it
 can't write its output.
+
+## Pits and tips
+
+`--sites` names a CSV file of up to 100 sites, in any order. It's read by the same rules as the route.
+
+| Column | Meaning |
+|-|-|
+| `name` | Not blank, on one line, and not repeated. |
+| `kind` | `pit`, which sells soil, or `tip`, which takes it, in any case. |
+| `station` | Where its track meets the road. It must be a passable station of the route. Sites may share one. |
+| `price` | Dollars for a packed cubic yard. |
+| `capacity` | Optional. Whole packed cubic yards, up to a billion. Blank is unlimited. |
+| `offset` | Optional. The track's length in whole yards, up to 100,000. Blank is 0. |
+
+The plan chooses each site's volume, along with the hauls and what's dumped and bought at the flat
+prices. A site costs its volume × (price + offset × the haul price). Along the road, its soil is part
+of the haul that carries it.
+
+Say that four fills need 650 yd³, and Hill Farm will sell 500 of it:
+
+    printf 'name,kind,station,price,capacity,offset\nHill Farm,pit,200,1.50,500,50\n' > tmp/sites.csv
+    printf 'station,cut,fill\n0,0,300\n200,0,100\n300,0,200\n1000,0,50\n' |
+      tmp/main --sites tmp/sites.csv --haul 0.01 --dump 2 --buy 8
+
+That prints:
+
+    Hauling pays for up to 1,000 yd.
+
+    Haul  Direction  From   To   Volume  Average     Cost
+    H1    back        200    0  200 yd³   200 yd  $400.00
+    H2    ahead       200  300  200 yd³   100 yd  $200.00
+
+    Site       Kind  Station   Volume  Capacity       Cost
+    Hill Farm  pit       200  500 yd³   500 yd³  $1,000.00
+
+         Station   Volume
+    Buy        0  100 yd³
+    Buy    1,000   50 yd³
+
+    0 yd³ of cut shrinks by 0% when it's packed.
+    0 yd³ dug + 650 yd³ bought = 650 yd³ placed + 0 yd³ dumped
+
+    Digging      $0.00
+    Hauling    $600.00
+    Dumping      $0.00
+    Buying   $2,200.00
+    Total    $2,800.00
+
+With its 50 yards of track, the farm's soil costs $2.00 at the road. The fill at its own station takes
+100 yd³ with no haul. It costs $3.00 at station 300, which takes 200, and $4.00 at station 0, which
+gets the last 200. The other 150 yd³ are bought at the flat $8.00. Buying is $1,000 + $1,200.
+
+For a longer example, add `--sites examples/mill-creek-sites.csv` to the first command on this page.
 
 ## Reading the diagram
 
@@ -43,19 +97,23 @@ The running surplus steps up at each cut and down at each fill. Each loop betwee
 line is one haul: blue above the line goes ahead, to higher stations, and amber below it goes back.
 A loop's area is in proportion to its cost. What no loop balances is dumped (red) or bought (green).
 
-Under the diagram, one table has every haul, and another has every dump and purchase, in order along
-the road. Neighboring stations that all dump, or all buy, share a row, from the lowest to the highest.
+A pit's soil counts as cut, and a tip's as fill. Each site that's used has a triangle on the curve at
+its station, green and pointing up for a pit, or red and pointing down for a tip.
+
+Under the diagram are tables of every haul, every site, and every dump and purchase at the flat
+prices, in order along the road. Neighboring stations that all dump, or all buy, share a row, from the lowest to the highest.
 
 ## What's proved
 
-The proofs start from the stations, prices and shrinkage as they were read, and end at the numbers
-that are handed to the report and the drawing. For every route:
+The proofs start from the stations, sites, prices and shrinkage as they were read, and end at the numbers
+that are handed to the report and the drawing. For every route, with or without sites:
 
 - There's a plan, with totals and costs. Working them out ends, and nothing overflows. It could
   still run out of memory.
 - After shrinkage, soil dug plus soil bought equals soil placed plus soil dumped, in whole cubic
-  yards. Those totals are the route's and the plan's own. No soil appears or vanishes at any one
-  station, either.
+  yards, with pits counted as bought and tips as dumped. Those totals are the route's and the plan's
+  own. No soil appears or vanishes at any one station, either.
+- No pit gives, and no tip takes, more than its capacity.
 - Each station's cut packs to within a cubic yard of its exact volume. The total up to any station is
   within half a cubic yard.
 - No haul crosses an impassable station, starts at one or ends at one.
@@ -63,32 +121,39 @@ that are handed to the report and the drawing. For every route:
   "hauling pays for" is the most whole yards at which that's so.
 - Wherever soil is carried, just one haul shows it, and points the way that it goes. Each haul is a
   whole loop, on a level balance line.
-- Nothing is bought and then hauled, or hauled and then dumped.
+- A pit's soil only goes into fills, and a tip only takes soil from cuts: nothing that's bought has a
+  way to get to where any is tipped or dumped, even at its own station.
+- At the flat prices, nothing is bought and then hauled, or hauled and then dumped.
 - A haul's volume is the soil that it picks up, and its average distance is right to the nearest
-  yard. The volumes add up to all that the cuts have to spare, less what's dumped.
-- The rows that are handed to the table of dumps and purchases add up to just the soil dumped and the
-  soil bought. They go in order, and each station's dump or purchase is in exactly one. Each row is a
-  whole run of neighboring stations, and has their volume.
-- Each haul's cost, and the digging, dumping and buying, are exact amounts rounded half up to a cent.
-  The total is their sum.
-- Of all the ways to haul, dump and buy the same packed volumes that carry nothing to, from or past
-  an impassable station, none costs less, before costs are rounded. Rounding moves the total by at
-  most half a cent for each haul, and a cent and a half more.
+  yard. The volumes add up to all that the stations have to spare, counting their sites, less what's
+  dumped at the flat price.
+- The rows that are handed to the table of dumps and purchases, together with the sites' volumes,
+  add up to just the soil dumped and the soil bought. They go in order, and each station's dump or
+  purchase is in exactly one. Each row is a whole run of neighboring stations, and has their volume.
+- Each haul's cost, each site's with its track, the digging, and the dumping and buying at the flat
+  prices are exact amounts rounded half up to a cent. Tips are added to Dumping, and pits to Buying.
+  The total is the sum of them all.
+- Of all the ways to haul, dump and buy the same packed volumes that keep within the sites'
+  capacities, and carry nothing to, from or past an impassable station, none costs less, before costs
+  are rounded. Rounding moves the total by at most half a cent for each haul and each site, and a cent
+  and a half more.
 
 ## What's only tested
 
-- **Reading the route and the options,** and passing them to the planner. Generated routes are read
-  the same with thousands separators and empty columns as without.
+- **Reading the route, the sites and the options,** and passing them to the planner. That includes
+  finding each site's station, refusing an impassable one, and the sites' order. Generated routes are
+  read the same with thousands separators and empty columns as without.
 - **The report's text,** including which end of a haul is From. The whole command is run on routes
   that were worked out by hand, and on small generated ones, whose printed totals are compared with a
   brute-force model's.
 - **The drawing.** Generated diagrams are measured against their own axes, for the curve, the
-  shading, the balance lines, the dumps, the purchases, their labels and the barriers. Uncrowded
-  ones must have every label. Their dumps and purchases are read back from the table, and compared
-  with the heading and the plan. The hauls' labels, the heading and the table of hauls are read on
-  examples.
-- **The exit codes,** and that `--svg` doesn't replace a route.
+  shading, the balance lines, the dumps, the purchases, their labels, the sites' marks and the
+  barriers. Uncrowded ones must have their labels. Their sites, dumps and purchases are read back from
+  the tables, and compared with the heading. The hauls' labels, the heading, the table of hauls and
+  the sites' other cells are read on examples.
+- **The exit codes,** and that `--svg` doesn't replace a route or a sites file.
 
 In that code, and in dividing out an average distance, overflow and indexes are checked at run time.
 A million stations take about a second and 400 MB. With `--svg`, they took up to seven seconds and
-1.7 GB, on routes that were made to have long tables.
+1.7 GB, on routes that were made to have long tables. With 100 sites, 100,000 stations took up to a
+second and a half, and a million up to 30 seconds, on routes that were made to be slow.

@@ -63,6 +63,7 @@
 - From 100 billion, a number on the surplus axis is written as in `2.5e12`.
 - A label or an arrow that has no room is left out. The tables under the diagram still have every haul,
   site, dump and purchase.
-- Sites that share a station share a place on the curve, so their marks lie on top of each other.
+- A used site is marked where the curve leaves its station, so the marks of sites that share one lie on
+  top of each other. In the sheet's table, a name that's too long for its column is squeezed, not cut.
 - `--svg` replaces an existing file, unless it holds a valid route or sites file, whether or not it's
   this run's. Such a sites file may be for another route, so its stations aren't looked up.

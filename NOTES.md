@@ -1,8 +1,7 @@
 # Notes
 
-## Open question
-- Is `Knoll` repeated by `knoll`? The ticket says "in any case" only of a site's kind, so for now these
-  are two sites. Spaces around a name don't count.
+## Open questions
+None.
 
 ## What must always hold
 1. After shrinkage, soil dug plus soil bought equals soil placed plus soil dumped, in whole cubic
@@ -11,8 +10,8 @@
 3. Soil is never carried so far that dumping it and buying more would be cheaper.
 4. No other way of moving the soil that keeps clear of the impassable stations, and within the sites'
    capacities, costs less before rounding.
-5. Rounding doesn't pile up: the packed total is within half a cubic yard of the exact one, however
-   many stations there are. Each station is within a cubic yard.
+5. Rounding doesn't pile up: the totals of cut, of packed cut and of fill are each within half a cubic
+   yard of the exact one, however many stations there are. Each station is within a cubic yard.
 6. Wherever soil is carried, just one haul shows it, from end to end, and points the way that it goes.
 7. A pit's soil only goes into fills, and a tip only takes soil from cuts, even when they're free. Soil
    that's dumped or bought at the flat prices is never hauled.
@@ -22,6 +21,8 @@
 10. Thousands separators and empty columns never change the report or the diagram, and nothing that's
     written in a route or a sites file is silently dropped because of them.
 11. No pit gives, and no tip takes, more than its capacity.
+12. Every volume on the report and the sheet is a whole number.
+13. A route in whole cubic yards gives the same report and sheet as it did before decimals were read.
 
 ## Other rules
 - Stations are whole yards along the road, not feet or `12+50`, and no distance is hauled free.
@@ -30,20 +31,27 @@
 - A site serves its own station with no haul. Along the road, its soil is part of the haul that carries
   it. Its track is charged in the site's own cost, and isn't part of any haul.
 - A site's soil isn't dug, and doesn't shrink.
-- Digging is paid on the volume in the ground. Hauling, dumping and buying are paid on the packed
-  volume, which is the one that balances.
+- Digging is paid on the volume in the ground, in the whole cubic yards that the report gives. Hauling,
+  dumping and buying are paid on the packed volume, which is the one that balances.
 - A station's volumes sit at that one point. Its cut goes into its own fill first, with no haul.
 - No haul starts or ends at an impassable station, since its row can't say which bank it means. So its
   own difference is dumped or bought there.
 - At exactly the distance where hauling costs the same as dumping and buying, either may be chosen.
   So may any other plan that ties for the cheapest.
-- Shrinkage is rounded along the whole road, so two equal cuts may pack to volumes that differ by one.
+- Cuts and fills are each rounded along the whole road, by their running total, with a half going up.
+  So two equal cuts, or two equal fills, may differ by one in the plan, and a station whose cut just
+  meets its fill may be a cubic yard over or short.
+- A cut shrinks as it's written, and is only then rounded. So 10.6 yd³ at 50% is shown as 11 of cut
+  and 5 dug.
 - Each haul's cost, each site's, the digging, and the dumping and buying at the flat prices are rounded
   half up to a cent, and then added.
 - A haul's From and To are its farthest ends. Its average distance is rounded to a whole yard.
 - Prices have up to four decimal places, and go up to $1,000,000. The haul price must be above 0.
 - Shrinkage has up to two decimal places, and is from 0 to under 100. Soil can't swell.
 - Stations go from 0 to 100,000,000, volumes to a billion, and heights to a billion either side of 0.
+  A cut or a fill is held to that as it's written, before any rounding.
+- A cut or a fill has up to two decimal places. Zeros may follow them, as in `5.2500`, unless that makes
+  just three digits after the point. `.5` is read, but `5.` and `1.25E+03` are refused.
 - An unknown column is refused, so that a misspelled `impassable` can't be lost. Headings may be in any
   order or case, and blank rows are skipped, even above the headings.
 - A column with a blank heading is ignored if all its cells are blank. Anything in one is refused, since
@@ -56,8 +64,10 @@
   empty columns. That's refused, so that two ditto marks (`"`) can't hide the rows between them.
 - A sites file is read by all those rules for a route's CSV. It needs its four required headings even
   if it has no sites, so an empty file is a mistake.
+- `Knoll` and `knoll` are two sites. Spaces around a name don't count.
 - Sites are listed in road order, and then file order, whether or not they're used.
-- With fewer than two `ground` heights, the profile is sketched from the volumes, and says so.
+- With fewer than two `ground` heights, the profile is sketched from the volumes as they're written,
+  and says so.
 - On the diagram, dumps at neighboring stations share one label, which names the first and last of
   those stations. So do purchases.
 - From 100 billion, a number on the surplus axis is written as in `2.5e12`.

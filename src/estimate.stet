@@ -26,7 +26,7 @@ pub type Estimate {
   // The totals are the route's and the plan's own.
   claim @totals.cut == @stations.sum(station => station.cut)
   claim @totals.placed == @stations.sum(station => station.fill)
-  claim @totals.dug == @plan.packed.sum()
+  claim @totals.dug == @plan.packed.sum() and @totals.placed == @plan.placed.sum()
   claim @totals.bought == @plan.bought.sum() + traded(@plan.sites, @plan.volumes, :pit)
   claim @totals.dumped == @plan.dumped.sum() + traded(@plan.sites, @plan.volumes, :tip)
   // No station both dumps and buys.
@@ -59,7 +59,7 @@ pub fn Estimate.new(road: Route, loss: Shrinkage, rates: Prices, sites: Sites = 
     cut: road.stations.sum(station => station.cut),
     dug: plan.packed.sum(),
     bought: plan.bought.sum() + volume_traded(plan, :pit),
-    placed: road.stations.sum(station => station.fill),
+    placed: plan.placed.sum(),
     dumped: plan.dumped.sum() + volume_traded(plan, :tip),
   }
 

@@ -13,9 +13,10 @@ import ./sites { Site, Sites, are_within_capacity, roadside_price, traded, trade
 // More than any route's hauls could add up to. At the highest price, it still fits in an i128.
 pub const max_work: i128 = 1 << 86
 
-// Volumes are in packed cubic yards. The first five lists have an item for each station.
+// Volumes are in packed cubic yards. The first six lists have an item for each station.
 pub data Plan {
   packed: List<Volume>,  // Its cut, after shrinkage.
+  placed: List<Volume>,  // Its fill.
   dumped: List<Int>,     // At the flat price.
   bought: List<Int>,     // At the flat price.
   // All the cut and pits' soil up to and including it, less the fill and tips'.
@@ -37,6 +38,7 @@ pub spec fn from_sites(plan: Plan, at: Int) -> Int {
 pub spec fn is_consistent(stations: [Station], plan: Plan) -> Bool {
   count = stations.size
   plan.packed.size == count
+    and plan.placed.size == count
     and plan.dumped.size == count
     and plan.bought.size == count
     and plan.surplus.size == count
@@ -45,7 +47,7 @@ pub spec fn is_consistent(stations: [Station], plan: Plan) -> Bool {
     and (every i in 0..count { plan.dumped[i] >= 0 and plan.bought[i] >= 0 })
     and are_within_capacity(plan.sites, plan.volumes)
     and (every i in 0..count {
-      change(plan.surplus, i) == plan.packed[i] - stations[i].fill + from_sites(plan, i)
+      change(plan.surplus, i) == plan.packed[i] - plan.placed[i] + from_sites(plan, i)
     })
     and (every i in 0..count { change(plan.levels, i) == plan.dumped[i] - plan.bought[i] })
     and (every i in 0..count - 1 { plan.loads[i] == plan.surplus[i] - plan.levels[i] })
@@ -102,9 +104,9 @@ pub spec fn wastes_no_load(plan: Plan) -> Bool {
 
 // At the flat prices, a station only dumps its own cut, and only buys for its own fill.
 pub spec fn is_own_soil(stations: [Station], plan: Plan) -> Bool {
-  is_consistent(stations, plan) and every i, station in stations {
-    plan.dumped[i] <= max(plan.packed[i] - station.fill, 0)
-      and plan.bought[i] <= max(station.fill - plan.packed[i], 0)
+  is_consistent(stations, plan) and every i in 0..stations.size {
+    plan.dumped[i] <= max(plan.packed[i] - plan.placed[i], 0)
+      and plan.bought[i] <= max(plan.placed[i] - plan.packed[i], 0)
   }
 }
 
@@ -122,13 +124,12 @@ pub spec fn never_passes_through(plan: Plan) -> Bool {
 }
 
 // What the first `count` stations have left after their own fills and tips, counting their pits.
-pub spec fn spare_soil(stations: [Station], plan: Plan, count: Int) -> Int {
-  require 0 <= count <= stations.size, plan.packed.size == stations.size
+pub spec fn spare_soil(plan: Plan, count: Int) -> Int {
+  require 0 <= count <= plan.packed.size, plan.placed.size == plan.packed.size
 
   if count == 0 { return 0 }
   at = count - 1
-  spare_soil(stations, plan, at)
-    + max(plan.packed[at] - stations[at].fill + from_sites(plan, at), 0)
+  spare_soil(plan, at) + max(plan.packed[at] - plan.placed[at] + from_sites(plan, at), 0)
 }
 
 // The haul's balance line is level.
@@ -139,6 +140,7 @@ pub spec fn is_level(levels: [Int], haul: Haul) -> Bool {
 
 pub spec fn is_alternative(stations: [Station], plan: Plan, other: Plan) -> Bool {
   other.packed == plan.packed
+    and other.placed == plan.placed
     and other.sites == plan.sites
     and is_consistent(stations, other)
     and respects_barriers(stations, other.loads)
@@ -198,15 +200,14 @@ pub fn cheapest_plan(road: Route, loss: Shrinkage, rates: Prices, sites: Sites =
 
   // Soil dug plus soil bought equals soil placed plus soil dumped.
   claim result.packed == packed_cuts(road.stations, loss)
+  claim result.placed == road.stations.map(station => station.fill)
   claim result.packed.sum() + result.bought.sum() + traded(sites, result.volumes, :pit)
-    == road.stations.sum(station => station.fill)
-      + result.dumped.sum()
-      + traded(sites, result.volumes, :tip)
+    == result.placed.sum() + result.dumped.sum() + traded(sites, result.volumes, :tip)
 
   // Nor does soil appear or vanish at any one station.
-  claim every i, station in road.stations {
+  claim every i in 0..road.stations.size {
     (result.loads.get(i - 1) else 0) + result.packed[i] + result.bought[i] + from_sites(result, i)
-      == station.fill + result.dumped[i] + (result.loads.get(i) else 0)
+      == result.placed[i] + result.dumped[i] + (result.loads.get(i) else 0)
   }
 
   // Wherever soil is carried, just one haul shows it, from end to end, and points its way.
@@ -222,8 +223,7 @@ pub fn cheapest_plan(road: Route, loss: Shrinkage, rates: Prices, sites: Sites =
   // A pit's soil only goes into fills, and a tip only takes soil from cuts. So no more is bought
   // than is placed, and no more is dumped than is dug.
   claim never_passes_through(result)
-  claim result.bought.sum() + traded(sites, result.volumes, :pit)
-    <= road.stations.sum(station => station.fill)
+  claim result.bought.sum() + traded(sites, result.volumes, :pit) <= result.placed.sum()
   claim result.dumped.sum() + traded(sites, result.volumes, :tip) <= result.packed.sum()
 
   // Soil at the flat prices is never hauled, so hauls run along level lines.
@@ -233,7 +233,7 @@ pub fn cheapest_plan(road: Route, loss: Shrinkage, rates: Prices, sites: Sites =
 
   // So the hauls' volumes add up to all that the stations have to spare, less what's dumped.
   claim result.hauls.sum(haul => haul.volume)
-    == spare_soil(road.stations, result, road.stations.size) - result.dumped.sum()
+    == spare_soil(result, road.stations.size) - result.dumped.sum()
 
   // No haul crosses an impassable station, or goes so far that dumping and buying would be cheaper.
   claim every haul in result.hauls {
@@ -253,9 +253,10 @@ pub fn cheapest_plan(road: Route, loss: Shrinkage, rates: Prices, sites: Sites =
   stations = road.stations
   proof route.stations_are_few(road)
   packed = packed_cuts(stations, loss)
+  placed: List<Volume> = stations.map(station => station.fill)
   tolls = List.filled_by(stations.size - 1, i => toll(stations[i], stations[i + 1], rates))
   job = Job {
-    surplus: running_surplus(stations, packed),
+    surplus: running_surplus(packed, placed),
     tolls,
     dump: rates.dump.units,
     buy: rates.buy.units,
@@ -264,18 +265,42 @@ pub fn cheapest_plan(road: Route, loss: Shrinkage, rates: Prices, sites: Sites =
   }
 
   flow = balance.cheapest_flow(job)
-  proof trade_is_in_range(job, road, packed, flow)
+  proof trade_is_in_range(job, road, packed, placed, flow)
   surplus = with_sites(job, flow.volumes)
   dumped = flow.rises.map(rise => max(rise, 0))
   bought = flow.rises.map(rise => max(-rise, 0))
   levels = List.filled_by(stations.size, i => surplus[i] - (flow.loads.get(i) else 0))
   spec best = flow
   Flow { loads, volumes, .. } = take flow
-  spec draft = Plan { packed, dumped, bought, surplus, levels, loads, hauls: [], sites, volumes }
+  spec draft = Plan {
+    packed,
+    placed,
+    dumped,
+    bought,
+    surplus,
+    levels,
+    loads,
+    hauls: [],
+    sites,
+    volumes,
+  }
+
   proof flow_makes_plan(job, road, rates, best, draft)
   proof loads_are_limited(job, road, rates, best, draft)
   found = hauls.find(road, loads)
-  plan = Plan { packed, dumped, bought, surplus, levels, loads, hauls: found, sites, volumes }
+  plan = Plan {
+    packed,
+    placed,
+    dumped,
+    bought,
+    surplus,
+    levels,
+    loads,
+    hauls: found,
+    sites,
+    volumes,
+  }
+
   proof flow_makes_plan(job, road, rates, best, plan)
   proof totals_balance(job, road, rates, best, plan)
   proof nothing_is_wasted(job, road, rates, best, plan)
@@ -297,17 +322,17 @@ pub fn cheapest_plan(road: Route, loss: Shrinkage, rates: Prices, sites: Sites =
   plan
 }
 
-fn running_surplus(stations: [Station], packed: [Volume]) -> List<Int> {
-  require packed.size == stations.size
-  proved require stations.size <= route.max_position + 1
-  claim result.size == stations.size and balance.are_in_range(result)
-  claim every i in 0..stations.size { change(result, i) == packed[i] - stations[i].fill }
+fn running_surplus(packed: [Volume], placed: [Volume]) -> List<Int> {
+  require packed.size == placed.size
+  proved require placed.size <= route.max_position + 1
+  claim result.size == placed.size and balance.are_in_range(result)
+  claim every i in 0..placed.size { change(result, i) == packed[i] - placed[i] }
 
   var surplus = List<Int>(), total = 0
-  for at, station in stations {
+  for at, fill in placed {
     invariant -at * route.max_volume <= total <= at * route.max_volume
 
-    total += packed[at] - station.fill
+    total += packed[at] - fill
     surplus.push(total)
   }
 

@@ -9,6 +9,7 @@ fn plan_of(rows: Str, loss: Shrinkage = 0) -> Plan {
 
 test "what shrinkage takes is bought at the farthest fill" {
   plan = plan_of("0,100,0, 100,0,50, 200,0,50,", 20)
+  expect plan.packed == [80, 0, 0] and plan.placed == [0, 50, 50]
   expect plan.surplus == [80, 30, -20]
   expect plan.levels == [0, 0, -20]
   expect plan.dumped == [0, 0, 0] and plan.bought == [0, 0, 20]

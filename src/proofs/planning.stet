@@ -5,7 +5,7 @@ proof fn totals_run(stations: [Station], plan: Plan, count: Int) {
   require is_consistent(stations, plan), 1 <= count <= stations.size
   claim plan.surplus[count - 1]
     == plan.packed[..count].sum()
-      - stations[..count].sum(station => station.fill)
+      - plan.placed[..count].sum()
       + sites.traded_between(plan.sites, plan.volumes, :pit, 0, count)
       - sites.traded_between(plan.sites, plan.volumes, :tip, 0, count)
   claim plan.levels[count - 1] == plan.dumped[..count].sum() - plan.bought[..count].sum()
@@ -60,42 +60,43 @@ proof fn station_is_counted(job: Job, volumes: [Int], count: Int, given: Int, ta
   claim taken == sites.traded_between(job.sites, volumes, :tip, 0, at + 1)
 }
 
-// The job has the route's own running surplus.
-spec fn has_soil(job: Job, stations: [Station], packed: [Volume]) -> Bool {
-  job.surplus.size == stations.size == packed.size
-    and every i in 0..stations.size { change(job.surplus, i) == packed[i] - stations[i].fill }
+// The job has the running surplus of these cuts and fills.
+spec fn has_soil(job: Job, packed: [Volume], placed: [Volume]) -> Bool {
+  job.surplus.size == packed.size == placed.size
+    and every i in 0..packed.size { change(job.surplus, i) == packed[i] - placed[i] }
 }
 
-proof fn need_is_limited(job: Job, stations: [Station], packed: [Volume], count: Int) {
-  require has_soil(job, stations, packed), 0 <= count <= stations.size
+proof fn need_is_limited(job: Job, packed: [Volume], placed: [Volume], count: Int) {
+  require has_soil(job, packed, placed), 0 <= count <= packed.size
   claim balance.needed(job, :tip, count) <= packed[..count].sum() <= count * route.max_volume
-  claim balance.needed(job, :pit, count)
-    <= stations[..count].sum(station => station.fill)
-    <= count * route.max_volume
+  claim balance.needed(job, :pit, count) <= placed[..count].sum() <= count * route.max_volume
 
-  if count > 0 { need_is_limited(job, stations, packed, count - 1) }
+  if count > 0 { need_is_limited(job, packed, placed, count - 1) }
 }
 
-proof fn trade_is_in_range(job: Job, road: Route, packed: [Volume], flow: Flow) {
-  require has_soil(job, road.stations, packed), balance.is_best(job, flow)
+proof fn trade_is_in_range(job: Job, road: Route, packed: [Volume], placed: [Volume], flow: Flow) {
+  require packed.size == road.stations.size,
+    has_soil(job, packed, placed),
+    balance.is_best(job, flow)
 
   spec count = road.stations.size
   claim balance.flat_total(flow.rises, :tip, count) + traded(job.sites, flow.volumes, :tip)
     <= packed.sum()
     <= balance.max_surplus
   claim balance.flat_total(flow.rises, :pit, count) + traded(job.sites, flow.volumes, :pit)
-    <= road.stations.sum(station => station.fill)
+    <= placed.sum()
     <= balance.max_surplus
 
   route.stations_are_few(road)
-  need_is_limited(job, road.stations, packed, count)
+  need_is_limited(job, packed, placed, count)
   balance.trade_is_needed(job, flow, :pit)
   balance.trade_is_needed(job, flow, :tip)  // The same goes for what's dumped.
 }
 
 // The job has the route's tolls, and the plan's soil and sites.
 spec fn describes(job: Job, road: Route, rates: Prices, plan: Plan) -> Bool {
-  has_soil(job, road.stations, plan.packed)
+  plan.packed.size == road.stations.size
+    and has_soil(job, plan.packed, plan.placed)
     and job.sites == plan.sites
     and job.dump == rates.dump.units
     and job.buy == rates.buy.units
@@ -157,14 +158,14 @@ proof fn totals_balance(job: Job, road: Route, rates: Prices, flow: Flow, plan: 
 
   spec bought = plan.bought.sum() + traded(plan.sites, plan.volumes, :pit)
   spec dumped = plan.dumped.sum() + traded(plan.sites, plan.volumes, :tip)
-  spec placed = road.stations.sum(station => station.fill)
+  spec placed = plan.placed.sum()
   claim plan.packed.sum() + bought == placed + dumped
   claim bought <= placed <= balance.max_surplus
     and dumped <= plan.packed.sum() <= balance.max_surplus
 
   totals_run(road.stations, plan, road.stations.size)
   sites.all_are_traded(plan.sites, plan.volumes, :pit, road.stations.size)
-  trade_is_in_range(job, road, plan.packed, flow)
+  trade_is_in_range(job, road, plan.packed, plan.placed, flow)
   flat_totals_agree(flow, plan, road.stations.size)
 }
 
@@ -267,8 +268,8 @@ proof fn nothing_is_wasted(job: Job, road: Route, rates: Prices, flow: Flow, pla
   }
 
   prove every i in 0..road.stations.size {
-    plan.dumped[i] <= max(plan.packed[i] - road.stations[i].fill, 0)
-      and plan.bought[i] <= max(road.stations[i].fill - plan.packed[i], 0)
+    plan.dumped[i] <= max(plan.packed[i] - plan.placed[i], 0)
+      and plan.bought[i] <= max(plan.placed[i] - plan.packed[i], 0)
   } by {
     sites.trade_has_a_site(plan.sites, plan.volumes, :pit, i)
   }
@@ -287,7 +288,7 @@ proof fn nothing_is_wasted(job: Job, road: Route, rates: Prices, flow: Flow, pla
 
 proof fn spare_soil_is_limited(stations: [Station], plan: Plan, count: Int) {
   require is_consistent(stations, plan), 0 <= count <= stations.size
-  claim spare_soil(stations, plan, count)
+  claim spare_soil(plan, count)
     <= plan.packed[..count].sum() + sites.traded_between(plan.sites, plan.volumes, :pit, 0, count)
 
   sites.trades_add_up(plan.sites, plan.volumes, :pit, count)
@@ -326,8 +327,7 @@ proof fn line_is_level(stations: [Station], plan: Plan, haul: Haul, last: Int) {
 proof fn spare_soil_is_picked_up(stations: [Station], plan: Plan, count: Int) {
   require is_consistent(stations, plan), wastes_no_load(plan), is_frugal(plan)
   require 0 <= count <= stations.size
-  claim hauls.picked_up(plan.loads, count)
-    == spare_soil(stations, plan, count) - plan.dumped[..count].sum()
+  claim hauls.picked_up(plan.loads, count) == spare_soil(plan, count) - plan.dumped[..count].sum()
 
   if count > 0 {
     at = count - 1

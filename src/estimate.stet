@@ -7,10 +7,10 @@ import ./hauls { Haul }
 import ./planning { Plan }
 import ./prices { Price, Prices }
 import ./route { Route, Station }
-import ./shrinkage { Shrinkage }
+import ./shrinkage { Shrinkage, is_nearest, whole_yards }
 import ./sites { Kind, Site, Sites, roadside_price, traded }
 
-// Cubic yards over the whole route. All but `cut` are packed. Pits count as bought, and tips as
+// Whole cubic yards over all the route. All but `cut` are packed. Pits count as bought, and tips as
 // dumped.
 pub data Totals { cut: Int, dug: Int, bought: Int, placed: Int, dumped: Int }
 
@@ -23,9 +23,10 @@ pub type Estimate {
   pub readonly totals: Totals,
 }
   claim planning.is_consistent(@stations, @plan)
-  // The totals are the route's and the plan's own.
-  claim @totals.cut == @stations.sum(station => station.cut)
-  claim @totals.placed == @stations.sum(station => station.fill)
+  // The totals are the route's, to the nearest cubic yard, and the plan's own.
+  claim is_nearest(@totals.cut, @stations.sum(station => station.cut.units), 0)
+  claim is_nearest(@totals.dug, @stations.sum(station => station.cut.units), @loss)
+  claim is_nearest(@totals.placed, @stations.sum(station => station.fill.units), 0)
   claim @totals.dug == @plan.packed.sum() and @totals.placed == @plan.placed.sum()
   claim @totals.bought == @plan.bought.sum() + traded(@plan.sites, @plan.volumes, :pit)
   claim @totals.dumped == @plan.dumped.sum() + traded(@plan.sites, @plan.volumes, :tip)
@@ -49,14 +50,17 @@ pub fn Estimate.new(road: Route, loss: Shrinkage, rates: Prices, sites: Sites = 
   claim terminates
   claim identical(result.stations, road.stations) and result.loss == loss and result.rates == rates
   claim result.plan == planning.cheapest_plan(road, loss, rates, sites)
-  claim -5_000 <= shrinkage.rounding_error(result.totals.dug, result.totals.cut, loss) <= 5_000
+
+  // Rounding never makes soil seem to swell, or to shrink when it doesn't.
+  claim result.totals.dug <= result.totals.cut
+  claim if loss == 0 { result.totals.dug == result.totals.cut }
   claim result.totals.dug + result.totals.bought == result.totals.placed + result.totals.dumped
 
   plan = planning.cheapest_plan(road, loss, rates, sites)
   proof route.stations_are_few(road)
   proof totals_fit(road, plan)
   totals = Totals {
-    cut: road.stations.sum(station => station.cut),
+    cut: whole_yards(road.stations.map(station => station.cut)).sum(),
     dug: plan.packed.sum(),
     bought: plan.bought.sum() + volume_traded(plan, :pit),
     placed: plan.placed.sum(),
@@ -167,12 +171,11 @@ fn Estimate.trade_cost(self, kind: Kind, flat_volume: Int, flat_price: Price) ->
   Money { cents }
 }
 
-// What a plan for this estimate's route costs in all, before any rounding.
+// What a plan for this estimate's route costs in all, before any cost is rounded.
 pub spec fn exact_cost(job: Estimate, plan: Plan) -> Int {
   require planning.is_consistent(job.stations, plan)
 
-  job.stations.sum(station => station.cut) * job.rates.dig.units
-    + planning.moving_cost(job.stations, job.rates, plan)
+  job.totals.cut * job.rates.dig.units + planning.moving_cost(job.stations, job.rates, plan)
 }
 
 // Half a cent for each haul and each site, and for each of digging, dumping and buying.

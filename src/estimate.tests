@@ -11,6 +11,14 @@ test "each site's cost has its track in it, and is rounded before it's added" {
   expect job.costs().dumping.cents == 3 and job.costs().buying.cents == 1
 }
 
+test "the totals are the nearest whole cubic yards, and digging is paid on those" {
+  stations = List.filled_by(3, at => Station { position: 900 * at, cut: 3.53, fill: 0.5 })
+  job = Estimate(Route { stations }, 50, Prices { dig: 3.5, haul: 1, dump: 2, buy: 3 })
+  expect job.plan.packed == [2, 2, 1] and job.plan.placed == [1, 0, 1]
+  expect job.totals == Totals { cut: 11, dug: 5, bought: 0, placed: 2, dumped: 3 }
+  expect job.costs().digging.text() == "$38.50"
+}
+
 test "sites never make a job dearer" (spots: Spots, quotes: Quotes, dump: Dollars, buy: Dollars) {
   (road, loss) = (route_of(spots), each(0, 30))
   rates = Prices { dig: 1, haul: 1, dump: Price(dump), buy: Price(buy) }

@@ -1,7 +1,7 @@
 // These tests run the real main on a simulated machine.
 import server/scenarios { CommandResult, read_file, run_command, start_command, write_file }
-import ./model { Dollars, Quotes, Spots, least_cost, route_of, sites_of }
-import ./route { Station }
+import ./model { Dollars, Quotes, Spots, least_cost, route_of, sites_of, yards }
+import ./route { ExactVolume, Station }
 
 const road = "station,cut,fill\n0,1000,0\n100,0,300\n200,0,200\n900,0,600\n950,100,0\n"
 const rates = "--haul 0.01 --dump 2 --buy 3"
@@ -302,9 +302,9 @@ fn number(word: Str) -> Int {
 fn shrunk(stations: [Station], percent: Int) -> List<Station> {
   var packed = copy stations, cut = 0, before = 0
   for edit station in packed {
-    cut += station.cut
+    cut += yards(station.cut)
     total = (cut * (100 - percent) + 50) / 100
-    station.cut = total - before
+    station.cut = ExactVolume(total - before)
     before = total
   }
 
@@ -342,7 +342,7 @@ test "a printed report keeps the rules, and has the cheapest total" (
           station = packed.first_where(station => station.position == number(position))
             else panic("that's a station")
           sign = if action == "Dump" { 1 } else { -1 }
-          expect 0 < number(volume) <= sign * (station.cut - station.fill)
+          expect 0 < number(volume) <= sign * (yards(station.cut) - yards(station.fill))
           if action == "Dump" { dumped += number(volume) } else { bought += number(volume) }
         }
         [item, cost] => if cost.starts_with("$") { cents[item] = number(cost) }
@@ -350,14 +350,17 @@ test "a printed report keeps the rules, and has the cheapest total" (
       }
     }
 
-    (dug, placed) = (packed.sum(station => station.cut), packed.sum(station => station.fill))
-    expect hauled + dumped == packed.sum(station => max(station.cut - station.fill, 0))
-    expect hauled + bought == packed.sum(station => max(station.fill - station.cut, 0))
+    (dug, placed) =
+      (packed.sum(station => yards(station.cut)), packed.sum(station => yards(station.fill)))
+    expect hauled + dumped
+      == packed.sum(station => max(yards(station.cut) - yards(station.fill), 0))
+    expect hauled + bought
+      == packed.sum(station => max(yards(station.fill) - yards(station.cut), 0))
     expect printed.stdout.contains(
       "{dug} yd³ dug + {bought} yd³ bought = {placed} yd³ placed + {dumped} yd³ dumped"
     )
 
-    digging = 100 * dig * stations.sum(station => station.cut)
+    digging = 100 * dig * stations.sum(station => yards(station.cut))
     expect cents == Map.of_pairs([
       ("Digging", digging),
       ("Hauling", hauling),
@@ -659,7 +662,8 @@ test "with sites, a printed report adds up, and has the cheapest total" (
     [dumped, bought] = ["Dumping", "Buying"].map(
       item => rows.filter(row => row.0 == item).sum(row => row.1)
     ) else panic("those are two totals")
-    (dug, placed) = (packed.sum(station => station.cut), packed.sum(station => station.fill))
+    (dug, placed) =
+      (packed.sum(station => yards(station.cut)), packed.sum(station => yards(station.fill)))
     expect dug + bought == placed + dumped and bought <= placed and dumped <= dug
     expect printed.stdout.contains(
       "{dug} yd³ dug + {bought} yd³ bought = {placed} yd³ placed + {dumped} yd³ dumped"

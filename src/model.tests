@@ -1,6 +1,6 @@
 // Small routes to generate, and a slow way to price them that shares no code with the planner.
 import ./prices { Prices }
-import ./route { Route, Station }
+import ./route { ExactVolume, Route, Station }
 import ./sites { Kind, Site, Sites }
 
 pub type Gap = Int where 1 <= it <= 4
@@ -15,13 +15,19 @@ pub fn route_of(spots: [Spot]) -> Route {
     position += spot.gap
     stations.push(Station {
       position,
-      cut: spot.cut,
-      fill: spot.fill,
+      cut: ExactVolume(spot.cut),
+      fill: ExactVolume(spot.fill),
       is_impassable: spot.dice == 7,
     })
   }
 
   Route { stations }
+}
+
+// For a volume that's known to be whole.
+pub fn yards(volume: ExactVolume) -> Int {
+  if volume.units % 100 != 0 { panic("that's a whole volume") }
+  volume.units / 100
 }
 
 // A site that's often free, and often shares its station.
@@ -65,7 +71,7 @@ pub fn least_cost(
   at = stations.find_where(station => station.cut > 0)
     else stations.find_where(station => station.fill > 0)
     else return 0
-  key = stations.map(station => 10 * station.cut + station.fill)
+  key = stations.map(station => 10 * yards(station.cut) + yards(station.fill))
     + quoted.map(site => Int(site.capacity else 0))
   if known.get(key) is some(cost) { return cost }
 

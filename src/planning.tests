@@ -1,4 +1,4 @@
-import ./model { Dollars, Quotes, Spot, Spots, least_cost, route_of, sites_of }
+import ./model { Dollars, Quotes, Spot, Spots, least_cost, route_of, sites_of, yards }
 
 // Hauling pays for up to 500 yards.
 const usual = Prices { haul: 0.01, dump: 2, buy: 3 }
@@ -55,7 +55,7 @@ test "hauls only pair cuts with fills, along a level line" (
     cheapest_plan(road, each(0, 15), Prices { haul: 0.0001, dump: 0, buy: prices.Price.units(buy) })
   var spare = 0
   for at, station in road.stations {
-    difference = plan.packed[at] - station.fill
+    difference = plan.packed[at] - yards(station.fill)
     expect plan.dumped[at] <= max(difference, 0) and plan.bought[at] <= max(-difference, 0)
     spare += max(difference, 0)
   }
@@ -99,13 +99,16 @@ test "free soil is never passed from a pit to a tip or a dump" {
     if site.kind is :pit { bought += plan.volumes[index] } else { dumped += plan.volumes[index] }
   }
 
-  expect bought <= road.stations.sum(station => max(station.fill - station.cut, 0))
-  expect dumped <= road.stations.sum(station => max(station.cut - station.fill, 0))
+  expect bought <= road.stations.sum(station => max(yards(station.fill) - yards(station.cut), 0))
+  expect dumped <= road.stations.sum(station => max(yards(station.cut) - yards(station.fill), 0))
 }
 
 test "an unlimited pit can give more than any station holds" {
   road = Route {
-    stations: List.filled_by(4, at => Station { position: at, fill: route.max_volume }),
+    stations: List.filled_by(4, at => Station {
+      position: at,
+      fill: route.ExactVolume(route.max_volume),
+    }),
   }
 
   plan = cheapest_plan(road, 0, usual, [Site { name: "Knoll", kind: :pit, at: 0, price: 1 }])

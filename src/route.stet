@@ -9,16 +9,19 @@ pub const max_volume = 1_000_000_000
 // Yards along the road.
 pub type Position = Int where 0 <= it <= max_position
 
-// Cubic yards at one station.
+// Whole cubic yards at one station.
 pub type Volume = Int where 0 <= it <= max_volume
+
+// Cubic yards at one station, as the route gives them.
+pub type ExactVolume = Decimal(2) where 0 <= it <= 1_000_000_000
 
 // A height in any unit, which is only drawn.
 pub type Elevation = F64 where -1e9 <= it <= 1e9, "must be within a billion of 0"
 
 pub data Station {
   position: Position,
-  cut: Volume = 0,   // As it lies in the ground.
-  fill: Volume = 0,  // Packed.
+  cut: ExactVolume = 0,   // As it lies in the ground.
+  fill: ExactVolume = 0,  // Packed.
   ground: Elevation? = none,
   grade: Elevation? = none,  // The height of the finished road.
   is_impassable: Bool = false,
@@ -76,8 +79,8 @@ const columns = spreadsheet.Columns {
 fn Row.to_station(self) -> Station {
   Station {
     position: @station,
-    cut: @cut else 0,
-    fill: @fill else 0,
+    cut: ExactVolume(@cut else 0),
+    fill: ExactVolume(@fill else 0),
     ground: @ground,
     grade: @grade,
     is_impassable: @impassable else false,

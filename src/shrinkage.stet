@@ -1,5 +1,6 @@
-// Soil takes less room when it's packed into a fill than it did in the ground.
-import ./route { Station, Volume }
+// Soil takes less room when it's packed into a fill than it did in the ground. This allows for
+// that, and rounds a route's volumes to whole cubic yards.
+import ./route { ExactVolume, Volume }
 
 // The percentage of its volume that soil loses.
 pub type Shrinkage = Decimal(2) where 0 <= it < 100, "must be at least 0 and under 100"
@@ -7,54 +8,59 @@ pub type Shrinkage = Decimal(2) where 0 <= it < 100, "must be at least 0 and und
 // 100%, in a Shrinkage's units.
 const whole = 10_000
 
-// The claims below count in those units, so they're only about percentages while this holds.
-claim 100 * Shrinkage(1).units == whole
+// A cubic yard, in the units of an ExactVolume times a Shrinkage.
+const cubic_yard = 100 * whole
 
-// How far some packed cubic yards are above what `cut` exactly packs down to, in ten-thousandths of
-// a cubic yard.
-pub spec fn rounding_error(packed: Int, cut: Int, shrinkage: Shrinkage) -> Int {
-  packed * 10_000 - cut * (10_000 - shrinkage.units)
+// The claims below count in those units, so they're only about percentages and cubic yards while
+// this holds.
+claim 100 * Shrinkage(1).units == whole and ExactVolume(1).units == 100
+
+// How far some whole cubic yards are above what `hundredths` of one exactly shrink to, in
+// millionths of a cubic yard.
+pub spec fn rounding_error(rounded: Int, hundredths: Int, shrinkage: Shrinkage) -> Int {
+  rounded * 1_000_000 - hundredths * (10_000 - shrinkage.units)
 }
 
-// Returns the whole cubic yards that each station's cut packs down to. The fraction that's left at
-// one station is carried to the next, so that rounding doesn't pile up.
-pub fn packed_cuts(stations: [Station], shrinkage: Shrinkage) -> List<Volume> {
-  claim result.size == stations.size
+// `rounded` is the nearest whole cubic yards to what `hundredths` shrink to, with a half going up.
+pub spec fn is_nearest(rounded: Int, hundredths: Int, shrinkage: Shrinkage) -> Bool {
+  -500_000 < rounding_error(rounded, hundredths, shrinkage) <= 500_000
+}
 
-  // Rounding never makes soil out of nothing.
-  claim every i in 0..stations.size { result[i] <= stations[i].cut }
+// Returns the whole cubic yards that each station's volume comes to, after any shrinkage. The
+// fraction that's left at one station is carried to the next, so that rounding doesn't pile up.
+pub fn whole_yards(volumes: [ExactVolume], shrinkage: Shrinkage = 0) -> List<Volume> {
+  claim result.size == volumes.size
+
+  // Rounding never makes soil out of nothing: at most, it completes a cubic yard that was begun.
+  claim every i in 0..volumes.size { 100 * result[i] < volumes[i].units + 100 }
 
   // The total is within half a cubic yard of the exact one.
-  claim -5_000
-    <= rounding_error(result.sum(), stations.sum(station => station.cut), shrinkage)
-    <= 5_000
+  claim is_nearest(result.sum(), volumes.sum(volume => volume.units), shrinkage)
 
-  // So is the total up to any station, with a half rounded up. Only one list meets this.
-  claim every count in 0..=stations.size {
-    cut = stations[..count].sum(station => station.cut)
-    -5_000 < rounding_error(result[..count].sum(), cut, shrinkage) <= 5_000
+  // So is the total up to any station. Only one list meets this.
+  claim every count in 0..=volumes.size {
+    is_nearest(result[..count].sum(), volumes[..count].sum(volume => volume.units), shrinkage)
   }
 
   // Rounding never shifts a whole cubic yard to or from a station.
-  claim every i in 0..stations.size {
-    -10_000 < rounding_error(result[i], stations[i].cut, shrinkage) < 10_000
+  claim every i in 0..volumes.size {
+    -1_000_000 < rounding_error(result[i], volumes[i].units, shrinkage) < 1_000_000
   }
 
   kept = whole - shrinkage.units
-  var packed = List<Volume>(), carry = whole / 2
-  for at, station in stations {
-    invariant 0 <= carry < whole
-    invariant packed.sum() * whole + carry
-      == stations[..at].sum(done => done.cut) * kept + whole / 2
+  var rounded = List<Volume>(), carry = cubic_yard / 2
+  for at, volume in volumes {
+    invariant 0 <= carry < cubic_yard
+    invariant rounded.sum() * cubic_yard + carry
+      == volumes[..at].sum(done => done.units) * kept + cubic_yard / 2
     invariant every count in 0..=at {
-      cut = stations[..count].sum(done => done.cut)
-      -5_000 < rounding_error(packed[..count].sum(), cut, shrinkage) <= 5_000
+      is_nearest(rounded[..count].sum(), volumes[..count].sum(done => done.units), shrinkage)
     }
 
-    exact = station.cut * kept + carry
-    packed.push(exact / whole)
-    carry = exact % whole
+    exact = volume.units * kept + carry
+    rounded.push(exact / cubic_yard)
+    carry = exact % cubic_yard
   }
 
-  packed
+  rounded
 }

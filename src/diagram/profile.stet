@@ -18,14 +18,15 @@ fn surveyed_heights(stations: [Station]) -> Heights {
   }
 }
 
-// Suggests the ground's shape above a level road, from the volume for each yard of road.
+// Suggests the ground's shape above a level road, from the hundredths of a cubic yard for each
+// yard of road.
 fn sketched_heights(stations: [Station]) -> Heights {
   var heights = Heights { ground: [], grade: [] }
   for at, station in stations {
     (before, after) = (max(at - 1, 0), min(at + 1, stations.size - 1))
     span = F64(stations[after].position - stations[before].position)
     spacing = if before == after { 1.0 } else { span / F64(after - before) }
-    heights.ground.push(100.0 * F64(station.cut - station.fill) / spacing)
+    heights.ground.push(F64(station.cut.units - station.fill.units) / spacing)
     heights.grade.push(0.0)
   }
 

@@ -1,6 +1,6 @@
-import ../model { Dollars, Quotes, Spot, route_of, sites_of }
+import ../model { Dollars, Quotes, Spot, route_of, sites_of, yards }
 import ../prices { Prices }
-import ../route
+import ../route { ExactVolume }
 import ./axes { Scale }
 import ../hauls
 
@@ -207,7 +207,7 @@ test "read against its own axes, the curve is the running surplus" (
   var corners = List<(Int, Int)>(), surplus = 0
   for station in job.stations {
     corners.push((station.position, surplus))
-    surplus += station.cut - station.fill
+    surplus += yards(station.cut) - yards(station.fill)
     corners.push((station.position, surplus))
   }
 
@@ -447,7 +447,11 @@ test "on an uncrowded sheet, all that's hauled, dumped and bought has a label" (
 ) {
   gap = each(100, 400, 1000)
   stations = List.filled_by(3, at => {
-    route.Station { position: gap * at, cut: volumes[at].0, fill: volumes[at].1 }
+    route.Station {
+      position: gap * at,
+      cut: ExactVolume(volumes[at].0),
+      fill: ExactVolume(volumes[at].1),
+    }
   })
 
   job = Estimate(route.Route { stations }, 0, Prices { haul: 0.01, dump: 2, buy: 3 })
@@ -514,8 +518,8 @@ data Survey { cut: u8, fill: u8, ground: u8?, grade: u8? }
 test "a profile's only name is shown, whatever the shape of the ground" (surveys: [Survey; 5]) {
   var stations = List.filled_by(5, at => route.Station {
     position: 100 * at,
-    cut: surveys[at].cut,
-    fill: surveys[at].fill,
+    cut: ExactVolume(surveys[at].cut),
+    fill: ExactVolume(surveys[at].fill),
     ground: surveys[at].ground.map(height => route.Elevation(F64(height))),
     grade: surveys[at].grade.map(height => route.Elevation(F64(height))),
   })
@@ -532,7 +536,8 @@ test "a profile's only name is shown, whatever the shape of the ground" (surveys
 const longest_tick = 15
 
 test "a surplus of trillions fits beside its axis" {
-  stations = List.filled_by(3000, at => route.Station { position: at, cut: route.max_volume })
+  stations =
+    List.filled_by(3000, at => route.Station { position: at, cut: ExactVolume(route.max_volume) })
   svg = draw(Estimate(route.Route { stations }, 0, Prices { haul: 0.01, dump: 2, buy: 3 }))
   for (words, _) in texts_of(svg, "muted end") { expect words.size <= longest_tick }
 }
@@ -601,7 +606,7 @@ test "read against its own axes, each used site is on the curve, and each haul i
   var corners = List<(Int, Int)>(), surplus = 0, marks = List<(Text, Int, Int)>()
   for at, station in job.stations {
     corners.push((station.position, surplus))
-    surplus += station.cut - station.fill
+    surplus += yards(station.cut) - yards(station.fill)
     for index, site in plan.sites {
       if site.at == at {
         surplus += plan.volumes[index] * if site.kind is :pit { 1 } else { -1 }
@@ -638,7 +643,11 @@ test "read against its own axes, each used site is on the curve, and each haul i
 test "on an uncrowded sheet, a used site has its label" (volumes: [(u16, u16); 3], capacity: u16?) {
   (gap, at, kind) = (each(100, 1000), each(0..3), each(sites.Kind.all))
   stations = List.filled_by(3, i => {
-    route.Station { position: gap * i, cut: volumes[i].0, fill: volumes[i].1 }
+    route.Station {
+      position: gap * i,
+      cut: ExactVolume(volumes[i].0),
+      fill: ExactVolume(volumes[i].1),
+    }
   })
 
   limit = capacity.map(most => route.Volume(most))

@@ -257,7 +257,7 @@ test "the diagram can't replace a route that's read from standard input" with sc
 }
 
 test "the diagram can't replace a spreadsheet's export" with scenarios {
-  export = each(padded_road, grouped_road)
+  export = each(padded_road, grouped_road, takeoff)
   with_tool(() => {
     write_file("export.csv", export)
     expect run_command("road.csv {rates} --svg export.csv")
@@ -668,5 +668,129 @@ test "with sites, a printed report adds up, and has the cheapest total" (
     expect printed.stdout.contains(
       "{dug} yd³ dug + {bought} yd³ bought = {placed} yd³ placed + {dumped} yd³ dumped"
     )
+  })
+}
+
+test "volumes with decimals are planned in whole cubic yards" with scenarios {
+  rows = "station,cut,fill\n0,400.49,\n100,0.00,250.5\n900,,200.0\n"
+  expected = """
+    Hauling pays for up to 500 yd.
+
+    Haul  Direction  From   To   Volume  Average     Cost
+    H1    ahead         0  100  251 yd³   100 yd  $251.00
+
+          Station   Volume
+    Dump        0  149 yd³
+    Buy       900  200 yd³
+
+    400 yd³ of cut shrinks by 0% when it's packed.
+    400 yd³ dug + 200 yd³ bought = 451 yd³ placed + 149 yd³ dumped
+
+    Digging      $0.00
+    Hauling    $251.00
+    Dumping    $298.00
+    Buying     $600.00
+    Total    $1,149.00
+
+    """
+  with_tool(() => {
+    expect run_command(rates, input: rows) == CommandResult { stdout: expected }
+  })
+}
+
+const takeoff = "station,cut,fill,impassable\r\n0,\"1,250.12\",0.00,\r\n50,499.75,120.20,\r\n200,0.00,\"1,099.9\",\r\n250,0.00,0.00,yes\r\n300,0.00,80.05,\r\n"
+
+test "a takeoff is read as it comes, and digging is paid on the cut that's shown" with scenarios {
+  expected = """
+    Hauling pays for up to 550 yd.
+
+    Haul  Direction  From   To     Volume  Average       Cost
+    H1    ahead         0  200  1,100 yd³   187 yd  $4,120.00
+
+          Station   Volume
+    Dump        0  180 yd³
+    Buy       300   80 yd³
+
+    1,750 yd³ of cut shrinks by 20% when it's packed.
+    1,400 yd³ dug + 80 yd³ bought = 1,300 yd³ placed + 180 yd³ dumped
+
+    Digging   $6,125.00
+    Hauling   $4,120.00
+    Dumping     $540.00
+    Buying      $640.00
+    Total    $11,425.00
+
+    """
+  with_tool(() => {
+    options = "--haul 0.02 --dump 3 --buy 8 --dig 3.50 --shrink 20 --svg road.svg"
+    expect run_command(options, input: takeoff) == CommandResult { stdout: expected }
+    saved = read_file("road.svg") else panic("the diagram was saved")
+    expect saved.contains(">1,400 yd³ dug + 80 yd³ bought = 1,300 yd³ placed + 180 yd³ dumped<")
+    expect saved.contains(">Digging $6,125.00 ·") and saved.contains(">$11,425.00<")
+  })
+}
+
+test "Knoll and knoll are two sites, and serve a route with decimals" with scenarios {
+  rows = "station,cut,fill\n0,99.8,0\n100,0,600.25\n200,0,0\n"
+  quotes = "name,kind,station,price,capacity\nKnoll,pit,100,1,300\nknoll,pit,200,2,150\n"
+  expected = """
+    Hauling pays for up to 1,000 yd.
+
+    Haul  Direction  From   To   Volume  Average     Cost
+    H1    ahead         0  100  100 yd³   100 yd  $100.00
+    H2    back        200  100  150 yd³   100 yd  $150.00
+
+    Site   Kind  Station   Volume  Capacity     Cost
+    Knoll  pit       100  300 yd³   300 yd³  $300.00
+    knoll  pit       200  150 yd³   150 yd³  $300.00
+
+         Station  Volume
+    Buy      100  50 yd³
+
+    100 yd³ of cut shrinks by 0% when it's packed.
+    100 yd³ dug + 500 yd³ bought = 600 yd³ placed + 0 yd³ dumped
+
+    Digging      $0.00
+    Hauling    $250.00
+    Dumping      $0.00
+    Buying   $1,000.00
+    Total    $1,250.00
+
+    """
+  with_tool(() => {
+    options = "--haul 0.01 --dump 2 --buy 8"
+    expect run_with_sites(options, rows, quotes) == CommandResult { stdout: expected }
+  })
+}
+
+test "a route's only fill is placed to the nearest cubic yard" with scenarios {
+  (fill, placed) = each(("250.49", 250), ("250.5", 251))
+  with_tool(() => {
+    printed = run_command(rates, input: "station,cut,fill\n0,0,{fill}").stdout
+    expect printed.contains("= {placed} yd³ placed")
+  })
+}
+
+test "a decimal that isn't allowed exits with 1, and gives the line" with scenarios {
+  (rows, reason) = each(
+    ("0,500.25,0\n100,0,5.000\n", "fill: must be a number with up to two decimal places"),
+    ("0,500.25,0\n100,-0.25,300\n", "cut: must be 0 to 1000000000"),
+    ("0,999999999.99,0\n100,0,1000000000.01\n", "fill: must be 0 to 1000000000"),
+    ("0,500.25,0\n100.5,0,300\n", "station: must be a whole number"),
+  )
+  with_tool(() => {
+    expect run_command(rates, input: "station,cut,fill\n{rows}")
+      == CommandResult { exit_code: 1, stderr: "masshaul: {reason}, on line 3\n" }
+  })
+}
+
+test "a site's capacity and offset are still whole numbers" with scenarios {
+  column = each("capacity", "offset")
+  quotes = "name,kind,station,price,{column}\nKnoll,pit,0,1,100\nCopse,pit,0,1,100.5\n"
+  with_tool(() => {
+    expect run_with_sites(rates, "station,cut,fill\n0,0,300.25\n", quotes) == CommandResult {
+      exit_code: 1,
+      stderr: "masshaul: sites.csv: {column}: must be a whole number, on line 3\n",
+    }
   })
 }

@@ -12,8 +12,10 @@ pub type Position = Int where 0 <= it <= max_position
 // Whole cubic yards at one station.
 pub type Volume = Int where 0 <= it <= max_volume
 
+pub type Hundredths = Decimal(2)
+
 // Cubic yards at one station, as the route gives them.
-pub type ExactVolume = Decimal(2) where 0 <= it <= 1_000_000_000
+pub type ExactVolume = Hundredths where 0 <= it <= 1_000_000_000
 
 // A height in any unit, which is only drawn.
 pub type Elevation = F64 where -1e9 <= it <= 1e9, "must be within a billion of 0"
@@ -58,10 +60,30 @@ pub Problem is Shown {
   }
 }
 
+// A number as takeoff software writes it.
+data Figure { value: Hundredths }
+
+Figure is Shown {
+  fn text(self) -> Text { @value.text() }
+}
+
+Figure is FromText {
+  misfit = "must be a number with up to two decimal places"
+
+  // Stricter than a Decimal's own, since 5.000 may mean five thousand, and a spreadsheet drops
+  // digits when it writes 1.25E+03.
+  fn read(text: Str) -> Figure? {
+    if text.cut('.').1?.size is some(0 | 3) or text.has('e') or text.has('E') { return none }
+    Figure { value: try Hundredths.read(text) }
+  }
+}
+
+type VolumeCell = Figure where 0 <= it.value <= 1_000_000_000, "must be 0 to 1000000000"
+
 data Row {
   station: Position,
-  cut: Volume?,
-  fill: Volume?,
+  cut: VolumeCell?,
+  fill: VolumeCell?,
   ground: Elevation?,
   grade: Elevation?,
   impassable: Bool?,
@@ -79,8 +101,8 @@ const columns = spreadsheet.Columns {
 fn Row.to_station(self) -> Station {
   Station {
     position: @station,
-    cut: ExactVolume(@cut else 0),
-    fill: ExactVolume(@fill else 0),
+    cut: @cut?.value else 0,
+    fill: @fill?.value else 0,
     ground: @ground,
     grade: @grade,
     is_impassable: @impassable else false,

@@ -236,6 +236,63 @@ test "any number may have thousands separators, and a name keeps its commas" {
   ]
 }
 
+fn with_volume(column: Str, cell: Str) -> Text {
+  "station,{column},{if column == "cut" { "fill" } else { "cut" }}\n0,,\n9,{cell},"
+}
+
+fn volume_in(column: Str, cell: Str) -> ExactVolume {
+  station = parse(with_volume(column, cell)).stations[1]
+  if column == "cut" { station.cut } else { station.fill }
+}
+
+test "a cut or a fill may have up to two decimal places" {
+  column = each("cut", "fill")
+  expect volume_in(column, each("1250.12", `"1,250.12"`, " +1250.12 ", "1250.1200")) == 1250.12
+  expect volume_in(column, each("0.5", "0.50", ".5")) == 0.5
+  expect volume_in(column, "999999999.99") == 999_999_999.99
+  expect volume_in(column, "1000000000.00") == 1_000_000_000
+}
+
+test "a whole volume is read however it could be written before there were decimals" {
+  column = each("cut", "fill")
+  expect volume_in(column, each("5", "+5", "005", "5.0", "5.00", "5.0000", "5.{"0".repeat(40)}"))
+    == 5
+  expect volume_in(column, each("", " ", "-0", "-0.00", ".0")) == 0
+}
+
+test "any volume is read to the hundredth" (volume: ExactVolume) {
+  cell =
+    each("{volume}", volume.text().without_trailing_zeros(), "\"{volume.text().with_commas()}\"")
+  expect volume_in(each("cut", "fill"), cell) == volume
+}
+
+test "a volume that would only be in range once it's rounded is refused" {
+  (column, cell) = (each("cut", "fill"), each("-0.01", "1000000000.01", `"1,000,000,000.49"`))
+  expect complaint(with_volume(column, cell)) == "{column}: must be 0 to 1000000000, on line 3"
+}
+
+test "a third decimal place is refused, and so is a volume that could be misread" {
+  column = each("cut", "fill")
+  cell = each(
+    "5.125",
+    "5.0001",
+    "5.000",
+    "5.250",
+    "0.000",
+    " 5.000 ",
+    `"1,250.120"`,
+    "1.250.000",
+    "5.",
+    ".",
+    "1e3",
+    "1.25E+03",
+    "NaN",
+    "5 yd",
+  )
+  expect complaint(with_volume(column, cell))
+    == "{column}: must be a number with up to two decimal places, on line 3"
+}
+
 // Returns the stations, or else why they're refused.
 fn outcome(input: Str) -> Text { "{(parse(input) catch e { return "{e}" }).stations}" }
 
@@ -281,7 +338,7 @@ test "a route that can't be used says why" {
   expect complaint([0xff]) == "the route isn't UTF-8 text"
   expect complaint("station,cut\n0,1") == "fill: there's no column with this name, on line 2"
   expect complaint("station,cut,fill\n0,-1,0") == "cut: must be 0 to 1000000000, on line 2"
-  expect complaint("station,cut,fill\n0,1.5,0") == "cut: must be a whole number, on line 2"
+  expect complaint("station,cut,fill\n0.5,1,0") == "station: must be a whole number, on line 2"
   expect complaint("station,cut,fill,ground\n0,1,0,1e300")
     == "ground: must be within a billion of 0, on line 2"
 }

@@ -1,6 +1,8 @@
 // These tests run the real main on a simulated machine.
 import server/scenarios { CommandResult, read_file, run_command, start_command, write_file }
-import ./model { Dollars, Quotes, Spots, least_cost, route_of, sites_of, yards }
+import ./model {
+  Dollars, Fractions, Quotes, Spots, least_cost, route_of, sites_of, with_fractions, yards,
+}
 import ./route { ExactVolume, Station }
 
 const road = "station,cut,fill\n0,1000,0\n100,0,300\n200,0,200\n900,0,600\n950,100,0\n"
@@ -298,14 +300,21 @@ fn number(word: Str) -> Int {
   word.trim_prefix("$").replace(",", "").replace(".", "").to_int() else panic("that's a number")
 }
 
-// Rounds the exact running total of packed soil, as NOTES.md says.
+fn total_cut(stations: [Station], percent: Int) -> Int {
+  (stations.sum(station => station.cut.units) * (100 - percent) + 5_000) / 10_000
+}
+
+fn total_fill(stations: [Station]) -> Int {
+  (stations.sum(station => station.fill.units) + 50) / 100
+}
+
+// Rounds the exact running totals of packed cut and of fill, as NOTES.md says.
 fn shrunk(stations: [Station], percent: Int) -> List<Station> {
-  var packed = copy stations, cut = 0, before = 0
-  for edit station in packed {
-    cut += yards(station.cut)
-    total = (cut * (100 - percent) + 50) / 100
-    station.cut = ExactVolume(total - before)
-    before = total
+  var packed = copy stations
+  for at, edit station in packed {
+    (before, through) = (stations[..at], stations[..at + 1])
+    station.cut = ExactVolume(total_cut(through, percent) - total_cut(before, percent))
+    station.fill = ExactVolume(total_fill(through) - total_fill(before))
   }
 
   packed
@@ -313,12 +322,13 @@ fn shrunk(stations: [Station], percent: Int) -> List<Station> {
 
 test "a printed report keeps the rules, and has the cheapest total" (
   spots: Spots,
+  fractions: Fractions,
   dig: Dollars,
   dump: Dollars,
   buy: Dollars,
 ) with scenarios {
   percent = each(0, 30)
-  stations = route_of(spots).stations
+  stations = each(route_of(spots), with_fractions(route_of(spots), fractions)).stations
   packed = shrunk(stations, percent)
   var known = Map<List<Int>, Int>()
   cheapest = least_cost(packed, Prices { haul: 1, dump: Price(dump), buy: Price(buy) }, edit known)
@@ -360,7 +370,10 @@ test "a printed report keeps the rules, and has the cheapest total" (
       "{dug} yd³ dug + {bought} yd³ bought = {placed} yd³ placed + {dumped} yd³ dumped"
     )
 
-    digging = 100 * dig * stations.sum(station => yards(station.cut))
+    cut = total_cut(stations, 0)
+    expect printed.stdout.contains("\n{cut} yd³ of cut shrinks")
+
+    digging = 100 * dig * cut
     expect cents == Map.of_pairs([
       ("Digging", digging),
       ("Hauling", hauling),
@@ -611,11 +624,13 @@ test "a sites file with a mistake isn't replaced by the run that reads it" with 
 
 test "with sites, a printed report adds up, and has the cheapest total" (
   spots: Spots,
+  fractions: Fractions,
   quotes: Quotes,
   dump: Dollars,
   buy: Dollars,
 ) with scenarios {
-  (stations, percent) = (route_of(spots).stations, each(0, 30))
+  stations = each(route_of(spots), with_fractions(route_of(spots), fractions)).stations
+  percent = each(0, 30)
   (packed, quoted) = (shrunk(stations, percent), sites_of(quotes, route_of(spots)))
   var file = "name,kind,station,price,capacity,offset\n", known = Map<List<Int>, Int>()
   for site in reverse quoted {

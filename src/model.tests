@@ -24,6 +24,21 @@ pub fn route_of(spots: [Spot]) -> Route {
   Route { stations }
 }
 
+pub type Fraction = Int where 0 <= it <= 99
+
+// Hundredths to add to the cut and the fill of each of a route's spots.
+pub type Fractions = [(Fraction, Fraction); 6]
+
+pub fn with_fractions(road: Route, fractions: Fractions) -> Route {
+  var stations = copy road.stations
+  for at, edit station in stations {
+    station.cut += ExactVolume.units(fractions[at].0)
+    station.fill += ExactVolume.units(fractions[at].1)
+  }
+
+  Route { stations }
+}
+
 // For a volume that's known to be whole.
 pub fn yards(volume: ExactVolume) -> Int {
   if volume.units % 100 != 0 { panic("that's a whole volume") }

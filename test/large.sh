@@ -40,6 +40,16 @@ expect_text out 'Total    $250,000,000,000,000.00'
 rows=$(grep -c "class='cell end'.*>1,000,000,000 yd³<" export.svg)
 [ "$rows" = 100000 ] || { echo "expected 100000 dumps and purchases, but got $rows"; exit 1; }
 
+# A takeoff where rounding each station would add 2,000 yd³ of cut, and lose all the fill.
+awk 'BEGIN {
+  print "station,cut,fill"
+  for (i = 1; i <= 200000; i++) printf "%d,\"999,999,999.99\",0.49\n", 500 * i
+}' > takeoff.csv
+"$PROGRAM" takeoff.csv --haul 0.01 --dump 2 --buy 3 --dig 1000000 --shrink 0.01 --svg takeoff.svg > out
+expect_text out '199,999,999,998,000 yd³ of cut shrinks by 0.01%'
+expect_text out 'Digging  $199,999,999,998,000,000,000.00'
+expect_text takeoff.svg '199,979,999,998,000 yd³ dug + 0 yd³ bought = 98,000 yd³ placed'
+
 # 100 sites on a long hill. Each one moves all the bends before it, which is the slowest case.
 awk 'BEGIN {
   print "station,cut,fill"

@@ -1,4 +1,6 @@
-import ../model { Dollars, Quotes, Spot, route_of, sites_of, yards }
+import ../model {
+  Dollars, Fractions, Quotes, Spot, Spots, route_of, sites_of, with_fractions, yards,
+}
 import ../prices { Prices }
 import ../route { ExactVolume }
 import ./axes { Scale }
@@ -51,6 +53,27 @@ test "a dump rises at its station, and a purchase falls" {
   lines = shapes_of(svg, "balance")
   expect dump[1].y < dump[0].y and dump[1] == lines[0][0]
   expect purchase[1].y > purchase[0].y and purchase[1] == lines[1][0]
+}
+
+test "but for a sketched profile, decimals are drawn as the whole cubic yards they come to" {
+  heading = "station,cut,fill,ground\n"
+  expect sheet_of("{heading}0,400.49,0.4,12\n100,0.01,250.4,9\n900,,199.69,8")
+    == sheet_of("{heading}0,400,0,12\n100,1,251,9\n900,,199,8")
+}
+
+test "every volume on the sheet is a whole number" (
+  spots: Spots,
+  fractions: Fractions,
+  quotes: Quotes,
+) {
+  road = with_fractions(route_of(spots), fractions)
+  job = Estimate(road, each(0, 12.5), Prices { haul: 1, dump: 3, buy: 6 }, sites_of(quotes, road))
+  words = words_of(draw(job)).replace("|Running surplus, in packed yd³", "")
+  pieces = words.replace("|", " ").split_text(" yd³").list()
+  expect pieces.size > 4
+  for piece in pieces[..pieces.size - 1] {
+    expect piece.words().last()?.parse_digits(10) is not none
+  }
 }
 
 test "the curve stays in its panel" (volumes: List<(route.Volume, route.Volume)>) {

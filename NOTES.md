@@ -51,7 +51,9 @@ None.
 - Stations go from 0 to 100,000,000, volumes to a billion, and heights to a billion either side of 0.
   A cut or a fill is held to that as it's written, before any rounding.
 - A cut or a fill has up to two decimal places. Zeros may follow them, as in `5.2500`, unless that makes
-  just three digits after the point. `.5` is read, but `5.` and `1.25E+03` are refused.
+  just three digits after the point. `.5` is read, but `5.` is refused.
+- A cut or a fill with an exponent is read only as a station would be. So `1e+05` and `1.000e+05` are
+  read, but not `1.25E+03` or `1.23457e+06`, which may have lost digits, or `1.25e+1`.
 - An unknown column is refused, so that a misspelled `impassable` can't be lost. Headings may be in any
   order or case, and blank rows are skipped, even above the headings.
 - A column with a blank heading is ignored if all its cells are blank. Anything in one is refused, since

@@ -73,9 +73,25 @@ Figure is FromText {
   // Stricter than a Decimal's own, since 5.000 may mean five thousand, and a spreadsheet drops
   // digits when it writes 1.25E+03.
   fn read(text: Str) -> Figure? {
-    if text.cut('.').1?.size is some(0 | 3) or text.has('e') or text.has('E') { return none }
-    Figure { value: try Hundredths.read(text) }
+    value = try Hundredths.read(text)
+    is_clear = if text.has('e') or text.has('E') {
+      is_whole_number(text)
+    } else {
+      text.cut('.').1?.size is not some(0 | 3)
+    }
+
+    if is_clear { Figure { value } } else { none }
   }
+}
+
+data WholeNumber { value: Int }
+
+WholeNumber is csv.Csv
+
+// Says whether a column of whole numbers would take this one, as it takes 1e+05.
+fn is_whole_number(number: Str) -> Bool {
+  _ = csv.decode<WholeNumber>("value\n{number}", ',') catch _ { return false }
+  true
 }
 
 type VolumeCell = Figure where 0 <= it.value <= 1_000_000_000, "must be 0 to 1000000000"

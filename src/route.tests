@@ -258,6 +258,20 @@ test "a whole volume is read however it could be written before there were decim
   expect volume_in(column, each("5", "+5", "005", "5.0", "5.00", "5.0000", "5.{"0".repeat(40)}"))
     == 5
   expect volume_in(column, each("", " ", "-0", "-0.00", ".0")) == 0
+  expect volume_in(column, each("1e+05", "1.000e+05", "1.e+5", `"1,000e+2"`)) == 100_000
+}
+
+// The station column still has the rules that the volumes had.
+test "a whole volume may be spelled in just the ways that a station may" {
+  digits = each("", "0", "12", "123456") + each("", ".", ".0", ".5", ".000", ".0000", ".23457")
+  cell = each("", "+") + digits + each("", "e2", "e+2", "e+06", "E+02", "e-1", "e+0002")
+  position = parse("station,cut,fill\n{cell},1,").stations[0].position catch _ {
+    volume = volume_in("cut", cell) catch _ { return }
+    expect cell == "" or volume.units % 100 != 0 or volume.units > 100 * max_position
+    return
+  }
+
+  expect volume_in("cut", cell).units == 100 * position
 }
 
 test "any volume is read to the hundredth" (volume: ExactVolume) {
@@ -286,6 +300,8 @@ test "a third decimal place is refused, and so is a volume that could be misread
     ".",
     "1e3",
     "1.25E+03",
+    "1.23457e+06",
+    "1.25e+1",
     "NaN",
     "5 yd",
   )

@@ -25,15 +25,20 @@ The route is a CSV file, or standard input, with a row for each station.
 | Column | Meaning |
 |-|-|
 | `station` | Whole yards along the road, in increasing order. |
-| `cut` | Whole cubic yards to dig here, as they lie in the ground. Blank is 0. |
-| `fill` | Whole cubic yards needed here, packed. Blank is 0. |
+| `cut` | Cubic yards to dig here, as they lie in the ground, from 0 to a billion, with up to two decimal places. Blank is 0. |
+| `fill` | Cubic yards needed here, packed, from 0 to a billion, with up to two decimal places. Blank is 0. |
 | `impassable` | Optional. `yes` if no soil can be carried past this station. No haul starts or ends here either, since the row can't say which bank it means. Volumes to be hauled need a row of their own beside it. |
 | `ground`, `grade` | Optional. The heights of the ground and the finished road, for the profile. |
 | `name` | Optional. A label for the profile. |
 
 A spreadsheet's export can be read as it is. A quoted number may have thousands separators, as in
-`"5,000"` or `"-1,204.5"`, but a comma is never a decimal point. A column with a blank heading is
-ignored, so long as all its cells are blank.
+`"5,000"` or `"1,250.12"`, but a comma is never a decimal point. A cut or a fill such as `5.000` is
+refused, since it may mean five thousand. A column with a blank heading is ignored, so long as all its
+cells are blank.
+
+The plan, the report and the sheet are in whole cubic yards. Each station's fraction is carried on to
+the next, so five fills of 0.4 place 2 yd³, and a lone fill of 250.5 places 251. A cut shrinks before
+it's rounded. Digging is paid on the whole cubic yards of cut that the report gives.
 
 It exits with 1 for a mistake in the route or the sites, 2 for a bad option or an unreadable file, and 3 if it
 can't write its output.
@@ -111,11 +116,13 @@ that are handed to the report and the drawing. For every route, with or without 
 - There's a plan, with totals and costs. Working them out ends, and nothing overflows. It could
   still run out of memory.
 - After shrinkage, soil dug plus soil bought equals soil placed plus soil dumped, in whole cubic
-  yards, with pits counted as bought and tips as dumped. Those totals are the route's and the plan's
-  own. No soil appears or vanishes at any one station, either.
+  yards, with pits counted as bought and tips as dumped. Those totals are the plan's own. No soil
+  appears or vanishes at any one station, either.
 - No pit gives, and no tip takes, more than its capacity.
-- Each station's cut packs to within a cubic yard of its exact volume. The total up to any station is
-  within half a cubic yard.
+- Each station's packed cut, and its fill, is within a cubic yard of its exact volume. The total of
+  each up to any station is the nearest whole cubic yard, with a half going up.
+- The total cut in the ground is the nearest whole cubic yard too, and digging is paid on that. It's
+  never less than the soil dug, and with no shrinkage they're the same.
 - No haul crosses an impassable station, starts at one or ends at one.
 - No soil is carried so far that dumping it and buying more would be cheaper. The distance that
   "hauling pays for" is the most whole yards at which that's so.
@@ -142,15 +149,16 @@ that are handed to the report and the drawing. For every route, with or without 
 
 - **Reading the route, the sites and the options,** and passing them to the planner. That includes
   finding each site's station, refusing an impassable one, and the sites' order. Generated routes are
-  read the same with thousands separators and empty columns as without.
+  read the same with thousands separators and empty columns as without, and generated volumes are read
+  back to the hundredth.
 - **The report's text,** including which end of a haul is From. The whole command is run on routes
-  that were worked out by hand, and on small generated ones, whose printed totals are compared with a
-  brute-force model's.
+  that were worked out by hand, and on small generated ones, with and without decimals, whose printed
+  totals are compared with a brute-force model's.
 - **The drawing.** Generated diagrams are measured against their own axes, for the curve, the
   shading, the balance lines, the dumps, the purchases, their labels, the sites' marks and the
   barriers. Uncrowded ones must have their labels. Their sites, dumps and purchases are read back from
   the tables, and compared with the heading. The hauls' labels, the heading, the table of hauls and
-  the sites' other cells are read on examples.
+  the sites' other cells are read on examples. With decimals, generated sheets show only whole volumes.
 - **The exit codes,** and that `--svg` doesn't replace a route or a sites file.
 
 In that code, and in dividing out an average distance, overflow and indexes are checked at run time.

@@ -206,7 +206,6 @@ fn Curve.flatten(edit self, kind: Kind, excess: Int, is_kept: Bool) -> (Level, D
   spec var reached = signed(kind, max_level)
   loop {
     invariant 0 < left <= excess and total_rise(displaced.all) == excess - left
-    invariant steepness(self, kind) == steepness(old self, kind) - (excess - left)
     invariant @fall + @climb == old @fall + old @climb - (excess - left) and @reach == old @reach
     invariant -max_level <= reached <= max_level and none_beyond(@bends.entries(), kind, reached)
 

@@ -349,9 +349,6 @@ fn with_sites(job: Job, volumes: [Int]) -> List<Int> {
   var surplus = List<Int>(), given = 0, taken = 0, count: Size = 0
   surplus.reserve(job.surplus.size)
   for at, own in job.surplus {
-    invariant has_counted(job, volumes, count, given, taken) and is_first_from(job.sites, count, at)
-    invariant every k in 0..count { job.sites[k].at < at }
-
     while job.sites.get(count) is some(site) and site.at == at {
       invariant has_counted(job, volumes, count, given, taken)
         and is_first_from(job.sites, count, at)

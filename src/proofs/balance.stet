@@ -210,8 +210,6 @@ proof fn one_more_window(
 
   require is_window(job, tolled, after, window)
   claim agrees(job, windows + [window], starts, after)
-
-  prove (windows + [window])[..windows.size] == windows
 }
 
 // One step back from a place, by the notes and by any other way.

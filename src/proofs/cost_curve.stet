@@ -69,13 +69,6 @@ proof fn never_pays(curve: Curve, kind: Kind, price: Int) {
   }
 }
 
-proof fn lift_never_falls(bends: [Bend], kind: Kind, from: Int, to: Int) {
-  require signed(kind, to - from) >= 0, every bend in bends { bend.value >= 0 }
-  claim 0 <= lift(bends, kind, from) <= lift(bends, kind, to)
-
-  if bends.size > 0 { lift_never_falls(bends[..bends.size - 1], kind, from, to) }
-}
-
 // What the displaced bends add to the flattened curve, once they've been moved by the capacity.
 spec fn moved_lift(displaced: [Bend], kind: Kind, capacity: Volume?, level: Int) -> Int {
   if capacity is some(gap) { lift(displaced, kind, level - signed(kind, gap)) } else { 0 }
@@ -126,7 +119,4 @@ proof fn no_volume_is_better(
     <= lift(displaced, kind, from)
 
   steepest_at_end(flat, kind, from, level)
-  if volume >= best and capacity is some(gap) {
-    lift_never_falls(displaced, kind, level - signed(kind, gap), from)
-  }
 }

@@ -66,14 +66,6 @@ spec fn has_soil(job: Job, packed: [Volume], placed: [Volume]) -> Bool {
     and every i in 0..packed.size { change(job.surplus, i) == packed[i] - placed[i] }
 }
 
-proof fn need_is_limited(job: Job, packed: [Volume], placed: [Volume], count: Int) {
-  require has_soil(job, packed, placed), 0 <= count <= packed.size
-  claim balance.needed(job, :tip, count) <= packed[..count].sum() <= count * route.max_volume
-  claim balance.needed(job, :pit, count) <= placed[..count].sum() <= count * route.max_volume
-
-  if count > 0 { need_is_limited(job, packed, placed, count - 1) }
-}
-
 proof fn trade_is_in_range(job: Job, road: Route, packed: [Volume], placed: [Volume], flow: Flow) {
   require packed.size == road.stations.size,
     has_soil(job, packed, placed),
@@ -88,7 +80,6 @@ proof fn trade_is_in_range(job: Job, road: Route, packed: [Volume], placed: [Vol
     <= balance.max_surplus
 
   route.stations_are_few(road)
-  need_is_limited(job, packed, placed, count)
   balance.trade_is_needed(job, flow, :pit)
   balance.trade_is_needed(job, flow, :tip)  // The same goes for what's dumped.
 }
@@ -304,7 +295,6 @@ proof fn loads_are_limited(job: Job, road: Route, rates: Prices, flow: Flow, pla
 
   nothing_is_wasted(job, road, rates, flow, plan)
   totals_balance(job, road, rates, flow, plan)
-  flat_totals_agree(flow, plan, road.stations.size)
   spare_soil_is_picked_up(road.stations, plan, road.stations.size)
   spare_soil_is_limited(road.stations, plan, road.stations.size)
   sites.all_are_traded(plan.sites, plan.volumes, :pit, road.stations.size)

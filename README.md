@@ -111,7 +111,15 @@ prices, in order along the road. Neighboring stations that all dump, or all buy,
 ## What's proved
 
 The proofs start from the stations, sites, prices and shrinkage as they were read, and end at the numbers
-that are handed to the report and the drawing. For every route, with or without sites:
+that are handed to the report and the drawing.
+
+The plan is made after cuts and fills have been rounded to whole cubic yards, and what's proved of it is
+about those rounded volumes. Cuts and fills are rounded separately, and fractions are carried along the
+whole road, even past an impassable station. So a station whose cut just meets its fill may be left a
+cubic yard over or short, and the plan pays to haul, dump or buy that yard. No limit is proved on what
+those yards add to the cost.
+
+For every route, with or without sites:
 
 - There's a plan, with totals and costs. Working them out ends, and nothing overflows. It could
   still run out of memory.
@@ -124,26 +132,25 @@ that are handed to the report and the drawing. For every route, with or without 
 - The total cut in the ground is the nearest whole cubic yard too, and digging is paid on that. It's
   never less than the soil dug, and with no shrinkage they're the same.
 - No haul crosses an impassable station, starts at one or ends at one.
-- No soil is carried so far that dumping it and buying more would be cheaper. The distance that
-  "hauling pays for" is the most whole yards at which that's so.
+- No soil is carried so far that dumping it and buying more, at the flat prices, would be cheaper.
+  "Hauling pays for up to" gives the longest distance, in whole yards, that keeps this rule.
 - Wherever soil is carried, just one haul shows it, and points the way that it goes. Each haul is a
   whole loop, on a level balance line.
 - A pit's soil only goes into fills, and a tip only takes soil from cuts: nothing that's bought has a
   way to get to where any is tipped or dumped, even at its own station.
 - At the flat prices, nothing is bought and then hauled, or hauled and then dumped.
 - A haul's volume is the soil that it picks up, and its average distance is right to the nearest
-  yard. The volumes add up to all that the stations have to spare, counting their sites, less what's
-  dumped at the flat price.
+  yard. The hauls' volumes add up to all that the stations have to spare, counting their sites, less
+  what's dumped at the flat price.
 - The rows that are handed to the table of dumps and purchases, together with the sites' volumes,
   add up to just the soil dumped and the soil bought. They go in order, and each station's dump or
   purchase is in exactly one. Each row is a whole run of neighboring stations, and has their volume.
 - Each haul's cost, each site's with its track, the digging, and the dumping and buying at the flat
   prices are exact amounts rounded half up to a cent. Tips are added to Dumping, and pits to Buying.
   The total is the sum of them all.
-- Of all the ways to haul, dump and buy the same packed volumes that keep within the sites'
-  capacities, and carry nothing to, from or past an impassable station, none costs less, before costs
-  are rounded. Rounding moves the total by at most half a cent for each haul and each site, and a cent
-  and a half more.
+- No other plan for the same rounded volumes costs less, if it keeps within the sites' capacities and
+  carries nothing to, from or past an impassable station. That compares exact costs. Rounding them to
+  cents moves the total by at most half a cent for each haul and each site, and a cent and a half more.
 
 ## What's only tested
 

@@ -268,6 +268,21 @@ test "the diagram can't replace a spreadsheet's export" with scenarios {
   })
 }
 
+test "the diagram can't replace a survey that has a mistake in it" with scenarios {
+  survey = "station,cut,fill\n0,500,0\n100,0,5.125\n"
+  options = "--haul 0.01 --dump 2 --buy 8"
+  with_tool(() => {
+    write_file("old.csv", survey)
+    write_file("new.csv", "station,cut,fill\n0,500,0\n100,0,300\n")
+    refusal = run_command("{options} --svg old.csv new.csv")
+    expect refusal.exit_code == 2 and refusal.stdout == "" and refusal.stderr.contains("overwrite")
+    expect read_file("old.csv") == survey
+
+    mistake = run_command("{options} old.csv")
+    expect mistake.exit_code == 1 and mistake.stdout == "" and mistake.stderr.contains("line 3")
+  })
+}
+
 test "a diagram that can't be saved exits with 3" with scenarios {
   with_tool(() => {
     expect run_command("road.csv {rates} --svg nowhere/road.svg").exit_code == 3

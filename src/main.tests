@@ -1,5 +1,7 @@
 // These tests run the real main on a simulated machine.
-import server/scenarios { CommandResult, read_file, run_command, start_command, write_file }
+import server/scenarios {
+  CommandResult, read_file, read_file_bytes, run_command, start_command, write_file,
+}
 import ./model {
   Dollars, Fractions, Quotes, Spots, least_cost, route_of, sites_of, with_fractions, yards,
 }
@@ -280,6 +282,32 @@ test "the diagram can't replace a survey that has a mistake in it" with scenario
 
     mistake = run_command("{options} old.csv")
     expect mistake.exit_code == 1 and mistake.stdout == "" and mistake.stderr.contains("line 3")
+  })
+}
+
+test "a file is replaced just if it's empty or begins with <svg, whenever it was written" (
+  rest: List<u8>,
+) with scenarios {
+  contents = concat([each("", "<sv", "<svg", " <svg", road), rest])
+  is_written_late = each(false, true)
+  with_tool(() => {
+    if not is_written_late { write_file("out", contents) }
+    process = start_command("{rates} --dig 4 --shrink 10 --svg out")
+    if is_written_late {
+      expect process.wait_for_exit(1s) is none  // It's waiting for its route.
+      write_file("out", contents)
+    }
+
+    process.type_text(road)
+    process.close_input()
+    code = process.wait_for_exit(1m)
+    if contents.is_empty() or contents.starts_with("<svg") {
+      expect code == 0 and process.stdout() == road_report
+      expect read_file("out")?.contains(">$7,475.00<") == true
+    } else {
+      expect code == 2 and process.stdout() == "" and process.stderr().contains("overwrite")
+      expect read_file_bytes("out") == contents
+    }
   })
 }
 

@@ -23,6 +23,7 @@ None.
 11. No pit gives, and no tip takes, more than its capacity.
 12. Every volume on the report and the sheet is a whole number.
 13. A route in whole cubic yards gives the same report and sheet as it did before decimals were read.
+14. `--svg` never replaces a file that has anything in it, unless it begins with `<svg`.
 
 ## Other rules
 - Stations are whole yards along the road, not feet or `12+50`, and no distance is hauled free.
@@ -77,5 +78,7 @@ None.
   site, dump and purchase.
 - A used site is marked where the curve leaves its station, so the marks of sites that share one lie on
   top of each other. In the sheet's table, a name that's too long for its column is squeezed, not cut.
-- `--svg` replaces an existing file, unless it holds a valid route or sites file, whether or not it's
-  this run's. Such a sites file may be for another route, so its stations aren't looked up.
+- `--svg` looks at its file before any input is read, and again just before saving. A file that it can't
+  read is left alone, with exit 2.
+- Standard output and standard error count as devices under their names in /dev and /proc/self, even if
+  they're redirected to a file. Any other link is judged by the file that it leads to.

@@ -16,6 +16,9 @@ running surplus, with its balance lines and shaded hauls.
 | `--sites` | A CSV file of borrow pits and tips, each with its own place, price and limit. |
 | `--svg` | Where to save the diagram. With `-`, it's printed in place of the report. |
 
+`--svg` replaces a file only if it's empty or begins with `<svg`. For any other file, the command says
+that it would overwrite it, leaves it alone, prints no report and exits with 2.
+
 ## The route
 
 The route is a CSV file, or standard input, with a row for each station.
@@ -166,7 +169,8 @@ For every route, with or without sites:
   barriers. Uncrowded ones must have their labels. Their sites, dumps and purchases are read back from
   the tables, and compared with the heading. The hauls' labels, the heading, the table of hauls and
   the sites' other cells are read on examples. With decimals, generated sheets show only whole volumes.
-- **The exit codes,** and that `--svg` doesn't replace a route or a sites file.
+- **The exit codes,** and which files `--svg` replaces. That's tried on generated files, written before
+  the run or during it.
 
 In that code, and in dividing out an average distance, overflow and indexes are checked at run time.
 A million stations take about a second and 400 MB. With `--svg`, they took up to seven seconds and

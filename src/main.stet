@@ -35,21 +35,31 @@ Options is cli.Cli {
 // The ways that a run can fail. Each one holds the message for the user.
 type Failure = invalid_input(Text) | cannot_start(Text) | write_failed(Text)
 
-// Returns the kind of input that the diagram would replace, if any. This goes by what the file
-// holds, since an input that comes through a pipe has no name to compare.
-fn overwritten_input(options: Options) -> Text? {
-  output = try options.svg?.path()
-  found = try io.stat(output)
-  if found.kind is not :file or found.size == 0 { return none }
+// There's just one way to write a file, and it's only taken after a look at what would be lost.
+claim never uses files except [files.read, io.save_or_print]
+claim before io.save_or_print(_, _) { last is_safe_to_save(_) returned true }
 
-  // An earlier diagram can be far larger than its route, so it isn't read to the end.
+// The diagram is added to these, as to a pipe, even if they've been redirected to a file.
+const streams: [Str] = [
+  "/dev/stdout", "/dev/stderr", "/dev/fd/1", "/dev/fd/2", "/proc/self/fd/1", "/proc/self/fd/2",
+]
+
+// Says whether saving the diagram there would lose nothing but an earlier one.
+fn is_safe_to_save(target: cli.FileOrDash) -> Bool {
+  output = target.path() else return true
+  if streams.has(target.text()) { return true }
+  found = io.stat(output) else return true
+  if found.kind is not :file or found.size == 0 { return true }
+
   var reader = io.reader(output)
-  if reader.fill(4) >= 4 and reader.buffered().starts_with("<svg") { return none }
+  reader.fill(4) >= 4 and reader.buffered().starts_with("<svg")
+}
 
-  contents = reader.read_all()
-  if sites.is_valid(contents) { return "a sites file" }
-  _ = route.parse(contents) catch _ { return none }
-  "a route"
+fn refuse_to_overwrite(target: cli.FileOrDash) {
+  is_safe = is_safe_to_save(target) catch e { fail Failure.cannot_start("{e}") }
+  if not is_safe {
+    fail Failure.cannot_start("--svg would overwrite {target.text()}, which isn't a diagram")
+  }
 }
 
 fn read_sites(file: cli.File, road: Route) -> Sites {
@@ -59,7 +69,11 @@ fn read_sites(file: cli.File, road: Route) -> Sites {
 
 fn write_results(job: Estimate, svg: cli.FileOrDash?) {
   if svg is some(target) {
-    io.save_or_print(target.path(), add => add(sheet.draw(job)))
+    diagram = sheet.draw(job)
+
+    // The file may have been written since the run began, as by a `tee` that feeds it its route.
+    refuse_to_overwrite(target)
+    io.save_or_print(target.path(), add => add(diagram))
     if target.path() is none { return }
   }
 
@@ -67,8 +81,7 @@ fn write_results(job: Estimate, svg: cli.FileOrDash?) {
 }
 
 fn run(options: Options) {
-  overwritten = overwritten_input(options) catch e { fail Failure.cannot_start("{e}") }
-  if overwritten is some(what) { fail Failure.cannot_start("--svg would overwrite {what}") }
+  if options.svg is some(target) { refuse_to_overwrite(target) }
 
   input = io.reader_or_stdin(options.route?.path()).read_all() catch e {
     fail Failure.cannot_start("{e}")
@@ -78,7 +91,7 @@ fn run(options: Options) {
   quoted: Sites = if options.sites is some(file) { read_sites(file, road) } else { [] }
   rates = Prices { dig: options.dig, haul: options.haul, dump: options.dump, buy: options.buy }
   job = Estimate(road, options.shrink, rates, quoted)
-  write_results(job, options.svg) catch e { fail Failure.write_failed("{e}") }
+  write_results(job, options.svg) catch io.Error(e) { fail Failure.write_failed("{e}") }
 }
 
 // Prints the message on standard error, with any control characters escaped, and returns the code.

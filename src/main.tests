@@ -237,18 +237,22 @@ test "the diagram is saved beside the report, or printed in its place" with scen
 
 test "an old diagram is replaced, but not by a run that fails" with scenarios {
   with_tool(() => {
-    write_file("road.svg", "old")
+    write_file("road.svg", "<svg/>")
     expect run_command("{rates} --svg road.svg", input: "station\n0").exit_code == 1
-    expect read_file("road.svg") == "old"
+    expect read_file("road.svg") == "<svg/>"
     expect run_command("road.csv {rates} --svg road.svg").exit_code == 0
     expect read_file("road.svg") == run_command("road.csv {rates} --svg -").stdout
   })
 }
 
+fn refusal_to_overwrite(name: Str) -> CommandResult {
+  stderr = "masshaul: --svg would overwrite {name}, which isn't a diagram\n"
+  CommandResult { exit_code: 2, stderr }
+}
+
 test "the diagram can't replace the route" with scenarios {
   with_tool(() => {
-    expect run_command("road.csv {rates} --svg ./road.csv")
-      == CommandResult { exit_code: 2, stderr: "masshaul: --svg would overwrite a route\n" }
+    expect run_command("road.csv {rates} --svg ./road.csv") == refusal_to_overwrite("./road.csv")
     expect read_file("road.csv") == road
   })
 }
@@ -264,8 +268,7 @@ test "the diagram can't replace a spreadsheet's export" with scenarios {
   export = each(padded_road, grouped_road, takeoff)
   with_tool(() => {
     write_file("export.csv", export)
-    expect run_command("road.csv {rates} --svg export.csv")
-      == CommandResult { exit_code: 2, stderr: "masshaul: --svg would overwrite a route\n" }
+    expect run_command("road.csv {rates} --svg export.csv") == refusal_to_overwrite("export.csv")
     expect read_file("export.csv") == export
   })
 }
@@ -652,7 +655,7 @@ test "the diagram can't replace a sites file, whether or not it's this run's" wi
   with_tool(() => {
     write_file("sites.csv", quotes)
     expect run_command("{option} {rates} --svg sites.csv", input: barred_road)
-      == CommandResult { exit_code: 2, stderr: "masshaul: --svg would overwrite a sites file\n" }
+      == refusal_to_overwrite("sites.csv")
     expect read_file("sites.csv") == quotes
   })
 }
@@ -660,7 +663,8 @@ test "the diagram can't replace a sites file, whether or not it's this run's" wi
 test "a sites file with a mistake isn't replaced by the run that reads it" with scenarios {
   quotes = "name,kind,station,price\nKnoll,pit,100,\n"
   with_tool(() => {
-    expect run_with_sites("{rates} --svg sites.csv", road, quotes).exit_code == 1
+    expect run_with_sites("{rates} --svg sites.csv", road, quotes)
+      == refusal_to_overwrite("sites.csv")
     expect read_file("sites.csv") == quotes
   })
 }

@@ -190,9 +190,3 @@ fn Listing.locate(self, road: Route) -> Site {
 pub fn parse(input: [u8], road: Route) -> Sites {
   read_listings(input).map(listing => listing.locate(road)).sorted_by(site => site.at)
 }
-
-// Says whether this is a valid sites file for some route.
-pub fn is_valid(input: [u8]) -> Bool {
-  _ = read_listings(input) catch _ { return false }
-  true
-}

@@ -103,13 +103,6 @@ test "there may be 100 sites, and no more" {
   expect complaint("{rows}Last,tip,0,1,,") == "line 102: there can't be more than 100 sites"
 }
 
-test "a file for another route is still a sites file" {
-  expect is_valid(each(heading, "name,kind,station,price\nFord,tip,60,1"))
-  expect not is_valid(
-    each("", "name", "station,cut,fill\n0,1,1", "name,kind,station,price\n,tip,0,1")
-  )
-}
-
 test "damaged input is read, or refused with a line" (position: u16, new_byte: u8?) {
   var input = copy "{heading}\"Hill, east\",pit,100,1.50,\"1,000\",50\nMarsh,tip,0,0,,".bytes
   index = Int(position) % input.size

@@ -27,7 +27,7 @@ expect_text out 'Total    $1,500.00'
 
 ln -s road.csv link.svg
 expect_exit 2 "$PROGRAM" road.csv $rates --svg link.svg
-expect_text err 'would overwrite a route'
+expect_text err 'would overwrite link.svg'
 expect_text road.csv 'station,cut,fill'
 
 expect_exit 2 "$PROGRAM" $rates --svg link.svg < road.csv
@@ -39,8 +39,23 @@ expect_text out 'Total    $750.00'
 
 ln -s sites.csv sites.svg
 expect_exit 2 "$PROGRAM" road.csv $rates --sites sites.csv --svg sites.svg
-expect_text err 'would overwrite a sites file'
+expect_text err 'would overwrite sites.svg'
 expect_text sites.csv 'Hollow'
+
+# A device, a pipe and a stream that's redirected to a file all have nothing to lose.
+expect_exit 0 "$PROGRAM" road.csv $rates --svg /dev/null
+mkfifo pipe
+timeout 60 cat pipe > piped &
+expect_exit 0 "$PROGRAM" road.csv $rates --svg pipe
+wait
+expect_text piped '</svg>'
+
+for stream in /dev/stdout /dev/stderr /dev/fd/1 /dev/fd/2 /proc/self/fd/1 /proc/self/fd/2; do
+  echo earlier > log
+  "$PROGRAM" road.csv $rates --svg $stream >> log 2>&1
+  expect_text log earlier
+  expect_text log '</svg>'
+done
 
 expect_exit 2 "$PROGRAM" road.csv $rates --sites .
 

@@ -198,6 +198,20 @@ test "an export that could be misread exits with 1, and gives the line" with sce
   })
 }
 
+test "ditto marks can't hide a row that's a cell short" with scenarios {
+  rows = [
+    "station,cut,fill,impassable,name",
+    "0,500,0,,Mill Creek",
+    `50,0,0,yes,"`,
+    `60,0,900,"`,
+    "100,0,500,,",
+  ]
+  with_tool(() => {
+    refusal = run_command("--haul 0.01 --dump 2 --buy 8", input: rows.join("\n"))
+    expect refusal.exit_code == 1 and refusal.stdout == "" and refusal.stderr.contains("line 3")
+  })
+}
+
 test "a price or a shrinkage that's missing or out of range is refused" with scenarios {
   (options, culprit) = each(
     ("--dump 2 --buy 3", "--haul"),

@@ -196,6 +196,37 @@ test "however names are quoted, every row is read or the route is refused" (
     == List.filled_by(names.size, at => Station { position: at, cut: 7, is_impassable: true })
 }
 
+// A row that's typed by hand may stop short, and may have a ditto mark for its name.
+type Missing = Int where 0 <= it <= 3
+data TypedRow { missing: Missing, has_ditto: Bool, ends_in_cr: Bool }
+
+test "however rows are mistyped, every one is read or the route is refused" (typed: [TypedRow; 3]) {
+  (column, count) = (each(0..5), each(2, 3))
+  var headings: List<Text> = ["station", "cut", "fill", "impassable"]
+  headings.insert(column, "name")
+  var text = "{headings.join(",")}\n"
+  for at, row in typed[..count] {
+    var cells: List<Text> = ["{at}", "7", "", "yes"]
+    cells.truncate(4 - row.missing)
+    cells.insert(min(column, cells.size), if row.has_ditto { `"` } else { "" })
+    text.add(cells.join(",") + if row.ends_in_cr { "\r" } else { "\n" })
+  }
+
+  road = parse(text) catch _ {
+    expect typed[..count].any(row => row.missing > 0 or row.has_ditto or row.ends_in_cr)
+    return
+  }
+
+  expect road.stations.map(station => Int(station.position)) == List.filled_by(count, at => at)
+}
+
+test "any cell with a line break and a comma is refused, with the line where its row begins" {
+  var rows = grid_with([EmptyColumn { place: 2, cells: [:empty; 4] }])
+  (row, column, line_break) = (each(0..4), each(0..6), each("\n", "\r\n", "\r"))
+  rows[row][column] = each("\",{line_break}\"", "\"1{line_break}1,000\"")
+  expect complaint("\n{csv_of(rows)}").starts_with("line {row + 2}: a cell can't have both")
+}
+
 test "numbers are accepted up to their limits, and no further" {
   heading = "station,cut,fill,ground,grade\n"
   expect parse("{heading}100000000,1000000000,1000000000,-1e9,1e9").stations == [

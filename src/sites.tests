@@ -78,6 +78,15 @@ test "a mistake is refused, with its line" {
     == "line 3: this isn't UTF-8 text"
 }
 
+test "any cell with a line break and a comma is refused, with the line where its row begins" {
+  var rows =
+    [heading.trim(), "Knoll,pit,0,1,5,5"].map(row => row.split(',').map(cell => Text(cell)))
+  (row, column, line_break) = (each(0, 1), each(0..6), each("\n", "\r\n", "\r"))
+  rows[row][column] = each("\",{line_break}\"", "\"1,000{line_break}\"")
+  expect complaint(rows.map(cells => "\n" + cells.join(",")).join(""))
+    .starts_with("line {row + 2}: a cell can't have both")
+}
+
 test "numbers are accepted up to their limits, and no further" {
   expect complaint("{heading}Knoll,pit,0,1000000,1000000000,100000") == "accepted"
   (cells, column) = each(

@@ -24,6 +24,7 @@ None.
 12. Every volume on the report and the sheet is a whole number.
 13. A route in whole cubic yards gives the same report and sheet as it did before decimals were read.
 14. `--svg` never replaces a file that has anything in it, unless it begins with `<svg`.
+15. Every row of a route or a sites file is read, or the file is refused.
 
 ## Other rules
 - Stations are whole yards along the road, not feet or `12+50`, and no distance is hauled free.
@@ -62,9 +63,8 @@ None.
 - A quoted number in a route may have commas between its thousands. The first group has one to three
   digits and doesn't begin with 0, and each later one has three. It's then read as it would be without
   them, with any sign or decimals. Any other comma in a number is refused. Options have no separators.
-- Lines end in LF or CR LF. CR alone is refused.
-- A quoted name may run over several lines, but not if it has as many commas as a row, leaving out any
-  empty columns. That's refused, so that two ditto marks (`"`) can't hide the rows between them.
+- Lines end in LF or CR LF. CR alone is refused. Inside quotes it counts as a line break, so it can't
+  share a cell with a comma.
 - A sites file is read by all those rules for a route's CSV. It needs its four required headings even
   if it has no sites, so an empty file is a mistake.
 - `Knoll` and `knoll` are two sites. Spaces around a name don't count.

@@ -39,6 +39,10 @@ A spreadsheet's export can be read as it is. A quoted number may have thousands 
 refused, since it may mean five thousand. A column with a blank heading is ignored, so long as all its
 cells are blank.
 
+A cell that holds both a line break and a comma is refused, with the line where its row begins. That's
+what two stray quotation marks, such as ditto marks, make of the rows between them. A quoted name may
+have commas, or run over several lines, but not both.
+
 The plan, the report and the sheet are in whole cubic yards. Each station's fraction is carried on to
 the next, so five fills of 0.4 place 2 yd³, and a lone fill of 250.5 places 251. A cut shrinks before
 it's rounded. Digging is paid on the whole cubic yards of cut that the report gives.
@@ -160,7 +164,8 @@ For every route, with or without sites:
 - **Reading the route, the sites and the options,** and passing them to the planner. That includes
   finding each site's station, refusing an impassable one, and the sites' order. Generated routes are
   read the same with thousands separators and empty columns as without, and generated volumes are read
-  back to the hundredth.
+  back to the hundredth. Generated rows with stray quotation marks and missing cells are all read, or
+  else refused.
 - **The report's text,** including which end of a haul is From. The whole command is run on routes
   that were worked out by hand, and on small generated ones, with and without decimals, whose printed
   totals are compared with a brute-force model's.

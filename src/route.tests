@@ -9,6 +9,9 @@ fn complaint(input: [u8]) -> Text {
   "accepted"
 }
 
+const wrapped_comma =
+  "a cell can't have both a line break and a comma (is there a stray quotation mark?)"
+
 test "every column is read, and blank cells hold nothing" {
   expect parse(every_column).stations == [
     Station { position: 0, cut: 120, fill: 5, ground: 101.5, grade: 100.0 },
@@ -48,7 +51,8 @@ test "no blank row changes a route" (cells: List<BlankCell>) {
 }
 
 test "a line inside a quoted name isn't a blank row" {
-  expect parse("station,cut,fill,name\n0,0,0,\"a \"\"\n,\nb\"").stations[0].name == "a \"\n,\nb"
+  expect parse("station,cut,fill,name\n0,0,0,\"a \"\"\n \nb\"").stations[0].name == "a \"\n \nb"
+  expect complaint("station,cut,fill,name\n0,0,0,\"a \"\"\n,\nb\"") == "line 2: {wrapped_comma}"
 }
 
 test "a misspelled barrier is refused, and not ignored" {
@@ -97,7 +101,7 @@ const grid: List<List<Text>> = [
   ["station", "cut", "fill", "impassable", "name"],
   ["0", "120", "5", "", ""],
   ["50", "", "", "yes", `"Mill Creek, east"`],
-  ["90", "0", "70", "", "\"Culvert,\nwest\""],
+  ["90", "0", "70", "", "\"Culvert\nwest\""],
 ]
 
 data EmptyColumn { place: u8, cells: [Blank; 4] }
@@ -140,8 +144,8 @@ test "empty columns don't get a bad route accepted" {
     ("0,1,0,,,\n,,,,yes,", "line 3: column 5 has no heading, but isn't blank"),
     ("0,1,0,,", "a row has a different number of cells than the header, on line 2"),
     ("0,5,000,0,,,", "a row has a different number of cells than the header, on line 2"),
-    ("0,1,0,\",,\n5,1,0,\",,", "line 2: a quotation mark isn't closed until a later row"),
-    ("0,1,0,\"a,b,\nc,d\",,", "line 2: a quotation mark isn't closed until a later row"),
+    ("0,1,0,\",,\n5,1,0,\",,", "line 2: {wrapped_comma}"),
+    ("0,1,0,\"a,b,\nc,d\",,", "line 2: {wrapped_comma}"),
   )
   expect complaint("station,cut,fill,name, , \n{rows}") == reason
 }
@@ -162,14 +166,15 @@ test "ditto marks can't hide a barrier" {
     `60,0,0,yes,"`,
     "100,0,500,,",
   ]
-  expect complaint(rows.join("\n")) == "line 3: a quotation mark isn't closed until a later row"
+  expect complaint(rows.join("\n")) == "line 3: {wrapped_comma}"
 }
 
 table TypedName | cell: Str                       | is_valid: Bool {
   blank         | ""                              | true
   plain         | "Mill Creek"                    | true
   quoted        | `"Mill Creek, 24"" pipe, a, b"` | true
-  wrapped       | "\"Mill Creek,\neast bank\""    | true
+  wrapped       | "\"Mill Creek\neast bank\""     | true
+  wrapped_comma | "\"Mill Creek,\neast bank\""    | false
   ditto         | `"`                             | false
   unclosed      | `"Big cut`                      | false
   inches        | `pipe 24"`                      | false
@@ -224,7 +229,7 @@ test "any cell with a line break and a comma is refused, with the line where its
   var rows = grid_with([EmptyColumn { place: 2, cells: [:empty; 4] }])
   (row, column, line_break) = (each(0..4), each(0..6), each("\n", "\r\n", "\r"))
   rows[row][column] = each("\",{line_break}\"", "\"1{line_break}1,000\"")
-  expect complaint("\n{csv_of(rows)}").starts_with("line {row + 2}: a cell can't have both")
+  expect complaint("\n{csv_of(rows)}") == "line {row + 2}: {wrapped_comma}"
 }
 
 test "numbers are accepted up to their limits, and no further" {

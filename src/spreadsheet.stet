@@ -5,7 +5,7 @@ import ./thousands
 pub type Problem =
   | missing_heading(line: Int, column: Int)
   | stray_comma(line: Int, column: Text)
-  | stray_quote(line: Int)
+  | wrapped_comma(line: Int)
 
 pub Problem is Shown {
   fn text(self) -> Text {
@@ -14,7 +14,7 @@ pub Problem is Shown {
         "line {line}: column {column} has no heading, but isn't blank"
       :stray_comma(line, column) =>
         "line {line}: a comma in {column} can only separate thousands, as in 12,500"
-      :stray_quote(line) => "line {line}: a quotation mark isn't closed until a later row"
+      :wrapped_comma(line) => "line {line}: a cell can't have both a line break and a comma (is there a stray quotation mark?)"
     }
   }
 }
@@ -41,7 +41,7 @@ pub fn unknown_heading<Row: csv.Csv>(reader: csv.Reader) -> Text? {
 pub fn next_row<Row: csv.Csv + Owned>(edit reader: csv.Reader, columns: Columns) -> Row? {
   while reader.next() {
     if reader.row.all(cell => cell.is_blank()) { continue }
-    if hides_another_row(reader) { fail Problem.stray_quote(reader.line) }
+    check_wrapped_cells(reader)
     check_empty_columns(reader)
     return decode_row<Row>(reader, columns)
   }
@@ -74,6 +74,7 @@ fn clear_blank_lines(text: Str) -> Text {
 fn clear_blank_headings(take text: Text) -> Text {
   var reader = csv.reader(text, ','), changes = List<csv.Change>(), line_breaks = 0
   if not reader.next() { return text }
+  check_wrapped_cells(reader)  // Only here are the headings still on the line where they began.
   for column, heading in reader.row {
     if heading.is_empty() or not heading.is_blank() { continue }
     changes.push(:set(reader.row_number, column, ""))
@@ -85,11 +86,11 @@ fn clear_blank_headings(take text: Text) -> Text {
 }
 
 // Two stray quotes, such as ditto marks, join their rows into one, with all that's between them in
-// a single cell. Unlike a name that's only wrapped, that cell has a whole row's commas.
-fn hides_another_row(reader: csv.Reader) -> Bool {
-  reader.row.any(cell => {
-    cell.has('\n') and cell.count(",") >= reader.names.count(name => not name.is_empty()) - 1
-  })
+// a single cell. A row may be short of cells, so even one comma in that cell could be a row's.
+fn check_wrapped_cells(reader: csv.Reader) {
+  if reader.row.any(cell => cell.has(',') and (cell.has('\n') or cell.has('\r'))) {
+    fail Problem.wrapped_comma(reader.line)
+  }
 }
 
 // Anything under a blank heading might be a barrier that lost its own.

@@ -231,6 +231,18 @@ test "a price or a shrinkage that's missing or out of range is refused" with sce
   })
 }
 
+test "any option that's given twice is refused by name, even with the same value" with scenarios {
+  options = "{rates} --dig 4 --shrink 10 --sites sites.csv --svg road.svg"
+  words = options.words().list()
+  (at, joiner) = (2 * each(0..7), each(" ", "="))
+  with_tool(() => {
+    write_file("sites.csv", "name,kind,station,price\n")
+    refusal = run_command("{options} road.csv {words[at]}{joiner}{words[at + 1]}")
+    expect refusal.exit_code == 2 and refusal.stdout == "" and read_file("road.svg") is none
+    expect refusal.stderr.lines()[0].contains("{words[at]} was given twice")
+  })
+}
+
 test "a reader that goes away ends the tool with 141" with scenarios {
   with_tool(() => {
     process = start_command("road.csv {rates}")
@@ -645,6 +657,19 @@ test "a mistake in the sites exits with 1, and names the file and the line" with
       "name,kind,station,price\n{quotes}",
     ) == CommandResult { exit_code: 1, stderr: "masshaul: sites.csv: {reason}\n" }
     expect read_file("road.svg") is none
+  })
+}
+
+test "a second sites file is refused, and doesn't replace the first" with scenarios {
+  with_tool(() => {
+    write_file("pits.csv", "name,kind,station,price\nA,pit,900,1\n")
+    write_file("tips.csv", "name,kind,station,price\nB,tip,0,0\n")
+    refusal = run_command(
+      "--haul 0.01 --dump 2 --buy 8 --sites pits.csv --sites tips.csv",
+      input: "station,cut,fill\n0,500,0\n100,0,300\n900,0,200\n",
+    )
+    expect refusal.exit_code == 2 and refusal.stdout == ""
+    expect refusal.stderr.lines()[0].contains("--sites")
   })
 }
 

@@ -16,6 +16,8 @@ running surplus, with its balance lines and shaded hauls.
 | `--sites` | A CSV file of borrow pits and tips, each with its own place, price and limit. |
 | `--svg` | Where to save the diagram. With `-`, it's printed in place of the report. |
 
+An option that's given twice exits with 2, and the message names it. So pits and tips go in one file.
+
 `--svg` replaces a file only if it's empty or begins with `<svg`. For any other file, the command says
 that it would overwrite it, leaves it alone, prints no report and exits with 2.
 

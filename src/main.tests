@@ -864,6 +864,93 @@ test "Knoll and knoll are two sites, and serve a route with decimals" with scena
   })
 }
 
+test "nothing is hauled between stations whose cuts meet their fills" with scenarios {
+  rows = "station,cut,fill\n0,0.5,0\n100,10.5,10.5\n200,10.5,10.5\n"
+  expected = """
+    Hauling pays for up to 1,000 yd.
+    Nothing is hauled.
+
+          Station  Volume
+    Dump        0   1 yd³
+
+    22 yd³ of cut shrinks by 0% when it's packed.
+    22 yd³ dug + 0 yd³ bought = 21 yd³ placed + 1 yd³ dumped
+
+    Digging  $0.00
+    Hauling  $0.00
+    Dumping  $2.00
+    Buying   $0.00
+    Total    $2.00
+
+    """
+  with_tool(() => {
+    options = "--haul 0.01 --dump 2 --buy 8"
+    expect run_command(options, input: rows) == CommandResult { stdout: expected }
+  })
+}
+
+test "a bank that balances exactly dumps nothing" with scenarios {
+  rows = "station,cut,fill,impassable\n0,100.3,0,\n50,0,0,yes\n100,50.3,50.3,\n"
+  expected = """
+    Hauling pays for up to 1,000 yd.
+    Nothing is hauled.
+
+          Station   Volume
+    Dump        0  101 yd³
+
+    151 yd³ of cut shrinks by 0% when it's packed.
+    151 yd³ dug + 0 yd³ bought = 50 yd³ placed + 101 yd³ dumped
+
+    Digging    $0.00
+    Hauling    $0.00
+    Dumping  $202.00
+    Buying     $0.00
+    Total    $202.00
+
+    """
+  with_tool(() => {
+    options = "--haul 0.01 --dump 2 --buy 8"
+    expect run_command(options, input: rows) == CommandResult { stdout: expected }
+  })
+}
+
+test "a station may balance only once its cut has shrunk" with scenarios {
+  rows = "station,cut,fill\n0,100.5,0\n100,13.1,10.48\n200,13.1,10.48\n300,0,60\n"
+  expected = """
+    Hauling pays for up to 1,000 yd.
+
+    Haul  Direction  From   To  Volume  Average     Cost
+    H1    ahead         0  300  60 yd³   300 yd  $180.00
+
+          Station  Volume
+    Dump        0  20 yd³
+
+    127 yd³ of cut shrinks by 20% when it's packed.
+    101 yd³ dug + 0 yd³ bought = 81 yd³ placed + 20 yd³ dumped
+
+    Digging    $0.00
+    Hauling  $180.00
+    Dumping   $40.00
+    Buying     $0.00
+    Total    $220.00
+
+    """
+  with_tool(() => {
+    options = "--haul 0.01 --dump 2 --buy 8 --shrink 20"
+    expect run_command(options, input: rows) == CommandResult { stdout: expected }
+  })
+}
+
+test "a thousand balanced stations add nothing to the cost" with scenarios {
+  var rows = "station,cut,fill\n0,0.5,0\n"
+  for i in 1..=1000 { rows.add("{100 * i},20.25,20.25\n") }
+  with_tool(() => {
+    printed = run_command("--haul 0.01 --dump 2 --buy 8", input: rows).stdout
+    expect printed.ends_with("Total    $2.00\n") and printed.contains("Nothing is hauled.")
+    expect printed.contains("20,251 yd³ dug + 0 yd³ bought = 20,250 yd³ placed + 1 yd³ dumped")
+  })
+}
+
 test "a route's only fill is placed to the nearest cubic yard" with scenarios {
   (fill, placed) = each(("250.49", 250), ("250.5", 251))
   with_tool(() => {

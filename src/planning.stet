@@ -210,6 +210,17 @@ pub fn cheapest_plan(road: Route, loss: Shrinkage, rates: Prices, sites: Sites =
       == result.placed[i] + result.dumped[i] + (result.loads.get(i) else 0)
   }
 
+  // A station whose cut shrinks to exactly its fill has nothing over or short. So nothing is dumped
+  // or bought there, and only its sites can change the load that passes it.
+  claim every i, station in road.stations {
+    if station.cut.units * (10_000 - loss.units) == station.fill.units * 10_000 {
+      result.packed[i] == result.placed[i]
+        and result.dumped[i] == 0
+        and result.bought[i] == 0
+        and (result.loads.get(i) else 0) == (result.loads.get(i - 1) else 0) + from_sites(result, i)
+    }
+  }
+
   // Wherever soil is carried, just one haul shows it, from end to end, and points its way.
   claim every i, load in result.loads { load == 0 or hauls.covers(result.hauls, i) }
   claim every i in 1..result.hauls.size { result.hauls[i - 1].last <= result.hauls[i].first }

@@ -11,7 +11,8 @@ None.
 4. No other way of moving the soil that keeps clear of the impassable stations, and within the sites'
    capacities, costs less before rounding.
 5. Rounding doesn't pile up: the totals of cut, of packed cut and of fill are each within half a cubic
-   yard of the exact one, however many stations there are. Each station is within a cubic yard.
+   yard of the exact one, however many stations there are. Each station is within a cubic yard, and the
+   totals partway along the road are within two.
 6. Wherever soil is carried, just one haul shows it, from end to end, and points the way that it goes.
 7. A pit's soil only goes into fills, and a tip only takes soil from cuts, even when they're free. Soil
    that's dumped or bought at the flat prices is never hauled.
@@ -25,6 +26,8 @@ None.
 13. A route in whole cubic yards gives the same report and sheet as it did before decimals were read.
 14. `--svg` never replaces a file that has anything in it, unless it begins with `<svg`.
 15. Every row of a route or a sites file is read, or the file is refused.
+16. A station whose packed cut exactly meets its fill has no soil hauled to or from it, dumped or bought
+    on its account.
 
 ## Other rules
 - Stations are whole yards along the road, not feet or `12+50`, and no distance is hauled free.
@@ -41,8 +44,10 @@ None.
 - At exactly the distance where hauling costs the same as dumping and buying, either may be chosen.
   So may any other plan that ties for the cheapest.
 - Cuts and fills are each rounded along the whole road, by their running total, with a half going up.
-  So two equal cuts, or two equal fills, may differ by one in the plan, and a station whose cut just
-  meets its fill may be a cubic yard over or short.
+  Each total takes the balanced stations first, and then the others, both in road order. So two equal
+  cuts, or two equal fills, may differ by one in the plan, and a balanced station's fraction may be made
+  up before it, or across a barrier.
+- A haul may still pass a balanced station, and a pit or a tip there is used like any other.
 - A cut shrinks as it's written, and is only then rounded. So 10.6 yd³ at 50% is shown as 11 of cut
   and 5 dug.
 - Each haul's cost, each site's, the digging, and the dumping and buying at the flat prices are rounded

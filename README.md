@@ -49,6 +49,11 @@ The plan, the report and the sheet are in whole cubic yards. Each station's frac
 the next, so five fills of 0.4 place 2 yd³, and a lone fill of 250.5 places 251. A cut shrinks before
 it's rounded. Digging is paid on the whole cubic yards of cut that the report gives.
 
+A station is *balanced* if its cut, after shrinkage and before any rounding, exactly equals its fill. It
+then has nothing over or short in the plan, and the other stations make up its fraction. The totals of
+cut, soil dug and soil placed are the nearest whole cubic yard, with a half going up. Each station's packed
+cut and fill are less than a cubic yard from exact, and totals partway along the road are within two.
+
 It exits with 1 for a mistake in the route or the sites, 2 for a bad option or an unreadable file, and 3 if it
 can't write its output.
 
@@ -123,10 +128,10 @@ The proofs start from the stations, sites, prices and shrinkage as they were rea
 that are handed to the report and the drawing.
 
 The plan is made after cuts and fills have been rounded to whole cubic yards, and what's proved of it is
-about those rounded volumes. Cuts and fills are rounded separately, and fractions are carried along the
-whole road, even past an impassable station. So a station whose cut just meets its fill may be left a
-cubic yard over or short, and the plan pays to haul, dump or buy that yard. No limit is proved on what
-those yards add to the cost.
+about those rounded volumes. A station that isn't balanced has its cut and its fill rounded separately, and
+fractions are carried along the whole road, even past an impassable station. So it may be left a cubic
+yard over or short, and the plan pays to haul, dump or buy that yard. No limit is proved on what those
+yards add to the cost.
 
 For every route, with or without sites:
 
@@ -136,8 +141,12 @@ For every route, with or without sites:
   yards, with pits counted as bought and tips as dumped. Those totals are the plan's own. No soil
   appears or vanishes at any one station, either.
 - No pit gives, and no tip takes, more than its capacity.
-- Each station's packed cut, and its fill, is within a cubic yard of its exact volume. The total of
-  each up to any station is the nearest whole cubic yard, with a half going up.
+- A balanced station has nothing over or short. Nothing is dumped or bought there at the flat prices, and
+  the load that passes it only changes by what its own pits and tips give or take.
+- Each station's packed cut, and its fill, is less than a cubic yard from its exact volume. The soil dug
+  and the soil placed are the nearest whole cubic yard, with a half going up.
+- The total of each up to any station is within a cubic yard and a half. It's the nearest whole one unless
+  some balanced station has a fraction in its fill.
 - The total cut in the ground is the nearest whole cubic yard too, and digging is paid on that. It's
   never less than the soil dug, and with no shrinkage they're the same.
 - No haul crosses an impassable station, starts at one or ends at one.

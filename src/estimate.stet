@@ -60,14 +60,24 @@ pub fn Estimate.new(road: Route, loss: Shrinkage, rates: Prices, sites: Sites = 
   proof route.stations_are_few(road)
   proof totals_fit(road, plan)
   totals = Totals {
-    cut: whole_yards(road.stations.map(station => station.cut)).sum(),
+    cut: whole_yards(road.stations, 0).packed.sum(),
     dug: plan.packed.sum(),
-    bought: plan.bought.sum() + volume_traded(plan, :pit),
+    bought: add_up(plan.bought) + volume_traded(plan, :pit),
     placed: plan.placed.sum(),
-    dumped: plan.dumped.sum() + volume_traded(plan, :tip),
+    dumped: add_up(plan.dumped) + volume_traded(plan, :tip),
   }
 
   Estimate { stations: road.stations, loss, rates, plan, totals }
+}
+
+// None of the volumes is negative, so no sum on the way to their total can overflow.
+fn add_up(volumes: [Int]) -> Int {
+  proved require every volume in volumes { volume >= 0 }
+  proved require volumes.sum() <= max_surplus
+  claim never panics
+  claim result == volumes.sum()
+
+  volumes.sum()
 }
 
 fn volume_traded(plan: Plan, kind: Kind) -> Int {

@@ -380,16 +380,36 @@ fn total_fill(stations: [Station]) -> Int {
   (stations.sum(station => station.fill.units) + 50) / 100
 }
 
-// Rounds the exact running totals of packed cut and of fill, as NOTES.md says.
+// Rounds the exact running totals of packed cut and of fill, as NOTES.md says: first over the
+// balanced stations, and then on over the others.
 fn shrunk(stations: [Station], percent: Int) -> List<Station> {
-  var packed = copy stations
-  for at, edit station in packed {
-    (before, through) = (stations[..at], stations[..at + 1])
-    station.cut = ExactVolume(total_cut(through, percent) - total_cut(before, percent))
-    station.fill = ExactVolume(total_fill(through) - total_fill(before))
+  order = List
+    .filled_by(stations.size, at => at)
+    .sorted_by(at => stations[at].cut.units * (100 - percent) != stations[at].fill.units * 100)
+  var packed = copy stations, done = List<Station>()
+  for at in order {
+    (cut, fill) = (total_cut(done, percent), total_fill(done))
+    done.push(stations[at])
+    packed[at].cut = ExactVolume(total_cut(done, percent) - cut)
+    packed[at].fill = ExactVolume(total_fill(done) - fill)
   }
 
   packed
+}
+
+// A route in whole cubic yards, with fractions, or with those and about half its stations balanced.
+fn each_route(spots: Spots, fractions: Fractions, percent: Int) -> List<Station> {
+  kind = each("whole", "fractions", "balanced")
+  if kind == "whole" { return route_of(spots).stations }
+
+  var stations = with_fractions(route_of(spots), fractions).stations
+  for at, edit station in stations {
+    if kind != "balanced" or spots[at].dice % 2 == 1 { continue }
+    station.cut = ExactVolume.units(station.cut.units / 10 * 10)
+    station.fill = ExactVolume.units(station.cut.units * (100 - percent) / 100)
+  }
+
+  stations
 }
 
 test "a printed report keeps the rules, and has the cheapest total" (
@@ -400,7 +420,7 @@ test "a printed report keeps the rules, and has the cheapest total" (
   buy: Dollars,
 ) with scenarios {
   percent = each(0, 30)
-  stations = each(route_of(spots), with_fractions(route_of(spots), fractions)).stations
+  stations = each_route(spots, fractions, percent)
   packed = shrunk(stations, percent)
   var known = Map<List<Int>, Int>()
   cheapest = least_cost(packed, Prices { haul: 1, dump: Price(dump), buy: Price(buy) }, edit known)
@@ -715,8 +735,8 @@ test "with sites, a printed report adds up, and has the cheapest total" (
   dump: Dollars,
   buy: Dollars,
 ) with scenarios {
-  stations = each(route_of(spots), with_fractions(route_of(spots), fractions)).stations
   percent = each(0, 30)
+  stations = each_route(spots, fractions, percent)
   (packed, quoted) = (shrunk(stations, percent), sites_of(quotes, route_of(spots)))
   var file = "name,kind,station,price,capacity,offset\n", known = Map<List<Int>, Int>()
   for site in reverse quoted {

@@ -7,7 +7,7 @@ import ./cost_curve { Fee, Toll }
 import ./hauls { Haul }
 import ./prices { Prices }
 import ./route { Route, Station, Volume }
-import ./shrinkage { Shrinkage, whole_yards }
+import ./shrinkage { Shrinkage, WholeYards, whole_yards }
 import ./sites { Site, Sites, are_within_capacity, roadside_price, traded, traded_at }
 
 // More than any route's hauls could add up to. At the highest price, it still fits in an i128.
@@ -199,8 +199,8 @@ pub fn cheapest_plan(road: Route, loss: Shrinkage, rates: Prices, sites: Sites =
   }
 
   // Soil dug plus soil bought equals soil placed plus soil dumped.
-  claim result.packed == whole_yards(road.stations.map(station => station.cut), loss)
-  claim result.placed == whole_yards(road.stations.map(station => station.fill))
+  claim result.packed == whole_yards(road.stations, loss).packed
+  claim result.placed == whole_yards(road.stations, loss).placed
   claim result.packed.sum() + result.bought.sum() + traded(sites, result.volumes, :pit)
     == result.placed.sum() + result.dumped.sum() + traded(sites, result.volumes, :tip)
 
@@ -263,8 +263,7 @@ pub fn cheapest_plan(road: Route, loss: Shrinkage, rates: Prices, sites: Sites =
 
   stations = road.stations
   proof route.stations_are_few(road)
-  packed = whole_yards(stations.map(station => station.cut), loss)
-  placed = whole_yards(stations.map(station => station.fill))
+  WholeYards { packed, placed } = whole_yards(stations, loss)
   tolls = List.filled_by(stations.size - 1, i => toll(stations[i], stations[i + 1], rates))
   job = Job {
     surplus: running_surplus(packed, placed),

@@ -1,6 +1,6 @@
 // Soil takes less room when it's packed into a fill than it did in the ground. This allows for
 // that, and rounds a route's volumes to whole cubic yards.
-import ./route { ExactVolume, Volume }
+import ./route { ExactVolume, Station, Volume }
 
 // The percentage of its volume that soil loses.
 pub type Shrinkage = Decimal(2) where 0 <= it < 100, "must be at least 0 and under 100"
@@ -26,41 +26,133 @@ pub spec fn is_nearest(rounded: Int, hundredths: Int, shrinkage: Shrinkage) -> B
   -500_000 < rounding_error(rounded, hundredths, shrinkage) <= 500_000
 }
 
-// Returns the whole cubic yards that each station's volume comes to, after any shrinkage. The
-// fraction that's left at one station is carried to the next, so that rounding doesn't pile up.
-pub fn whole_yards(volumes: [ExactVolume], shrinkage: Shrinkage = 0) -> List<Volume> {
-  claim result.size == volumes.size
+// The station's cut shrinks to exactly its fill.
+pub fn is_balanced(station: Station, shrinkage: Shrinkage) -> Bool {
+  station.cut.units * (whole - shrinkage.units) == station.fill.units * whole
+}
+
+// Returns the odd hundredths of a cubic yard in a balanced station's fill, and 0 for any other.
+fn balanced_fraction(station: Station, shrinkage: Shrinkage) -> Int {
+  if is_balanced(station, shrinkage) { station.fill.units % 100 } else { 0 }
+}
+
+// The fraction of a cubic yard that's passed from one station to the next.
+type Carry = Int where 0 <= it < cubic_yard
+
+// Returns the whole cubic yards in a shrunken volume plus the carry, and carries what's left.
+fn carry_on(edit carry: Carry, volume: ExactVolume, shrinkage: Shrinkage) -> Volume {
+  claim rounding_error(result, volume.units, shrinkage) == old carry - carry
+
+  exact = volume.units * (whole - shrinkage.units) + carry
+  carry = exact % cubic_yard
+  exact / cubic_yard
+}
+
+// Each station's cut, after shrinkage, and its fill.
+pub data WholeYards { packed: List<Volume>, placed: List<Volume> }
+
+// How far the packed cut of the first `count` stations is above the exact one.
+pub spec fn packed_error(
+  stations: [Station],
+  shrinkage: Shrinkage,
+  packed: [Volume],
+  count: Int,
+) -> Int {
+  require 0 <= count <= stations.size, count <= packed.size
+
+  rounding_error(
+    packed[..count].sum(),
+    stations[..count].sum(station => station.cut.units),
+    shrinkage,
+  )
+}
+
+// The same for their fill.
+pub spec fn placed_error(stations: [Station], placed: [Volume], count: Int) -> Int {
+  require 0 <= count <= stations.size, count <= placed.size
+
+  rounding_error(placed[..count].sum(), stations[..count].sum(station => station.fill.units), 0)
+}
+
+// Rounds a route's volumes. The fraction that's left at one station is carried to the next, so that
+// rounding doesn't pile up. Balanced stations have a carry of their own, and are rounded once for
+// both their volumes. The other cuts, and the other fills, start from what that carry ends with.
+pub fn whole_yards(stations: [Station], shrinkage: Shrinkage) -> WholeYards {
+  claim result.packed.size == stations.size and result.placed.size == stations.size
+
+  // Rounding never leaves a balanced station over or short.
+  claim every i, station in stations {
+    if is_balanced(station, shrinkage) { result.packed[i] == result.placed[i] }
+  }
 
   // Rounding never makes soil out of nothing: at most, it completes a cubic yard that was begun.
-  claim every i in 0..volumes.size { 100 * result[i] < volumes[i].units + 100 }
+  claim every i, station in stations {
+    100 * result.packed[i] < station.cut.units + 100
+      and 100 * result.placed[i] < station.fill.units + 100
+  }
 
-  // The total is within half a cubic yard of the exact one.
-  claim is_nearest(result.sum(), volumes.sum(volume => volume.units), shrinkage)
+  // The totals are within half a cubic yard of the exact ones.
+  claim is_nearest(result.packed.sum(), stations.sum(station => station.cut.units), shrinkage)
+  claim is_nearest(result.placed.sum(), stations.sum(station => station.fill.units), 0)
 
-  // So is the total up to any station. Only one list meets this.
-  claim every count in 0..=volumes.size {
-    is_nearest(result[..count].sum(), volumes[..count].sum(volume => volume.units), shrinkage)
+  // The totals up to any station are within a cubic yard and a half.
+  claim every count in 0..=stations.size {
+    -1_500_000 < packed_error(stations, shrinkage, result.packed, count) < 1_500_000
+      and -1_500_000 < placed_error(stations, result.placed, count) < 1_500_000
+  }
+
+  // If no balanced station has a fraction, they're the nearest too. Only one result meets this.
+  claim if (every station in stations {
+    not is_balanced(station, shrinkage) or station.fill.units % 100 == 0
+  }) {
+    every count in 0..=stations.size {
+      -500_000 < packed_error(stations, shrinkage, result.packed, count) <= 500_000
+        and -500_000 < placed_error(stations, result.placed, count) <= 500_000
+    }
   }
 
   // Rounding never shifts a whole cubic yard to or from a station.
-  claim every i in 0..volumes.size {
-    -1_000_000 < rounding_error(result[i], volumes[i].units, shrinkage) < 1_000_000
+  claim every i, station in stations {
+    -1_000_000 < rounding_error(result.packed[i], station.cut.units, shrinkage) < 1_000_000
+      and -1_000_000 < rounding_error(result.placed[i], station.fill.units, 0) < 1_000_000
   }
 
-  kept = whole - shrinkage.units
-  var rounded = List<Volume>(), carry = cubic_yard / 2
-  for at, volume in volumes {
-    invariant 0 <= carry < cubic_yard
-    invariant rounded.sum() * cubic_yard + carry
-      == volumes[..at].sum(done => done.units) * kept + cubic_yard / 2
+  fractions = stations.sum(station => balanced_fraction(station, shrinkage))
+  prove (fractions == 0) == every station in stations { balanced_fraction(station, shrinkage) == 0 }
+  left_over: Carry = (fractions + 50) % 100 * whole
+  var balanced_carry: Carry = cubic_yard / 2
+  var cut_carry: Carry = left_over, fill_carry: Carry = left_over
+  var packed = List<Volume>(), placed = List<Volume>()
+  for at, station in stations {
+    invariant packed.size == at and placed.size == at
+    invariant balanced_carry
+      == (stations[..at].sum(done => balanced_fraction(done, shrinkage)) + 50) % 100 * whole
+    invariant packed_error(stations, shrinkage, packed, at)
+      == cubic_yard / 2 - balanced_carry + left_over - cut_carry
+    invariant placed_error(stations, placed, at)
+      == cubic_yard / 2 - balanced_carry + left_over - fill_carry
     invariant every count in 0..=at {
-      is_nearest(rounded[..count].sum(), volumes[..count].sum(done => done.units), shrinkage)
+      -1_500_000 < packed_error(stations, shrinkage, packed, count) < 1_500_000
+        and -1_500_000 < placed_error(stations, placed, count) < 1_500_000
     }
 
-    exact = volume.units * kept + carry
-    rounded.push(exact / cubic_yard)
-    carry = exact % cubic_yard
+    invariant if fractions == 0 { balanced_carry == cubic_yard / 2 }
+    invariant if fractions == 0 {
+      every count in 0..=at {
+        -500_000 < packed_error(stations, shrinkage, packed, count) <= 500_000
+          and -500_000 < placed_error(stations, placed, count) <= 500_000
+      }
+    }
+
+    if is_balanced(station, shrinkage) {
+      yards = carry_on(edit balanced_carry, station.fill, 0)
+      packed.push(yards)
+      placed.push(yards)
+    } else {
+      packed.push(carry_on(edit cut_carry, station.cut, shrinkage))
+      placed.push(carry_on(edit fill_carry, station.fill, 0))
+    }
   }
 
-  rounded
+  WholeYards { packed, placed }
 }

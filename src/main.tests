@@ -94,6 +94,35 @@ test "soil is dumped on one side of a river and bought on the other" with scenar
   })
 }
 
+test "long and wrapped names are read, and drawn over an old diagram" with scenarios {
+  rows = "station,cut,fill,ground,grade,name\n0,500,0,102,100,Junction with State Route 9 at Millbrook\n100,0,300,99,100,\"Culvert\nwest\"\n200,0,200,99,100,Junction with County Road 12 at Fairview\n"
+  expected = """
+    Hauling pays for up to 1,000 yd.
+
+    Haul  Direction  From   To   Volume  Average     Cost
+    H1    ahead         0  200  500 yd³   140 yd  $700.00
+
+    Nothing is dumped or bought.
+
+    500 yd³ of cut shrinks by 0% when it's packed.
+    500 yd³ dug + 0 yd³ bought = 500 yd³ placed + 0 yd³ dumped
+
+    Digging    $0.00
+    Hauling  $700.00
+    Dumping    $0.00
+    Buying     $0.00
+    Total    $700.00
+
+    """
+  with_tool(() => {
+    write_file("road.svg", "<svg xmlns=\"http://www.w3.org/2000/svg\"></svg>\n")
+    options = "--haul 0.01 --dump 2 --buy 8 --svg road.svg"
+    expect run_command(options, input: rows) == CommandResult { stdout: expected }
+    saved = read_file("road.svg") else panic("the diagram was saved")
+    expect saved.contains(" at Millbrook<") and saved.contains(" at Fairview<")
+  })
+}
+
 test "a route with nothing to move says so" with scenarios {
   with_tool(() => {
     printed = run_command(rates, input: "station,cut,fill\n0,5,5").stdout

@@ -459,6 +459,32 @@ test "a river at the bottom of a valley has its name" {
   expect words_of(sheet_of(rows)).contains("|Mill Creek|impassable|")
 }
 
+// Checks that the name is inside the profile, with a line from its station's `x` to its edge.
+fn expect_in_profile(svg: Str, name: Str, x: F64) {
+  expect svg.contains(">{name}</text>")
+  before = svg.cut_text(">{name}</text>").0
+  box = shapes_of(before, "backing").last() else panic("a name has a backing")
+  line = shapes_of(before, "leader").last() else panic("a name has a line")
+  expect box.all(corner => left < corner.x < right and profile_top < corner.y < profile_bottom)
+  expect line[0].x == x and box[0].x <= line[1].x <= box[2].x and box[0].y <= line[1].y <= box[2].y
+}
+
+test "long names at both ends of the road are on the profile" {
+  (first, last) =
+    ("Junction with State Route 9 at Millbrook", "Junction with County Road 12 at Fairview")
+  svg = sheet_of(
+    [
+      "station,cut,fill,ground,grade,name",
+      "0,500,0,102,100,{first}",
+      "100,0,300,99,100,\"Culvert\nwest\"",
+      "200,0,200,99,100,{last}",
+    ].join("\n")
+  )
+  for at, name in [first, "Culvert\nwest", last] {
+    expect_in_profile(svg, name, shapes_of(svg, "ground")[0][at].x)
+  }
+}
+
 // Returns the volume on each label that begins with `action`.
 fn labeled_volumes(svg: Str, action: Str) -> List<Int> {
   panels = svg.cut_text("y='{hauls_top}'").0

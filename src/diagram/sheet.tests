@@ -581,6 +581,29 @@ test "a profile's only name is shown, whatever the shape of the ground" (surveys
   expect shapes_of(svg, "leader")[0][0].x == shapes_of(svg, "barrier")[0][0].x
 }
 
+// A panel is wide enough for 189 characters.
+type NameSize = Int where 1 <= it <= 189
+data NamedSpot { gap: u8, ground: u8 }
+
+test "any two names that a panel could hold are on the profile, whatever the ground is like" (
+  spots: [NamedSpot; 4],
+  sizes: (NameSize, NameSize),
+) {
+  var stations = List<route.Station>(), position = 0
+  for spot in spots {
+    position += 1 + Int(spot.gap)
+    stations.push(route.Station { position, ground: route.Elevation(F64(spot.ground)) })
+  }
+
+  (first, second) = each((0, 3), (0, 1), (1, 2), (2, 3))
+  stations[first].name = "a".repeat(sizes.0)
+  stations[second].name = "b".repeat(sizes.1)
+  svg = draw(Estimate(route.Route { stations }, 0, Prices { haul: 0.01, dump: 2, buy: 3 }))
+  for at in [first, second] {
+    expect_in_profile(svg, stations[at].name, shapes_of(svg, "ground")[0][at].x)
+  }
+}
+
 // The margin to the left of a panel has room for "-50,000,000,000".
 const longest_tick = 15
 
@@ -703,6 +726,13 @@ test "on an uncrowded sheet, a used site has its label" (volumes: [(u16, u16); 3
   site = sites.Site { name: "Old Quarry, north face", kind, at, price: 0.5, capacity: limit }
   job = Estimate(route.Route { stations }, 0, Prices { haul: 0.01, dump: 2, buy: 3 }, [site])
   expect labeled_volumes(draw(job), site.name).sum() == job.plan.volumes[0]
+}
+
+test "a site has its label at either end of the road, however long its name is" (size: NameSize) {
+  (rows, kind) = each(("0,0,500\n100,0,300", "pit"), ("0,500,0\n100,300,0", "tip"))
+  name = "a".repeat(size)
+  svg = sheet_with_sites(rows, "{name},{kind},{each(0, 100)},0,")
+  expect labeled_volumes(svg, name).size == 1
 }
 
 test "the sites are listed between the hauls and the dumps, with the report's cells" {

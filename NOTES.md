@@ -81,6 +81,8 @@ None.
 - From 100 billion, a number on the surplus axis is written as in `2.5e12`.
 - A label or an arrow that has no room is left out. The tables under the diagram still have every haul,
   site, dump and purchase.
+- A station's or a site's name has room if it fits inside its panel, above all that's drawn, anywhere over
+  or just beside its station. Labels that can be centered near their stations choose first.
 - A used site is marked where the curve leaves its station, so the marks of sites that share one lie on
   top of each other. In the sheet's table, a name that's too long for its column is squeezed, not cut.
 - `--svg` looks at its file before any input is read, and again just before saving. A file that it can't

@@ -185,6 +185,7 @@ For every route, with or without sites:
   barriers. Uncrowded ones must have their labels. Their sites, dumps and purchases are read back from
   the tables, and compared with the heading. The hauls' labels, the heading, the table of hauls and
   the sites' other cells are read on examples. With decimals, generated sheets show only whole volumes.
+  Any two names of up to 189 characters must be inside a generated profile, with lines to their stations.
 - **The exit codes,** and which files `--svg` replaces. That's tried on generated files, written before
   the run or during it.
 

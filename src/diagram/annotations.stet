@@ -2,7 +2,7 @@
 part of mass_curve
 
 // A label that needs room outside the curve. Those for the largest volumes choose first.
-data Note { label: Label, target: Point, volume: Int, reach: Int = 1 }
+data Note { label: Label, target: Point, volume: Int, is_site: Bool = false }
 
 // A site is often partway along a haul, so its label may have to go beyond the end of that.
 const site_reach = 3
@@ -30,13 +30,23 @@ fn annotate(job: Estimate, panel: Panel) -> Html {
     (volume, target) = (job.plan.volumes[index], site_point(job, panel, site))
     if volume == 0 { continue }
     label = Label { class: site.kind.name, lines: [site.name, cubic_yards(volume)] }
-    notes.push(Note { label, target, volume, reach: site_reach })
+    notes.push(Note { label, target, volume, is_site: true })
     skyline.avoid(site_marks.outline(site.kind, target))
   }
 
   notes.sort_by_int(note => -note.volume)
   for haul in job.plan.hauls { skyline.avoid(balance_line(job, panel, haul)) }
-  callouts = notes.filter_map(note => skyline.call_out(note.label, note.target, note.reach))
+  var callouts = List<Callout>(), left_out = List<Note>()
+  for note in notes {
+    reach = if note.is_site { site_reach } else { 1 }
+    if skyline.call_out(note.label, note.target, reach) is some(callout) {
+      callouts.push(callout)
+    } else if note.is_site {
+      left_out.push(note)
+    }
+  }
+
+  callouts.append(left_out.filter_map(note => skyline.fit_in(note.label, note.target)))
   for callout in callouts { out.add(callout.leader) }
   for callout in callouts { out.add(callout.words) }
   out

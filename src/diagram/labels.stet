@@ -117,17 +117,55 @@ fn Skyline.reserve(edit self, label: Label, target: Point, reach: Int = 1) -> Po
   center
 }
 
+// Takes the nearest opening in the sky that's over or just beside `target`, however far away that
+// puts the label's center, or returns none if there's no such room.
+fn Skyline.reserve_anywhere(edit self, label: Label, target: Point) -> Point? {
+  across = label.width() / 2.0 + clearance
+  limit = @panel.top() + label.height() + 2.0 * clearance
+  span = 2.0 * across + clearance
+  end = column(min(target.x + span, right))
+  var openings = List<Point>(), start = column(max(target.x - span, left))
+  for at in start..=end {
+    if at < end and @tops[at] >= limit { continue }
+
+    // The columns from `start` up to this one all have room above them.
+    (low, high) = (F64(start) + 0.5 + across, F64(at) - 0.5 - across)
+    if low <= high {
+      openings.append(@openings(label, target.x.clamp(low, high), target.y))
+    }
+
+    start = at + 1
+  }
+
+  center = try openings.min_by(point => distance(point, target))
+  (top_left, bottom_right) = label.corners(center)
+  @occupy(top_left, bottom_right)
+  center
+}
+
 // A label that has been placed, and the line from it to what it's about.
 pub data Callout { leader: Html, words: Html }
 
-pub fn Skyline.call_out(edit self, label: Label, target: Point, reach: Int = 1) -> Callout? {
-  center = try @reserve(label, target, reach)
+// The line ends as near to `toward` as it can without going inside the label.
+fn Callout.new(label: Label, center: Point, target: Point, toward: Point) -> Callout {
   (top_left, bottom_right) = label.corners(center)
-  edge = target.y.clamp(top_left.y, bottom_right.y)
+  edge =
+    Point(toward.x.clamp(top_left.x, bottom_right.x), toward.y.clamp(top_left.y, bottom_right.y))
   Callout {
-    leader: shapes.line("leader", [target, Point(center.x, edge)]),
+    leader: shapes.line("leader", [target, edge]),
     words: Html.join([shapes.rectangle("backing", top_left, bottom_right), label.draw(center)]),
   }
+}
+
+pub fn Skyline.call_out(edit self, label: Label, target: Point, reach: Int = 1) -> Callout? {
+  center = try @reserve(label, target, reach)
+  Callout(label, center, target, Point(center.x, target.y))
+}
+
+// This is for a name that `call_out` has left out, once the other labels have their places. A long
+// one's center can't be near a station at the end of the road, or at the bottom of a valley.
+pub fn Skyline.fit_in(edit self, label: Label, target: Point) -> Callout? {
+  Callout(label, try @reserve_anywhere(label, target), target, target)
 }
 
 type Across = Int where 200 <= it <= 400
@@ -165,5 +203,34 @@ test "a label stays clear of both sides of a valley or a hill" (x: Across, y: Ac
       expect (bend.x + along * (end.x - bend.x) - center.x).abs() > label.width() / 2.0
         or (bend.y + along * (end.y - bend.y) - center.y).abs() > label.height() / 2.0
     }
+  }
+}
+
+type Anywhere = Int where 110 <= it <= 1350
+
+test "a name fits in clear of all that's drawn, unless there's no room over or beside its place" (
+  towers: List<Anywhere>,
+  place: Anywhere,
+  size: u8,
+) {
+  scale = axes.Scale { low: 0.0, high: 1.0, start: 250.0, end: 0.0 }
+  var skyline =
+    Skyline(Panel { across: scale, up: scale }, [Point(left, 200.0), Point(right, 200.0)])
+  skyline.fill_below()
+  for x in towers { skyline.avoid([Point(F64(x), 200.0), Point(F64(x), 20.0)]) }
+  label = Label { class: "", lines: ["a".repeat(1 + Int(size))] }
+  (target, half) = (Point(F64(place), 200.0), label.width() / 2.0)
+  if skyline.reserve_anywhere(label, target) is some(center) {
+    expect left < center.x - half and center.x + half < right and 0.0 < center.y < 190.0
+    expect (center.x - target.x).abs() <= half + 12.0
+    expect towers.all(x => (F64(x) - center.x).abs() > half)
+    return
+  }
+
+  for x in 0..sheet_width {
+    if (F64(x) - target.x).abs() > half { continue }
+    expect ([100, 1360] + towers.map(tower => Int(tower))).any(
+      wall => F64((wall - x).abs()) < half + 7.0
+    )
   }
 }

@@ -108,12 +108,21 @@ fn place_names(stations: [Station], panel: Panel, ground: [Point], grade: [Point
   surface.avoid(grade)
   surface.fill_below()
 
-  var out: Html = "", skyline = copy surface
-  for station in stations {
+  var out: Html = "", skyline = copy surface, left_out = List<Size>()
+  for at, station in stations {
     label = place_label(station) else continue
-    callout = skyline.call_out(label, surface.top_at(panel.x(station))) else continue
-    out.add(callout.leader)
-    out.add(callout.words)
+    if skyline.call_out(label, surface.top_at(panel.x(station))) is some(callout) {
+      out.add(Html.join([callout.leader, callout.words]))
+    } else {
+      left_out.push(at)
+    }
+  }
+
+  // Each of these is drawn before the names that it's over, so that its line goes behind them.
+  for at in left_out {
+    label = place_label(stations[at]) else panic("that station had a label")
+    callout = skyline.fit_in(label, surface.top_at(panel.x(stations[at]))) else continue
+    out = Html.join([callout.leader, callout.words, out])
   }
 
   out

@@ -50,6 +50,16 @@ expect_text out '199,999,999,998,000 yd³ of cut shrinks by 0.01%'
 expect_text out 'Digging  $199,999,999,998,000,000,000.00'
 expect_text takeoff.svg '199,979,999,998,000 yd³ dug + 0 yd³ bought = 98,000 yd³ placed'
 
+# Balanced stations after half a cubic yard of cut, with far more long names than have room.
+awk 'BEGIN {
+  print "station,cut,fill,name\n0,1,0,"
+  for (i = 1; i <= 100000; i++) printf "%d,999999999.9,499999999.95,%040d\n", 1000 * i, i
+}' > even.csv
+"$PROGRAM" even.csv --haul 0.0001 --dump 2 --buy 8 --shrink 50 --svg even.svg > out
+expect_text out 'Nothing is hauled.'
+expect_text out 'Total    $2.00'
+expect_text even.svg '>00000000000000000000'
+
 # 100 sites on a long hill. Each one moves all the bends before it, which is the slowest case.
 awk 'BEGIN {
   print "station,cut,fill"

@@ -122,6 +122,15 @@ its station, green and pointing up for a pit, or red and pointing down for a tip
 Under the diagram are tables of every haul, every site, and every dump and purchase at the flat
 prices, in order along the road. Neighboring stations that all dump, or all buy, share a row, from the lowest to the highest.
 
+## Limits
+
+- An unquoted `5,000` in a row that also lacks a cell is read as two cells, with no warning. Under
+  `station,cut,fill,name`, the row `0,5,000,0` is a cut of 5.
+- The profile is drawn straight across a blank height, so it may shade a cut as a fill there. The numbers
+  aren't affected.
+- A very long site name in capitals may be printed over its kind in the sheet's table, and run out of its
+  label. Widths are estimated, so a station's name in capitals may overrun its label and the profile too.
+
 ## What's proved
 
 The proofs start from the stations, sites, prices and shrinkage as they were read, and end at the numbers
@@ -169,6 +178,9 @@ For every route, with or without sites:
 - No other plan for the same rounded volumes costs less, if it keeps within the sites' capacities and
   carries nothing to, from or past an impassable station. That compares exact costs. Rounding them to
   cents moves the total by at most half a cent for each haul and each site, and a cent and a half more.
+
+It's also proved that the command writes no file but the diagram, and only after a check that it's safe to
+save. What that check allows is only tested.
 
 ## What's only tested
 

@@ -23,7 +23,8 @@ None.
     written in a route or a sites file is silently dropped because of them.
 11. No pit gives, and no tip takes, more than its capacity.
 12. Every volume on the report and the sheet is a whole number.
-13. A route in whole cubic yards gives the same report and sheet as it did before decimals were read.
+13. A route in whole cubic yards has the same plan and numbers, on the report and the sheet, as it did
+    before decimals were read.
 14. `--svg` never replaces a file that has anything in it, unless it begins with `<svg`.
 15. Every row of a route or a sites file is read, or the file is refused.
 16. A station whose packed cut exactly meets its fill has no soil hauled to or from it, dumped or bought

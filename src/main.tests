@@ -94,6 +94,37 @@ test "soil is dumped on one side of a river and bought on the other" with scenar
   })
 }
 
+test "an impassable station buys its own shortfall, with hauls on both sides" with scenarios {
+  rows =
+    "station,cut,fill,impassable\n0,400,0,\n100,0,250,\n150,20,90,yes\n200,0,300,\n400,100,0,\n"
+  expected = """
+    Hauling pays for up to 1,000 yd.
+
+    Haul  Direction  From   To   Volume  Average     Cost
+    H1    ahead         0  100  250 yd³   100 yd  $250.00
+    H2    back        400  200  100 yd³   200 yd  $200.00
+
+          Station   Volume
+    Dump        0  150 yd³
+    Buy       150   70 yd³
+    Buy       200  200 yd³
+
+    520 yd³ of cut shrinks by 0% when it's packed.
+    520 yd³ dug + 270 yd³ bought = 640 yd³ placed + 150 yd³ dumped
+
+    Digging      $0.00
+    Hauling    $450.00
+    Dumping    $300.00
+    Buying   $2,160.00
+    Total    $2,910.00
+
+    """
+  with_tool(() => {
+    expect run_command("--haul 0.01 --dump 2 --buy 8", input: rows)
+      == CommandResult { stdout: expected }
+  })
+}
+
 test "long and wrapped names are read, and drawn over an old diagram" with scenarios {
   rows = "station,cut,fill,ground,grade,name\n0,500,0,102,100,Junction with State Route 9 at Millbrook\n100,0,300,99,100,\"Culvert\nwest\"\n200,0,200,99,100,Junction with County Road 12 at Fairview\n"
   expected = """
@@ -214,12 +245,51 @@ test "a spreadsheet's export is read as it is" with scenarios {
   })
 }
 
+test "an export may have blank rows, exponents and its headings in any order" with scenarios {
+  rows = "\u{feff},,\r\nFill, Station ,CUT\r\n,0,1e+05\r\n60000,100,\r\n,,\r\n,200,50000\r\n90000,300,\r\n"
+  expected = """
+    Hauling pays for up to 1,000 yd.
+
+    Haul  Direction  From   To       Volume  Average         Cost
+    H1    ahead         0  300  150,000 yd³   153 yd  $230,000.00
+
+    Nothing is dumped or bought.
+
+    150,000 yd³ of cut shrinks by 0% when it's packed.
+    150,000 yd³ dug + 0 yd³ bought = 150,000 yd³ placed + 0 yd³ dumped
+
+    Digging        $0.00
+    Hauling  $230,000.00
+    Dumping        $0.00
+    Buying         $0.00
+    Total    $230,000.00
+
+    """
+  with_tool(() => {
+    write_file("road.csv", rows)
+    expect run_command("road.csv --haul 0.01 --dump 2 --buy 8")
+      == CommandResult { stdout: expected }
+  })
+}
+
+test "a misspelled heading is refused, with the list of columns" with scenarios {
+  rows = "station,cut,fill,impassible\n0,500,0,\n50,0,0,yes\n100,0,500,\n"
+  with_tool(() => {
+    expect run_command("--haul 0.01 --dump 2 --buy 8", input: rows) == CommandResult {
+      exit_code: 1,
+      stderr: "masshaul: unknown column \"impassible\" (the columns are station, cut, fill, ground, grade, impassable, name)\n",
+    }
+  })
+}
+
 test "an export that could be misread exits with 1, and gives the line" with scenarios {
   (rows, line) = each(
     ("station,cut,fill\n0,500,0\n100,0,\"12,50\"\n", "line 3"),
     ("station,cut,fill\n0,\"0,500\",0\n100,0,500\n", "line 2"),
     ("station,cut,fill,\n0,500,0,\n50,0,0,yes\n100,0,500,\n", "line 3"),
     ("station,cut,fill,\n0,5,000,0,\n100,0,500,\n", "line 2"),
+    ("station,cut,fill\n0,1e+05,0\n100,0,1.25E+03\n", "line 3"),
+    ("\nstation,cut,fill,\"name,\nnote\"\n0,500,0,\n", "line 2: a cell can't have both"),
   )
   with_tool(() => {
     refusal = run_command(rates, input: rows)
@@ -691,6 +761,39 @@ test "a pit passes over the nearest fill" with scenarios {
   })
 }
 
+test "each haul's cost and each site's is rounded half up by itself" with scenarios {
+  rows = "station,cut,fill,impassable\n0,1,0,\n1,0,1,\n5000,1,0,\n5003,0,1,\n9000,0,2,\n"
+  quotes =
+    "name,kind,station,price,capacity,offset\nKnoll,pit,9000,1.0000,1,1\nCopse,pit,9000,2.0050,,0\n"
+  expected = """
+    Hauling pays for up to 2,000 yd.
+
+    Haul  Direction   From     To  Volume  Average   Cost
+    H1    ahead          0      1   1 yd³     1 yd  $0.01
+    H2    ahead      5,000  5,003   1 yd³     3 yd  $0.02
+
+    Site   Kind  Station  Volume   Capacity   Cost
+    Knoll  pit     9,000   1 yd³      1 yd³  $1.01
+    Copse  pit     9,000   1 yd³  unlimited  $2.01
+
+    Nothing else is dumped or bought.
+
+    2 yd³ of cut shrinks by 0% when it's packed.
+    2 yd³ dug + 2 yd³ bought = 4 yd³ placed + 0 yd³ dumped
+
+    Digging  $0.01
+    Hauling  $0.03
+    Dumping  $0.00
+    Buying   $3.02
+    Total    $3.06
+
+    """
+  with_tool(() => {
+    options = "--haul 0.005 --dump 2 --buy 8 --dig 0.0025"
+    expect run_with_sites(options, rows, quotes) == CommandResult { stdout: expected }
+  })
+}
+
 const barred_road = "station,cut,fill,impassable\n0,500,0,\n50,0,0,yes\n100,0,500,\n"
 
 test "a mistake in the sites exits with 1, and names the file and the line" with scenarios {
@@ -706,6 +809,17 @@ test "a mistake in the sites exits with 1, and names the file and the line" with
       "name,kind,station,price\n{quotes}",
     ) == CommandResult { exit_code: 1, stderr: "masshaul: sites.csv: {reason}\n" }
     expect read_file("road.svg") is none
+  })
+}
+
+test "a misspelled heading in the sites is refused, with its line and the columns" with scenarios {
+  rows = "station,cut,fill\n0,500,0\n100,0,600\n"
+  quotes = ",,,,\nname,kind,station,price,capcity\nKnoll,pit,100,1,50\n"
+  with_tool(() => {
+    expect run_with_sites("--haul 0.01 --dump 2 --buy 8", rows, quotes) == CommandResult {
+      exit_code: 1,
+      stderr: "masshaul: sites.csv: line 2: unknown column \"capcity\" (the columns are name, kind, station, price, capacity, offset)\n",
+    }
   })
 }
 
@@ -845,6 +959,33 @@ test "volumes with decimals are planned in whole cubic yards" with scenarios {
     """
   with_tool(() => {
     expect run_command(rates, input: rows) == CommandResult { stdout: expected }
+  })
+}
+
+test "a cut shrinks before it's rounded, and small fills add up" with scenarios {
+  rows = "station,cut,fill\n0,10.6,0\n100,0,0.4\n200,0,0.4\n300,0,0.4\n400,0,0.4\n500,0,0.4\n"
+  expected = """
+    Hauling pays for up to 1,000 yd.
+
+    Haul  Direction  From   To  Volume  Average   Cost
+    H1    ahead         0  400   2 yd³   300 yd  $6.00
+
+          Station  Volume
+    Dump        0   3 yd³
+
+    11 yd³ of cut shrinks by 50% when it's packed.
+    5 yd³ dug + 0 yd³ bought = 2 yd³ placed + 3 yd³ dumped
+
+    Digging  $38.50
+    Hauling   $6.00
+    Dumping   $6.00
+    Buying    $0.00
+    Total    $50.50
+
+    """
+  with_tool(() => {
+    options = "--haul 0.01 --dump 2 --buy 8 --dig 3.50 --shrink 50"
+    expect run_command(options, input: rows) == CommandResult { stdout: expected }
   })
 }
 

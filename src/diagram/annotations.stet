@@ -1,9 +1,6 @@
 // The arrows and labels on the hauls, sites, dumps and purchases.
 part of mass_curve
 
-// A label that needs room outside the curve. Those for the largest volumes choose first.
-data Note { label: Label, target: Point, volume: Int, is_site: Bool = false }
-
 // A site is often partway along a haul, so its label may have to go beyond the end of that.
 const site_reach = 3
 
@@ -16,7 +13,7 @@ fn annotate(job: Estimate, panel: Panel) -> Html {
     if shape.has_room_for(label) {
       out.add(label.draw(Point((shape.from + shape.to) / 2.0, (shape.middle() + shape.base) / 2.0)))
     } else {
-      notes.push(Note { label, target: shape.peak, volume: haul.volume })
+      notes.push(Note { label, target: shape.peak, priority: haul.volume })
     }
   }
 
@@ -30,23 +27,13 @@ fn annotate(job: Estimate, panel: Panel) -> Html {
     (volume, target) = (job.plan.volumes[index], site_point(job, panel, site))
     if volume == 0 { continue }
     label = Label { class: site.kind.name, lines: [site.name, cubic_yards(volume)] }
-    notes.push(Note { label, target, volume, is_site: true })
+    notes.push(Note { label, target, priority: volume, reach: site_reach, has_second_try: true })
     skyline.avoid(site_marks.outline(site.kind, target))
   }
 
-  notes.sort_by_int(note => -note.volume)
   for haul in job.plan.hauls { skyline.avoid(balance_line(job, panel, haul)) }
-  var callouts = List<Callout>(), left_out = List<Note>()
-  for note in notes {
-    reach = if note.is_site { site_reach } else { 1 }
-    if skyline.call_out(note.label, note.target, reach) is some(callout) {
-      callouts.push(callout)
-    } else if note.is_site {
-      left_out.push(note)
-    }
-  }
-
-  callouts.append(left_out.filter_map(note => skyline.fit_in(note.label, note.target)))
+  placed = skyline.place(notes)
+  callouts = placed.nearby + placed.overhead
   for callout in callouts { out.add(callout.leader) }
   for callout in callouts { out.add(callout.words) }
   out
@@ -109,5 +96,5 @@ fn run_note(job: Estimate, panel: Panel, run: Run) -> Note {
 
   at = (run.first + run.last + 1) / 2
   halfway = F64(job.plan.levels[at]) - F64(job.plan.dumped[at] - job.plan.bought[at]) / 2.0
-  Note { label, target: panel.point(job.stations[at], halfway), volume: run.volume }
+  Note { label, target: panel.point(job.stations[at], halfway), priority: run.volume }
 }

@@ -8,12 +8,13 @@ const character_width = 6.6  // An estimate, since the viewer chooses the font.
 const clearance = 5.0
 const max_leader = 150.0  // From farther away, it's hard to see what a label is about.
 
+pub fn text_width(words: Str) -> F64 { F64(words.char_count()) * character_width }
+
 // The first line is bold.
 pub data Label { class: Text, lines: List<Text> }
 
 pub fn Label.width(self) -> F64 {
-  longest = @lines.map(line => line.char_count()).max() else panic("a label has a line")
-  F64(longest) * character_width
+  @lines.map(line => text_width(line)).max_by(width => width) else panic("a label has a line")
 }
 
 pub fn Label.height(self) -> F64 { F64(@lines.size) * line_height }
@@ -32,6 +33,15 @@ pub fn Label.draw(self, center: Point) -> Html {
   }
 
   out
+}
+
+// A label that needs room outside the curve, and the point that it's about.
+pub data Note {
+  label: Label,
+  target: Point,
+  priority: Int = 0,             // The highest chooses first.
+  reach: Int = 1,                // How many times as far as usual it may go on its first try.
+  has_second_try: Bool = false,  // If there's no room nearby, it may go anywhere overhead.
 }
 
 // The highest and lowest points that are taken in each column of pixels.
@@ -98,28 +108,35 @@ fn Skyline.openings(self, label: Label, x: F64, y: F64) -> List<Point> {
   )
 }
 
-// Takes the opening that's nearest to `target`, and returns its center, or none if there's no room.
-// It looks `reach` times as far as usual.
-fn Skyline.reserve(edit self, label: Label, target: Point, reach: Int = 1) -> Point? {
+// Takes the opening that's nearest to the note's target and returns its center, if there's one.
+fn Skyline.reserve_nearest(edit self, note: Note, openings: [Point]) -> Point? {
+  center = try openings.min_by(point => distance(point, note.target))
+  (top_left, bottom_right) = note.label.corners(center)
+  @occupy(top_left, bottom_right)
+  center
+}
+
+// The first try, which looks above and below the curve, but keeps the label's center within reach
+// of its target.
+fn Skyline.reserve_nearby(edit self, note: Note) -> Point? {
+  (label, target) = (note.label, note.target)
   across = label.width() / 2.0 + 2.0 * clearance
   var openings = @openings(label, target.x, target.y)
-  for halves in 1..=2 * reach {
+  for halves in 1..=2 * note.reach {
     shift = F64(halves) / 2.0 * across
     openings.append(@openings(label, target.x - shift, target.y))
     openings.append(@openings(label, target.x + shift, target.y))
   }
 
-  center = try openings.min_by(point => distance(point, target))
-  if distance(center, target) > max_leader * F64(reach) { return none }
-
-  (top_left, bottom_right) = label.corners(center)
-  @occupy(top_left, bottom_right)
-  center
+  openings.retain(center => distance(center, target) <= max_leader * F64(note.reach))
+  @reserve_nearest(note, openings)
 }
 
-// Takes the nearest opening in the sky that's over or just beside `target`, however far away that
-// puts the label's center, or returns none if there's no such room.
-fn Skyline.reserve_anywhere(edit self, label: Label, target: Point) -> Point? {
+// The second try, which looks for room in the sky that's over or just beside the target, however
+// far away that puts the label's center. A long name's center can't be near a station at the end of
+// the road, or at the bottom of a valley.
+fn Skyline.reserve_overhead(edit self, note: Note) -> Point? {
+  (label, target) = (note.label, note.target)
   across = label.width() / 2.0 + clearance
   limit = @panel.top() + label.height() + 2.0 * clearance
   span = 2.0 * across + clearance
@@ -137,35 +154,48 @@ fn Skyline.reserve_anywhere(edit self, label: Label, target: Point) -> Point? {
     start = at + 1
   }
 
-  center = try openings.min_by(point => distance(point, target))
-  (top_left, bottom_right) = label.corners(center)
-  @occupy(top_left, bottom_right)
-  center
+  @reserve_nearest(note, openings)
 }
 
 // A label that has been placed, and the line from it to what it's about.
 pub data Callout { leader: Html, words: Html }
 
 // The line ends as near to `toward` as it can without going inside the label.
-fn Callout.new(label: Label, center: Point, target: Point, toward: Point) -> Callout {
-  (top_left, bottom_right) = label.corners(center)
+fn Callout.new(note: Note, center: Point, toward: Point) -> Callout {
+  (top_left, bottom_right) = note.label.corners(center)
   edge =
     Point(toward.x.clamp(top_left.x, bottom_right.x), toward.y.clamp(top_left.y, bottom_right.y))
   Callout {
-    leader: shapes.line("leader", [target, edge]),
-    words: Html.join([shapes.rectangle("backing", top_left, bottom_right), label.draw(center)]),
+    leader: shapes.line("leader", [note.target, edge]),
+    words: Html.join([
+      shapes.rectangle("backing", top_left, bottom_right),
+      note.label.draw(center),
+    ]),
   }
 }
 
-pub fn Skyline.call_out(edit self, label: Label, target: Point, reach: Int = 1) -> Callout? {
-  center = try @reserve(label, target, reach)
-  Callout(label, center, target, Point(center.x, target.y))
-}
+// The callouts from each try, in the order that they were placed.
+pub data Callouts { nearby: List<Callout> = [], overhead: List<Callout> = [] }
 
-// This is for a name that `call_out` has left out, once the other labels have their places. A long
-// one's center can't be near a station at the end of the road, or at the bottom of a valley.
-pub fn Skyline.fit_in(edit self, label: Label, target: Point) -> Callout? {
-  Callout(label, try @reserve_anywhere(label, target), target, target)
+// Every note has its first try before any has its second. One that finds no room is left out.
+pub fn Skyline.place(edit self, take notes: List<Note>) -> Callouts {
+  notes.sort_by_int(note => -note.priority)
+  var placed = Callouts {}, waiting = List<Size>()
+  for index, note in notes {
+    if @reserve_nearby(note) is some(center) {
+      placed.nearby.push(Callout(note, center, toward: Point(center.x, note.target.y)))
+    } else if note.has_second_try {
+      waiting.push(index)
+    }
+  }
+
+  for index in waiting {
+    note = notes[index]
+    center = @reserve_overhead(note) else continue
+    placed.overhead.push(Callout(note, center, toward: note.target))
+  }
+
+  placed
 }
 
 type Across = Int where 200 <= it <= 400
@@ -177,7 +207,8 @@ test "labels overlap neither the curve nor each other" (first: Across, rest: Lis
   label = Label { class: "", lines: ["H1", "500 yd³"] }
   var placed = List<Point>()
   for x in [first] + rest {
-    center = skyline.reserve(label, Point(F64(x), 200.0)) else continue
+    center =
+      skyline.reserve_nearby(Note { label: copy label, target: Point(F64(x), 200.0) }) else continue
     expect (center.y - 200.0).abs() > label.height() / 2.0
     for other in placed {
       expect (other.x - center.x).abs() > label.width()
@@ -196,7 +227,8 @@ test "a label stays clear of both sides of a valley or a hill" (x: Across, y: Ac
   line = [Point(190.0, 300.0), bend, Point(410.0, 300.0)]
   var skyline = Skyline(Panel { across: scale, up: scale }, line)
   label = Label { class: "", lines: ["Mill Creek"] }
-  center = skyline.reserve(label, bend) else panic("the panel is almost empty")
+  center =
+    skyline.reserve_nearby(Note { label, target: bend }) else panic("the panel is almost empty")
   for end in [line[0], line[2]] {
     for percent in 0..=100 {
       along = F64(percent) / 100.0
@@ -220,7 +252,7 @@ test "a name fits in clear of all that's drawn, unless there's no room over or b
   for x in towers { skyline.avoid([Point(F64(x), 200.0), Point(F64(x), 20.0)]) }
   label = Label { class: "", lines: ["a".repeat(1 + Int(size))] }
   (target, half) = (Point(F64(place), 200.0), label.width() / 2.0)
-  if skyline.reserve_anywhere(label, target) is some(center) {
+  if skyline.reserve_overhead(Note { label, target }) is some(center) {
     expect left < center.x - half and center.x + half < right and 0.0 < center.y < 190.0
     expect (center.x - target.x).abs() <= half + 12.0
     expect towers.all(x => (F64(x) - center.x).abs() > half)
@@ -233,4 +265,22 @@ test "a name fits in clear of all that's drawn, unless there's no room over or b
       wall => F64((wall - x).abs()) < half + 7.0
     )
   }
+}
+
+test "the highest priority chooses first, and only a note that has a second try gets one" {
+  scale = axes.Scale { low: 0.0, high: 1.0, start: 250.0, end: 0.0 }
+  var skyline =
+    Skyline(Panel { across: scale, up: scale }, [Point(left, 200.0), Point(right, 200.0)])
+  short = Note { label: Label { class: "", lines: ["H1"] }, target: Point(700.0, 200.0) }
+  urgent = Note { ..short, label: Label { class: "", lines: ["H2"] }, priority: 1 }
+  has_second_try = each(false, true)
+  long = Note {
+    label: Label { class: "", lines: ["a".repeat(60)] },
+    target: Point(left, 200.0),
+    has_second_try,
+  }
+
+  placed = skyline.place([long, short, urgent])
+  expect placed.nearby.map(callout => callout.words.xml().contains(">H2<")) == [true, false]
+  expect placed.overhead.size == if has_second_try { 1 } else { 0 }
 }

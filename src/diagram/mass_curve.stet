@@ -11,7 +11,7 @@ import ../report { cubic_yards, haul_name }
 import ../runs { Run }
 import ../sites { Site }
 import ./axes { Panel }
-import ./labels { Callout, Label, Skyline }
+import ./labels { Label, Note, Skyline }
 import ./shapes { Point }
 import ./site_marks
 

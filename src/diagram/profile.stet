@@ -5,7 +5,7 @@ import ../hauls { Haul }
 import ../report { haul_name }
 import ../route { Station }
 import ./axes { Panel }
-import ./labels { Label, Skyline }
+import ./labels { Label, Note, Skyline }
 import ./shapes { Point }
 
 // The heights at each station, where they're known.
@@ -104,31 +104,25 @@ fn reach(stations: [Station], panel: Panel, index: Size, haul: Haul) -> Html {
 fn place_names(stations: [Station], panel: Panel, ground: [Point], grade: [Point]) -> Html {
   // Beyond the first and last heights, names are placed as if the ground were level.
   (start, end) = (Point(axes.left, ground[0].y), Point(axes.right, ground[ground.size - 1].y))
-  var surface = Skyline(panel, [start] + ground + [end])
-  surface.avoid(grade)
-  surface.fill_below()
+  var skyline = Skyline(panel, [start] + ground + [end])
+  skyline.avoid(grade)
+  skyline.fill_below()
+  notes = stations.filter_map(station => {
+    label = try station_label(station)
+    Note { label, target: skyline.top_at(panel.x(station)), has_second_try: true }
+  })
 
-  var out: Html = "", skyline = copy surface, left_out = List<Size>()
-  for at, station in stations {
-    label = place_label(station) else continue
-    if skyline.call_out(label, surface.top_at(panel.x(station))) is some(callout) {
-      out.add(Html.join([callout.leader, callout.words]))
-    } else {
-      left_out.push(at)
-    }
-  }
-
-  // Each of these is drawn before the names that it's over, so that its line goes behind them.
-  for at in left_out {
-    label = place_label(stations[at]) else panic("that station had a label")
-    callout = skyline.fit_in(label, surface.top_at(panel.x(stations[at]))) else continue
-    out = Html.join([callout.leader, callout.words, out])
+  // A name overhead is drawn before the names that it's over, so that its line goes behind them.
+  placed = skyline.place(notes)
+  var out: Html = ""
+  for callout in placed.overhead.reversed() + placed.nearby {
+    out.add(Html.join([callout.leader, callout.words]))
   }
 
   out
 }
 
-fn place_label(station: Station) -> Label? {
+fn station_label(station: Station) -> Label? {
   name: List<Text> = if station.name.is_empty() { [] } else { [station.name] }
   if station.is_impassable {
     return Label { class: "barrier", lines: name + ["impassable"] }

@@ -5,7 +5,7 @@ import ../estimate { Estimate }
 import ../report
 import ../runs { Run }
 import ./axes { left, right }
-import ./labels { Label }
+import ./labels
 import ./shapes { Point }
 import ./site_marks
 
@@ -62,7 +62,7 @@ pub fn draw_sites(job: Estimate, top: Int) -> Html {
     y = F64(top + (index + 1) * row_height)
     out.add(site_marks.draw(site.kind, Point(left + 11.0, y - 4.0)))
     var cells = report.site_cells(job, index)
-    if (Label { class: "cell", lines: [site.name] }).width() > name_width {
+    if labels.text_width(site.name) > name_width {
       name = replace(edit cells[0], "")
       out.add(shapes.squeezed_text("cell start", Point(site_columns[0].0, y), name, name_width))
     }

@@ -1,10 +1,32 @@
 // The arrows and labels on the hauls, sites, dumps and purchases.
 part of mass_curve
 
-// A site is often partway along a haul, so its label may have to go beyond the end of that.
-const site_reach = 3
-
+// The largest volumes choose their places first. Among equal ones, it's the hauls, then the dumps,
+// the purchases and the sites.
 fn annotate(job: Estimate, panel: Panel) -> Html {
+  (inside_loops, haul_notes) = mark_hauls(job, panel)
+  var skyline = obstacles(job, panel)
+  placed = skyline.place(haul_notes + run_notes(job, panel) + site_notes(job, panel))
+
+  // All the lines go behind all the words.
+  callouts = placed.nearby + placed.overhead
+  var out = inside_loops
+  for callout in callouts { out.add(callout.leader) }
+  for callout in callouts { out.add(callout.words) }
+  out
+}
+
+// Returns what a label outside the curve has to keep clear of.
+fn obstacles(job: Estimate, panel: Panel) -> Skyline {
+  var skyline = Skyline(panel, curve(job, panel))
+  for haul in job.plan.hauls { skyline.avoid(balance_line(job, panel, haul)) }
+  for used in used_sites(job, panel) { skyline.avoid(site_marks.outline(used.kind, used.point)) }
+  skyline
+}
+
+// Draws each haul's arrow and label inside its loop, and returns a note for each label that won't
+// fit there.
+fn mark_hauls(job: Estimate, panel: Panel) -> (Html, List<Note>) {
   var out: Html = "", notes = List<Note>()
   for index, haul in job.plan.hauls {
     shape = measure(job, panel, haul)
@@ -17,26 +39,7 @@ fn annotate(job: Estimate, panel: Panel) -> Html {
     }
   }
 
-  // Among equal volumes, the hauls choose first, then the dumps and then the purchases.
-  for run in runs.find(job).sorted_by(run => Int(run.action)) {
-    notes.push(run_note(job, panel, run))
-  }
-
-  var skyline = Skyline(panel, curve(job, panel))
-  for index, site in job.plan.sites {
-    (volume, target) = (job.plan.volumes[index], site_point(job, panel, site))
-    if volume == 0 { continue }
-    label = Label { class: site.kind.name, lines: [site.name, cubic_yards(volume)] }
-    notes.push(Note { label, target, priority: volume, reach: site_reach, has_second_try: true })
-    skyline.avoid(site_marks.outline(site.kind, target))
-  }
-
-  for haul in job.plan.hauls { skyline.avoid(balance_line(job, panel, haul)) }
-  placed = skyline.place(notes)
-  callouts = placed.nearby + placed.overhead
-  for callout in callouts { out.add(callout.leader) }
-  for callout in callouts { out.add(callout.words) }
-  out
+  (out, notes)
 }
 
 fn haul_label(index: Size, haul: Haul) -> Label {
@@ -87,6 +90,11 @@ fn LoopShape.arrow(self, direction: hauls.Direction) -> Html {
   }
 }
 
+// The dumps come before the purchases.
+fn run_notes(job: Estimate, panel: Panel) -> List<Note> {
+  runs.find(job).sorted_by(run => Int(run.action)).map(run => run_note(job, panel, run))
+}
+
 fn run_note(job: Estimate, panel: Panel, run: Run) -> Note {
   var label = Label { class: run.action.name, lines: [run.action.word, cubic_yards(run.volume)] }
   if run.first < run.last {
@@ -97,4 +105,17 @@ fn run_note(job: Estimate, panel: Panel, run: Run) -> Note {
   at = (run.first + run.last + 1) / 2
   halfway = F64(job.plan.levels[at]) - F64(job.plan.dumped[at] - job.plan.bought[at]) / 2.0
   Note { label, target: panel.point(job.stations[at], halfway), priority: run.volume }
+}
+
+// A site is often partway along a haul, so its label may have to go beyond the end of that.
+const site_reach = 3
+
+fn site_notes(job: Estimate, panel: Panel) -> List<Note> {
+  used_sites(job, panel).map(used => Note {
+    label: Label { class: used.kind.name, lines: [used.name, cubic_yards(used.volume)] },
+    target: used.point,
+    priority: used.volume,
+    reach: site_reach,
+    has_second_try: true,
+  })
 }

@@ -9,7 +9,7 @@ import ../estimate { Estimate }
 import ../hauls { Haul }
 import ../report { cubic_yards, haul_name }
 import ../runs { Run }
-import ../sites { Site }
+import ../sites { Kind }
 import ./axes { Panel }
 import ./labels { Label, Note, Skyline }
 import ./shapes { Point }
@@ -29,18 +29,23 @@ pub fn draw(job: Estimate, top: F64, bottom: F64) -> Html {
 
   out.add(dumps_and_purchases(job, panel))
   out.add(annotate(job, panel))
-  for index, site in job.plan.sites {
-    if job.plan.volumes[index] > 0 {
-      out.add(site_marks.draw(site.kind, site_point(job, panel, site)))
-    }
-  }
-
+  for used in used_sites(job, panel) { out.add(site_marks.draw(used.kind, used.point)) }
   out
 }
 
+data UsedSite { name: Text, kind: Kind, volume: Int, point: Point }
+
 // A site is marked where the curve leaves its station, since it may make no step there of its own.
-fn site_point(job: Estimate, panel: Panel, site: Site) -> Point {
-  panel.point(job.stations[site.at], F64(job.plan.surplus[site.at]))
+fn used_sites(job: Estimate, panel: Panel) -> List<UsedSite> {
+  var used = List<UsedSite>()
+  for index, site in job.plan.sites {
+    volume = job.plan.volumes[index]
+    if volume == 0 { continue }
+    point = panel.point(job.stations[site.at], F64(job.plan.surplus[site.at]))
+    used.push(UsedSite { name: site.name, kind: site.kind, volume, point })
+  }
+
+  used
 }
 
 // Returns the corners of the curve between two stations.

@@ -3,12 +3,14 @@ import server/scenarios {
   CommandResult, read_file, read_file_bytes, run_command, start_command, write_file,
 }
 import ./model {
-  Dollars, Fractions, Quotes, Spots, least_cost, route_of, sites_of, with_fractions, yards,
+  Dollars, Fractions, Quotes, Spots, least_cost, rounded, route_of, sites_of, total_cut,
+  with_fractions, yards,
 }
 import ./route { ExactVolume, Station }
 
 const road = "station,cut,fill\n0,1000,0\n100,0,300\n200,0,200\n900,0,600\n950,100,0\n"
 const rates = "--haul 0.01 --dump 2 --buy 3"
+const dear_rates = "--haul 0.01 --dump 2 --buy 8"
 
 // This was worked out by hand.
 const road_report = """
@@ -120,8 +122,7 @@ test "an impassable station buys its own shortfall, with hauls on both sides" wi
 
     """
   with_tool(() => {
-    expect run_command("--haul 0.01 --dump 2 --buy 8", input: rows)
-      == CommandResult { stdout: expected }
+    expect run_command(dear_rates, input: rows) == CommandResult { stdout: expected }
   })
 }
 
@@ -147,7 +148,7 @@ test "long and wrapped names are read, and drawn over an old diagram" with scena
     """
   with_tool(() => {
     write_file("road.svg", "<svg xmlns=\"http://www.w3.org/2000/svg\"></svg>\n")
-    options = "--haul 0.01 --dump 2 --buy 8 --svg road.svg"
+    options = "{dear_rates} --svg road.svg"
     expect run_command(options, input: rows) == CommandResult { stdout: expected }
     saved = read_file("road.svg") else panic("the diagram was saved")
     expect saved.contains(" at Millbrook<") and saved.contains(" at Fairview<")
@@ -267,15 +268,14 @@ test "an export may have blank rows, exponents and its headings in any order" wi
     """
   with_tool(() => {
     write_file("road.csv", rows)
-    expect run_command("road.csv --haul 0.01 --dump 2 --buy 8")
-      == CommandResult { stdout: expected }
+    expect run_command("road.csv {dear_rates}") == CommandResult { stdout: expected }
   })
 }
 
 test "a misspelled heading is refused, with the list of columns" with scenarios {
   rows = "station,cut,fill,impassible\n0,500,0,\n50,0,0,yes\n100,0,500,\n"
   with_tool(() => {
-    expect run_command("--haul 0.01 --dump 2 --buy 8", input: rows) == CommandResult {
+    expect run_command(dear_rates, input: rows) == CommandResult {
       exit_code: 1,
       stderr: "masshaul: unknown column \"impassible\" (the columns are station, cut, fill, ground, grade, impassable, name)\n",
     }
@@ -306,7 +306,7 @@ test "ditto marks can't hide a row that's a cell short" with scenarios {
     "100,0,500,,",
   ]
   with_tool(() => {
-    refusal = run_command("--haul 0.01 --dump 2 --buy 8", input: rows.join("\n"))
+    refusal = run_command(dear_rates, input: rows.join("\n"))
     expect refusal.exit_code == 1 and refusal.stdout == "" and refusal.stderr.contains("line 3")
   })
 }
@@ -400,15 +400,14 @@ test "the diagram can't replace a spreadsheet's export" with scenarios {
 
 test "the diagram can't replace a survey that has a mistake in it" with scenarios {
   survey = "station,cut,fill\n0,500,0\n100,0,5.125\n"
-  options = "--haul 0.01 --dump 2 --buy 8"
   with_tool(() => {
     write_file("old.csv", survey)
     write_file("new.csv", "station,cut,fill\n0,500,0\n100,0,300\n")
-    refusal = run_command("{options} --svg old.csv new.csv")
+    refusal = run_command("{dear_rates} --svg old.csv new.csv")
     expect refusal.exit_code == 2 and refusal.stdout == "" and refusal.stderr.contains("overwrite")
     expect read_file("old.csv") == survey
 
-    mistake = run_command("{options} old.csv")
+    mistake = run_command("{dear_rates} old.csv")
     expect mistake.exit_code == 1 and mistake.stdout == "" and mistake.stderr.contains("line 3")
   })
 }
@@ -471,31 +470,6 @@ fn number(word: Str) -> Int {
   word.trim_prefix("$").replace(",", "").replace(".", "").to_int() else panic("that's a number")
 }
 
-fn total_cut(stations: [Station], percent: Int) -> Int {
-  (stations.sum(station => station.cut.units) * (100 - percent) + 5_000) / 10_000
-}
-
-fn total_fill(stations: [Station]) -> Int {
-  (stations.sum(station => station.fill.units) + 50) / 100
-}
-
-// Rounds the exact running totals of packed cut and of fill, as NOTES.md says: first over the
-// balanced stations, and then on over the others.
-fn shrunk(stations: [Station], percent: Int) -> List<Station> {
-  order = List
-    .filled_by(stations.size, at => at)
-    .sorted_by(at => stations[at].cut.units * (100 - percent) != stations[at].fill.units * 100)
-  var packed = copy stations, done = List<Station>()
-  for at in order {
-    (cut, fill) = (total_cut(done, percent), total_fill(done))
-    done.push(stations[at])
-    packed[at].cut = ExactVolume(total_cut(done, percent) - cut)
-    packed[at].fill = ExactVolume(total_fill(done) - fill)
-  }
-
-  packed
-}
-
 // A route in whole cubic yards, with fractions, or with those and about half its stations balanced.
 fn each_route(spots: Spots, fractions: Fractions, percent: Int) -> List<Station> {
   kind = each("whole", "fractions", "balanced")
@@ -520,7 +494,7 @@ test "a printed report keeps the rules, and has the cheapest total" (
 ) with scenarios {
   percent = each(0, 30)
   stations = each_route(spots, fractions, percent)
-  packed = shrunk(stations, percent)
+  packed = rounded(stations, percent)
   var known = Map<List<Int>, Int>()
   cheapest = least_cost(packed, Prices { haul: 1, dump: Price(dump), buy: Price(buy) }, edit known)
   with_tool(() => {
@@ -613,7 +587,7 @@ test "a pit serves its own station, and fills on both sides until it runs out" w
 
     """
   with_tool(() => {
-    options = "--haul 0.01 --dump 2 --buy 8 --svg road.svg"
+    options = "{dear_rates} --svg road.svg"
     expect run_with_sites(options, rows, quotes) == CommandResult { stdout: expected }
   })
 }
@@ -681,8 +655,7 @@ test "sites displace part of a haul" with scenarios {
 
     """
   with_tool(() => {
-    options = "--haul 0.01 --dump 2 --buy 8"
-    expect run_with_sites(options, rows, quotes) == CommandResult { stdout: expected }
+    expect run_with_sites(dear_rates, rows, quotes) == CommandResult { stdout: expected }
   })
 }
 
@@ -722,8 +695,7 @@ test "every site is listed, and none is used across a river" with scenarios {
 
     """
   with_tool(() => {
-    options = "--haul 0.01 --dump 2 --buy 8"
-    expect run_with_sites(options, rows, quotes) == CommandResult { stdout: expected }
+    expect run_with_sites(dear_rates, rows, quotes) == CommandResult { stdout: expected }
   })
 }
 
@@ -816,7 +788,7 @@ test "a misspelled heading in the sites is refused, with its line and the column
   rows = "station,cut,fill\n0,500,0\n100,0,600\n"
   quotes = ",,,,\nname,kind,station,price,capcity\nKnoll,pit,100,1,50\n"
   with_tool(() => {
-    expect run_with_sites("--haul 0.01 --dump 2 --buy 8", rows, quotes) == CommandResult {
+    expect run_with_sites(dear_rates, rows, quotes) == CommandResult {
       exit_code: 1,
       stderr: "masshaul: sites.csv: line 2: unknown column \"capcity\" (the columns are name, kind, station, price, capacity, offset)\n",
     }
@@ -828,7 +800,7 @@ test "a second sites file is refused, and doesn't replace the first" with scenar
     write_file("pits.csv", "name,kind,station,price\nA,pit,900,1\n")
     write_file("tips.csv", "name,kind,station,price\nB,tip,0,0\n")
     refusal = run_command(
-      "--haul 0.01 --dump 2 --buy 8 --sites pits.csv --sites tips.csv",
+      "{dear_rates} --sites pits.csv --sites tips.csv",
       input: "station,cut,fill\n0,500,0\n100,0,300\n900,0,200\n",
     )
     expect refusal.exit_code == 2 and refusal.stdout == ""
@@ -880,7 +852,7 @@ test "with sites, a printed report adds up, and has the cheapest total" (
 ) with scenarios {
   percent = each(0, 30)
   stations = each_route(spots, fractions, percent)
-  (packed, quoted) = (shrunk(stations, percent), sites_of(quotes, route_of(spots)))
+  (packed, quoted) = (rounded(stations, percent), sites_of(quotes, route_of(spots)))
   var file = "name,kind,station,price,capacity,offset\n", known = Map<List<Int>, Int>()
   for site in reverse quoted {
     (position, capacity) = (stations[site.at].position, site.capacity.map(most => "{most}") else "")
@@ -984,7 +956,7 @@ test "a cut shrinks before it's rounded, and small fills add up" with scenarios 
 
     """
   with_tool(() => {
-    options = "--haul 0.01 --dump 2 --buy 8 --dig 3.50 --shrink 50"
+    options = "{dear_rates} --dig 3.50 --shrink 50"
     expect run_command(options, input: rows) == CommandResult { stdout: expected }
   })
 }
@@ -1049,8 +1021,7 @@ test "Knoll and knoll are two sites, and serve a route with decimals" with scena
 
     """
   with_tool(() => {
-    options = "--haul 0.01 --dump 2 --buy 8"
-    expect run_with_sites(options, rows, quotes) == CommandResult { stdout: expected }
+    expect run_with_sites(dear_rates, rows, quotes) == CommandResult { stdout: expected }
   })
 }
 
@@ -1074,8 +1045,7 @@ test "nothing is hauled between stations whose cuts meet their fills" with scena
 
     """
   with_tool(() => {
-    options = "--haul 0.01 --dump 2 --buy 8"
-    expect run_command(options, input: rows) == CommandResult { stdout: expected }
+    expect run_command(dear_rates, input: rows) == CommandResult { stdout: expected }
   })
 }
 
@@ -1099,8 +1069,7 @@ test "a bank that balances exactly dumps nothing" with scenarios {
 
     """
   with_tool(() => {
-    options = "--haul 0.01 --dump 2 --buy 8"
-    expect run_command(options, input: rows) == CommandResult { stdout: expected }
+    expect run_command(dear_rates, input: rows) == CommandResult { stdout: expected }
   })
 }
 
@@ -1126,7 +1095,7 @@ test "a station may balance only once its cut has shrunk" with scenarios {
 
     """
   with_tool(() => {
-    options = "--haul 0.01 --dump 2 --buy 8 --shrink 20"
+    options = "{dear_rates} --shrink 20"
     expect run_command(options, input: rows) == CommandResult { stdout: expected }
   })
 }
@@ -1135,7 +1104,7 @@ test "a thousand balanced stations add nothing to the cost" with scenarios {
   var rows = "station,cut,fill\n0,0.5,0\n"
   for i in 1..=1000 { rows.add("{100 * i},20.25,20.25\n") }
   with_tool(() => {
-    printed = run_command("--haul 0.01 --dump 2 --buy 8", input: rows).stdout
+    printed = run_command(dear_rates, input: rows).stdout
     expect printed.ends_with("Total    $2.00\n") and printed.contains("Nothing is hauled.")
     expect printed.contains("20,251 yd³ dug + 0 yd³ bought = 20,250 yd³ placed + 1 yd³ dumped")
   })

@@ -1,4 +1,5 @@
-// Small routes to generate, and a slow way to price them that shares no code with the planner.
+// Small routes to generate, and slow ways to round and price them that share no code with the
+// planner.
 import ./prices { Prices }
 import ./route { ExactVolume, Route, Station }
 import ./sites { Kind, Site, Sites }
@@ -43,6 +44,32 @@ pub fn with_fractions(road: Route, fractions: Fractions) -> Route {
 pub fn yards(volume: ExactVolume) -> Int {
   if volume.units % 100 != 0 { panic("that's a whole volume") }
   volume.units / 100
+}
+
+// The total of the cuts, less `percent`, to the nearest cubic yard.
+pub fn total_cut(stations: [Station], percent: Int) -> Int {
+  (stations.sum(station => station.cut.units) * (100 - percent) + 5_000) / 10_000
+}
+
+fn total_fill(stations: [Station]) -> Int {
+  (stations.sum(station => station.fill.units) + 50) / 100
+}
+
+// Shrinks the cuts, and rounds the exact running totals of packed cut and of fill, as NOTES.md
+// says: first over the balanced stations, and then on over the others.
+pub fn rounded(stations: [Station], percent: Int) -> List<Station> {
+  order = List
+    .filled_by(stations.size, at => at)
+    .sorted_by(at => stations[at].cut.units * (100 - percent) != stations[at].fill.units * 100)
+  var packed = copy stations, done = List<Station>()
+  for at in order {
+    (cut, fill) = (total_cut(done, percent), total_fill(done))
+    done.push(stations[at])
+    packed[at].cut = ExactVolume(total_cut(done, percent) - cut)
+    packed[at].fill = ExactVolume(total_fill(done) - fill)
+  }
+
+  packed
 }
 
 // A site that's often free, and often shares its station.

@@ -2,11 +2,7 @@
 import server/scenarios {
   CommandResult, read_file, read_file_bytes, run_command, start_command, write_file,
 }
-import ./model {
-  Dollars, Fractions, Quotes, Spots, least_cost, rounded, route_of, sites_of, total_cut,
-  with_fractions, yards,
-}
-import ./route { ExactVolume, Station }
+import ./model { Spots, csv_of, route_of }
 
 const road = "station,cut,fill\n0,1000,0\n100,0,300\n200,0,200\n900,0,600\n950,100,0\n"
 const rates = "--haul 0.01 --dump 2 --buy 3"
@@ -35,7 +31,7 @@ const road_report = """
 
   """
 
-fn with_tool(scene: fn()) {
+pub fn with_tool(scene: fn()) {
   scenarios.run(main, autostart: false, files: [("road.csv", road)], scene)
 }
 
@@ -444,16 +440,6 @@ test "a diagram that can't be saved exits with 3" with scenarios {
   })
 }
 
-fn csv_of(stations: [Station]) -> Text {
-  var rows = "impassable,fill,station,cut\n"
-  for station in stations {
-    mark = if station.is_impassable { "yes" } else { "" }
-    rows.add("{mark},{station.fill},{station.position},{station.cut}\n")
-  }
-
-  rows
-}
-
 test "no saved route is replaced, wherever the command gets its own" (spots: Spots) with scenarios {
   survey = csv_of(route_of(spots).stations)
   (operand, input) = each(("survey", ""), ("road.csv", ""), ("", survey), ("", road))
@@ -465,93 +451,8 @@ test "no saved route is replaced, wherever the command gets its own" (spots: Spo
   })
 }
 
-// Returns the number that a word shows, or its cents if it's in dollars.
-fn number(word: Str) -> Int {
-  word.trim_prefix("$").replace(",", "").replace(".", "").to_int() else panic("that's a number")
-}
-
-// A route in whole cubic yards, with fractions, or with those and about half its stations balanced.
-fn each_route(spots: Spots, fractions: Fractions, percent: Int) -> List<Station> {
-  kind = each("whole", "fractions", "balanced")
-  if kind == "whole" { return route_of(spots).stations }
-
-  var stations = with_fractions(route_of(spots), fractions).stations
-  for at, edit station in stations {
-    if kind != "balanced" or spots[at].dice % 2 == 1 { continue }
-    station.cut = ExactVolume.units(station.cut.units / 10 * 10)
-    station.fill = ExactVolume.units(station.cut.units * (100 - percent) / 100)
-  }
-
-  stations
-}
-
-test "a printed report keeps the rules, and has the cheapest total" (
-  spots: Spots,
-  fractions: Fractions,
-  dig: Dollars,
-  dump: Dollars,
-  buy: Dollars,
-) with scenarios {
-  percent = each(0, 30)
-  stations = each_route(spots, fractions, percent)
-  packed = rounded(stations, percent)
-  var known = Map<List<Int>, Int>()
-  cheapest = least_cost(packed, Prices { haul: 1, dump: Price(dump), buy: Price(buy) }, edit known)
-  with_tool(() => {
-    options = "--haul 1 --dump {dump} --buy {buy} --dig {dig} --shrink {percent}"
-    printed = run_command(options, input: csv_of(stations))
-    expect printed.exit_code == 0
-
-    var hauled = 0, dumped = 0, bought = 0, cents = Map<Text, Int>(), hauling = 0
-    for line in printed.stdout.lines() {
-      match line.words().list() {
-        [_, direction, from, to, volume, "yd³", average, "yd", cost] => {
-          (low, high) = (min(number(from), number(to)), max(number(from), number(to)))
-          expect direction == if number(from) < number(to) { "ahead" } else { "back" }
-          expect not stations.any(passed => passed.is_impassable and low <= passed.position <= high)
-          expect 0 < number(average) <= high - low <= dump + buy
-          hauled += number(volume)
-          hauling += number(cost)
-        }
-        [action, position, volume, "yd³"] => {
-          station = packed.first_where(station => station.position == number(position))
-            else panic("that's a station")
-          sign = if action == "Dump" { 1 } else { -1 }
-          expect 0 < number(volume) <= sign * (yards(station.cut) - yards(station.fill))
-          if action == "Dump" { dumped += number(volume) } else { bought += number(volume) }
-        }
-        [item, cost] => if cost.starts_with("$") { cents[item] = number(cost) }
-        else => {}
-      }
-    }
-
-    (dug, placed) =
-      (packed.sum(station => yards(station.cut)), packed.sum(station => yards(station.fill)))
-    expect hauled + dumped
-      == packed.sum(station => max(yards(station.cut) - yards(station.fill), 0))
-    expect hauled + bought
-      == packed.sum(station => max(yards(station.fill) - yards(station.cut), 0))
-    expect printed.stdout.contains(
-      "{dug} yd³ dug + {bought} yd³ bought = {placed} yd³ placed + {dumped} yd³ dumped"
-    )
-
-    cut = total_cut(stations, 0)
-    expect printed.stdout.contains("\n{cut} yd³ of cut shrinks")
-
-    digging = 100 * dig * cut
-    expect cents == Map.of_pairs([
-      ("Digging", digging),
-      ("Hauling", hauling),
-      ("Dumping", 100 * dump * dumped),
-      ("Buying", 100 * buy * bought),
-      ("Total", digging + cheapest / 100),
-    ])
-    expect hauling + 100 * (dump * dumped + buy * bought) == cheapest / 100
-  })
-}
-
 // Runs the command on a route, with this in sites.csv.
-fn run_with_sites(options: Str, rows: Str, quotes: Str) -> CommandResult {
+pub fn run_with_sites(options: Str, rows: Str, quotes: Str) -> CommandResult {
   write_file("sites.csv", quotes)
   run_command("--sites sites.csv {options}", input: rows)
 }
@@ -840,70 +741,6 @@ test "a sites file with a mistake isn't replaced by the run that reads it" with 
     expect run_with_sites("{rates} --svg sites.csv", road, quotes)
       == refusal_to_overwrite("sites.csv")
     expect read_file("sites.csv") == quotes
-  })
-}
-
-test "with sites, a printed report adds up, and has the cheapest total" (
-  spots: Spots,
-  fractions: Fractions,
-  quotes: Quotes,
-  dump: Dollars,
-  buy: Dollars,
-) with scenarios {
-  percent = each(0, 30)
-  stations = each_route(spots, fractions, percent)
-  (packed, quoted) = (rounded(stations, percent), sites_of(quotes, route_of(spots)))
-  var file = "name,kind,station,price,capacity,offset\n", known = Map<List<Int>, Int>()
-  for site in reverse quoted {
-    (position, capacity) = (stations[site.at].position, site.capacity.map(most => "{most}") else "")
-    file.add("{site.name},{site.kind.name},{position},{site.price},{capacity},{site.offset}\n")
-  }
-
-  flat = Prices { haul: 1, dump: Price(dump), buy: Price(buy) }
-  cheapest = least_cost(packed, flat, edit known, quoted)
-  with_tool(() => {
-    options = "--haul 1 --dump {dump} --buy {buy} --shrink {percent}"
-    printed = run_with_sites(options, csv_of(stations), file)
-    expect printed.exit_code == 0
-
-    // Each row of the three tables is its total's name, its volume and its cents.
-    var rows = List<(Text, Int, Int)>(), totals = Map<Text, Int>(), listed = 0
-    for line in printed.stdout.lines() {
-      match line.words().list() {
-        [name, "pit" | "tip", position, volume, "yd³", ..] => {
-          site = quoted.first_where(site => site.name == name) else panic("that's a site")
-          cents = number(volume) * (site.price.units / 100 + 100 * site.offset)
-          expect number(position) == stations[site.at].position
-          expect number(volume) <= (site.capacity else number(volume))
-          expect number(line.words().last() else "") == cents
-          rows.push((if site.kind is :pit { "Buying" } else { "Dumping" }, number(volume), cents))
-          listed += 1
-        }
-        [_, _, _, _, volume, "yd³", _, "yd", cost] =>
-          rows.push(("Hauling", number(volume), number(cost)))
-        ["Dump", _, volume, "yd³"] =>
-          rows.push(("Dumping", number(volume), 100 * dump * number(volume)))
-        ["Buy", _, volume, "yd³"] =>
-          rows.push(("Buying", number(volume), 100 * buy * number(volume)))
-        [item, cost] => if cost.starts_with("$") { totals[item] = number(cost) }
-        else => {}
-      }
-    }
-
-    expect listed == quoted.size and totals.get("Total") == cheapest / 100
-    for item in ["Hauling", "Dumping", "Buying"] {
-      expect totals.get(item) == rows.filter(row => row.0 == item).sum(row => row.2)
-    }
-
-    [dumped, bought] = ["Dumping", "Buying"].map(
-      item => rows.filter(row => row.0 == item).sum(row => row.1)
-    ) else panic("those are two totals")
-    (dug, placed) =
-      (packed.sum(station => yards(station.cut)), packed.sum(station => yards(station.fill)))
-    expect dug + bought == placed + dumped and bought <= placed and dumped <= dug
-    expect printed.stdout.contains(
-      "{dug} yd³ dug + {bought} yd³ bought = {placed} yd³ placed + {dumped} yd³ dumped"
-    )
   })
 }
 

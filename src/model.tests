@@ -25,6 +25,16 @@ pub fn route_of(spots: [Spot]) -> Route {
   Route { stations }
 }
 
+pub fn csv_of(stations: [Station]) -> Text {
+  var rows = "impassable,fill,station,cut\n"
+  for station in stations {
+    mark = if station.is_impassable { "yes" } else { "" }
+    rows.add("{mark},{station.fill},{station.position},{station.cut}\n")
+  }
+
+  rows
+}
+
 pub type Fraction = Int where 0 <= it <= 99
 
 // Hundredths to add to the cut and the fill of each of a route's spots.

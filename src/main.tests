@@ -1,15 +1,12 @@
 // These tests run the real main on a simulated machine.
-import server/scenarios {
-  CommandResult, read_file, read_file_bytes, run_command, start_command, write_file,
-}
-import ./model { Spots, csv_of, route_of }
+import server/scenarios { CommandResult, read_file, run_command, start_command, write_file }
 
-const road = "station,cut,fill\n0,1000,0\n100,0,300\n200,0,200\n900,0,600\n950,100,0\n"
-const rates = "--haul 0.01 --dump 2 --buy 3"
-const dear_rates = "--haul 0.01 --dump 2 --buy 8"
+pub const road = "station,cut,fill\n0,1000,0\n100,0,300\n200,0,200\n900,0,600\n950,100,0\n"
+pub const rates = "--haul 0.01 --dump 2 --buy 3"
+pub const dear_rates = "--haul 0.01 --dump 2 --buy 8"
 
 // This was worked out by hand.
-const road_report = """
+pub const road_report = """
   Hauling pays for up to 500 yd.
 
   Haul  Direction  From   To   Volume  Average     Cost
@@ -186,7 +183,7 @@ test "a bad route exits with 1, and a missing one with 2" with scenarios {
   })
 }
 
-const padded_road = ",station,cut,fill,impassable,,\r\n,0,500,0,,,\r\n,50,0,0,yes,,\r\n,100,0,300,,\"\", \r\n,200,100,0,,,\r\n"
+pub const padded_road = ",station,cut,fill,impassable,,\r\n,0,500,0,,,\r\n,50,0,0,yes,,\r\n,100,0,300,,\"\", \r\n,200,100,0,,,\r\n"
 
 const padded_report = """
   Hauling pays for up to 500 yd.
@@ -209,7 +206,7 @@ const padded_report = """
 
   """
 
-const grouped_road = """
+pub const grouped_road = """
   station,cut,fill,ground
   900,"5,000",0,"1,204.5"
   "1,000",0,"1,004,200","1,190"
@@ -343,111 +340,6 @@ test "a reader that goes away ends the tool with 141" with scenarios {
     process = start_command("road.csv {rates}")
     process.close_output()
     expect process.wait_for_exit(1m) == 141
-  })
-}
-
-test "the diagram is saved beside the report, or printed in its place" with scenarios {
-  with_tool(() => {
-    command = "road.csv {rates} --dig 4 --shrink 10 --svg"
-    expect run_command("{command} road.svg") == CommandResult { stdout: road_report }
-    saved = read_file("road.svg") else panic("the diagram was saved")
-    expect saved.starts_with("<svg ") and saved.contains("$7,475.00")
-    expect run_command("{command} -") == CommandResult { stdout: saved }
-  })
-}
-
-test "an old diagram is replaced, but not by a run that fails" with scenarios {
-  with_tool(() => {
-    write_file("road.svg", "<svg/>")
-    expect run_command("{rates} --svg road.svg", input: "station\n0").exit_code == 1
-    expect read_file("road.svg") == "<svg/>"
-    expect run_command("road.csv {rates} --svg road.svg").exit_code == 0
-    expect read_file("road.svg") == run_command("road.csv {rates} --svg -").stdout
-  })
-}
-
-fn refusal_to_overwrite(name: Str) -> CommandResult {
-  stderr = "masshaul: --svg would overwrite {name}, which isn't a diagram\n"
-  CommandResult { exit_code: 2, stderr }
-}
-
-test "the diagram can't replace the route" with scenarios {
-  with_tool(() => {
-    expect run_command("road.csv {rates} --svg ./road.csv") == refusal_to_overwrite("./road.csv")
-    expect read_file("road.csv") == road
-  })
-}
-
-test "the diagram can't replace a route that's read from standard input" with scenarios {
-  with_tool(() => {
-    expect run_command("{rates} --svg road.csv", input: road).exit_code == 2
-    expect read_file("road.csv") == road
-  })
-}
-
-test "the diagram can't replace a spreadsheet's export" with scenarios {
-  export = each(padded_road, grouped_road, takeoff)
-  with_tool(() => {
-    write_file("export.csv", export)
-    expect run_command("road.csv {rates} --svg export.csv") == refusal_to_overwrite("export.csv")
-    expect read_file("export.csv") == export
-  })
-}
-
-test "the diagram can't replace a survey that has a mistake in it" with scenarios {
-  survey = "station,cut,fill\n0,500,0\n100,0,5.125\n"
-  with_tool(() => {
-    write_file("old.csv", survey)
-    write_file("new.csv", "station,cut,fill\n0,500,0\n100,0,300\n")
-    refusal = run_command("{dear_rates} --svg old.csv new.csv")
-    expect refusal.exit_code == 2 and refusal.stdout == "" and refusal.stderr.contains("overwrite")
-    expect read_file("old.csv") == survey
-
-    mistake = run_command("{dear_rates} old.csv")
-    expect mistake.exit_code == 1 and mistake.stdout == "" and mistake.stderr.contains("line 3")
-  })
-}
-
-test "a file is replaced just if it's empty or begins with <svg, whenever it was written" (
-  rest: List<u8>,
-) with scenarios {
-  contents = concat([each("", "<sv", "<svg", " <svg", road), rest])
-  is_written_late = each(false, true)
-  with_tool(() => {
-    if not is_written_late { write_file("out", contents) }
-    process = start_command("{rates} --dig 4 --shrink 10 --svg out")
-    if is_written_late {
-      expect process.wait_for_exit(1s) is none  // It's waiting for its route.
-      write_file("out", contents)
-    }
-
-    process.type_text(road)
-    process.close_input()
-    code = process.wait_for_exit(1m)
-    if contents.is_empty() or contents.starts_with("<svg") {
-      expect code == 0 and process.stdout() == road_report
-      expect read_file("out")?.contains(">$7,475.00<") == true
-    } else {
-      expect code == 2 and process.stdout() == "" and process.stderr().contains("overwrite")
-      expect read_file_bytes("out") == contents
-    }
-  })
-}
-
-test "a diagram that can't be saved exits with 3" with scenarios {
-  with_tool(() => {
-    expect run_command("road.csv {rates} --svg nowhere/road.svg").exit_code == 3
-  })
-}
-
-test "no saved route is replaced, wherever the command gets its own" (spots: Spots) with scenarios {
-  survey = csv_of(route_of(spots).stations)
-  (operand, input) = each(("survey", ""), ("road.csv", ""), ("", survey), ("", road))
-  with_tool(() => {
-    write_file("survey", survey)
-    refusal = run_command("{operand} {rates} --svg survey", input: input)
-    expect refusal.exit_code == 2 and refusal.stdout == ""
-    expect read_file("survey") == survey
   })
 }
 
@@ -667,7 +559,7 @@ test "each haul's cost and each site's is rounded half up by itself" with scenar
   })
 }
 
-const barred_road = "station,cut,fill,impassable\n0,500,0,\n50,0,0,yes\n100,0,500,\n"
+pub const barred_road = "station,cut,fill,impassable\n0,500,0,\n50,0,0,yes\n100,0,500,\n"
 
 test "a mistake in the sites exits with 1, and names the file and the line" with scenarios {
   (quotes, reason) = each(
@@ -721,26 +613,6 @@ test "headings alone change neither the report nor the diagram" with scenarios {
   with_tool(() => {
     expect run_with_sites(options, rows, "name,kind,station,price\n")
       == run_command(options, input: rows)
-  })
-}
-
-test "the diagram can't replace a sites file, whether or not it's this run's" with scenarios {
-  quotes = "name,kind,station,price\n" + each("Knoll,pit,100,1\n", "", "Elsewhere,tip,7,1\n")
-  option = each("--sites sites.csv", "")
-  with_tool(() => {
-    write_file("sites.csv", quotes)
-    expect run_command("{option} {rates} --svg sites.csv", input: barred_road)
-      == refusal_to_overwrite("sites.csv")
-    expect read_file("sites.csv") == quotes
-  })
-}
-
-test "a sites file with a mistake isn't replaced by the run that reads it" with scenarios {
-  quotes = "name,kind,station,price\nKnoll,pit,100,\n"
-  with_tool(() => {
-    expect run_with_sites("{rates} --svg sites.csv", road, quotes)
-      == refusal_to_overwrite("sites.csv")
-    expect read_file("sites.csv") == quotes
   })
 }
 
@@ -798,7 +670,7 @@ test "a cut shrinks before it's rounded, and small fills add up" with scenarios 
   })
 }
 
-const takeoff = "station,cut,fill,impassable\r\n0,\"1,250.12\",0.00,\r\n50,499.75,120.20,\r\n200,0.00,\"1,099.9\",\r\n250,0.00,0.00,yes\r\n300,0.00,80.05,\r\n"
+pub const takeoff = "station,cut,fill,impassable\r\n0,\"1,250.12\",0.00,\r\n50,499.75,120.20,\r\n200,0.00,\"1,099.9\",\r\n250,0.00,0.00,yes\r\n300,0.00,80.05,\r\n"
 
 test "a takeoff is read as it comes, and digging is paid on the cut that's shown" with scenarios {
   expected = """

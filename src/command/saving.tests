@@ -2,11 +2,9 @@
 import server/scenarios {
   CommandResult, read_file, read_file_bytes, run_command, start_command, write_file,
 }
-import ../main {
-  barred_road, dear_rates, grouped_road, padded_road, rates, road, road_report, run_with_sites,
-  takeoff, with_tool,
-}
+import ../main { dear_rates, rates, road, road_report, run_with_sites, with_tool }
 import ../model { Spots, csv_of, route_of }
+import ./reading { barred_road, grouped_road, padded_road, takeoff }
 
 test "the diagram is saved beside the report, or printed in its place" with scenarios {
   with_tool(() => {

@@ -289,7 +289,7 @@ test "a cut or a fill may have up to two decimal places" {
   expect volume_in(column, "1000000000.00") == 1_000_000_000
 }
 
-test "a whole volume is read however it could be written before there were decimals" {
+test "a whole volume may have a sign, extra zeros or an exponent" {
   column = each("cut", "fill")
   expect volume_in(column, each("5", "+5", "005", "5.0", "5.00", "5.0000", "5.{"0".repeat(40)}"))
     == 5
@@ -297,7 +297,6 @@ test "a whole volume is read however it could be written before there were decim
   expect volume_in(column, each("1e+05", "1.000e+05", "1.e+5", `"1,000e+2"`)) == 100_000
 }
 
-// The station column still has the rules that the volumes had.
 test "a whole volume may be spelled in just the ways that a station may" {
   digits = each("", "0", "12", "123456") + each("", ".", ".0", ".5", ".000", ".0000", ".23457")
   cell = each("", "+") + digits + each("", "e2", "e+2", "e+06", "E+02", "e-1", "e+0002")

@@ -1,5 +1,5 @@
 import ../model {
-  Dollars, Fractions, Quotes, Spot, Spots, route_of, sites_of, with_fractions, yards,
+  Dollars, Fractions, Quote, Quotes, Spot, Spots, route_of, sites_of, with_fractions, yards,
 }
 import ../prices { Prices }
 import ../route { ExactVolume }
@@ -215,8 +215,9 @@ fn whole(value: F64) -> Int { value.round().to_int() else panic("a scale is fini
 // With so few, a yard and a cubic yard are each more than a pixel.
 type MoreSpots = List<Spot> where it.size <= 30
 
-fn job_of(spots: [Spot], buy: Dollars) -> Estimate {
-  Estimate(route_of(spots), 0, Prices { haul: 1, dump: 3, buy: prices.Price(buy) })
+fn job_of(spots: [Spot], buy: Dollars, quotes: [Quote] = []) -> Estimate {
+  road = route_of(spots)
+  Estimate(road, 0, Prices { haul: 1, dump: 3, buy: prices.Price(buy) }, sites_of(quotes, road))
 }
 
 test "read against its own axes, the curve is the running surplus" (
@@ -304,6 +305,14 @@ test "the heading has the soil balance and every cost" {
   )
 }
 
+// Checks that the words are in the legend, just after a shape that has this class.
+fn expect_in_legend(svg: Str, class: Str, words: Str) {
+  (_, at) = texts_of(svg, "muted").first_where(((text, _)) => text == words)
+    else panic("the legend has those words")
+  expect shapes_of(svg, class)
+    .any(key => 0.0 < at.x - key[1].x < 10.0 and (at.y - key[1].y).abs() <= 10.0)
+}
+
 test "the legend names each color" {
   (class, words) = each(
     ("cut", "Cut"),
@@ -314,10 +323,7 @@ test "the legend names each color" {
     ("buy", "Bought"),
   )
   svg = sheet_of(two_hauls)
-  (_, at) = texts_of(svg, "muted").first_where(((text, _)) => text == words)
-    else panic("the legend has those words")
-  expect shapes_of(svg, class)
-    .any(key => 0.0 < at.x - key[1].x < 10.0 and (at.y - key[1].y).abs() <= 10.0)
+  expect_in_legend(svg, class, words)
 }
 
 test "a haul has the same name and color in the profile, on the curve and in the table" {
@@ -376,9 +382,10 @@ test "with nothing dumped or bought, the sheet says so and has no headings for t
 test "the tables' rows keep clear of each other, and of the foot of the sheet" (
   first: Spot,
   rest: MoreSpots,
+  quotes: Quotes,
   buy: Dollars,
 ) {
-  job = job_of([first] + rest, buy)
+  job = job_of([first] + rest, buy, each([], quotes))
   svg = draw(job)
   var lines = ["note", "bold end", "cell start"]
     .flat_map(class => texts_of(svg, class).map(((_, at)) => whole(at.y)))
@@ -386,7 +393,8 @@ test "the tables' rows keep clear of each other, and of the foot of the sheet" (
     .sorted()
   lines.dedup()
   for at in 1..lines.size { expect lines[at] - lines[at - 1] >= 20 }
-  expect lines.size == 2 + job.plan.hauls.size + listed_runs(svg).size
+  site_lines = job.plan.sites.size + min(job.plan.sites.size, 1)
+  expect lines.size == 2 + job.plan.hauls.size + site_lines + listed_runs(svg).size
   expect F64(lines[lines.size - 1] + 20) < shapes_of(svg, "paper")[0][2].y
 }
 
@@ -653,17 +661,9 @@ test "a used site has its name and volume, and an unused one has no label" {
 test "the legend explains pits and tips, which point opposite ways, but only if there are sites" {
   (class, words, way) = each(("pit", "From a pit", -1.0), ("tip", "To a tip", 1.0))
   svg = sheet_with_sites(quarry_road, quarry_sites)
-  (_, at) = texts_of(svg, "muted").first_where(((text, _)) => text == words)
-    else panic("the legend has those words")
-  expect shapes_of(svg, class)
-    .any(key => 0.0 < at.x - key[1].x < 10.0 and (at.y - key[1].y).abs() <= 10.0)
+  expect_in_legend(svg, class, words)
   expect shapes_of(svg, class).all(mark => (mark[0].y - mark[1].y) * way > 0.0)
   expect svg.contains("polygon.{class} ") and not sheet_of(two_hauls).contains(class)
-}
-
-fn job_with_sites(spots: [Spot], quotes: Quotes, buy: Dollars) -> Estimate {
-  road = route_of(spots)
-  Estimate(road, 0, Prices { haul: 1, dump: 3, buy: prices.Price(buy) }, sites_of(quotes, road))
 }
 
 test "read against its own axes, each used site is on the curve, and each haul is a whole loop" (
@@ -673,7 +673,7 @@ test "read against its own axes, each used site is on the curve, and each haul i
   quotes: Quotes,
   buy: Dollars,
 ) {
-  job = job_with_sites([first, second] + rest, quotes, buy)
+  job = job_of([first, second] + rest, buy, quotes)
   (svg, plan) = (draw(job), job.plan)
   var corners = List<(Int, Int)>(), surplus = 0, marks = List<(Text, Int, Int)>()
   for at, station in job.stations {
@@ -754,13 +754,13 @@ test "a site's name is escaped, and a long one is kept whole inside its column" 
   expect svg.count("textLength") == 1 and not svg.contains("<B&O>")
 }
 
-test "the rows of sites, dumps and purchases add up to the heading, and keep clear of each other" (
+test "the rows of sites, dumps and purchases add up to the heading" (
   first: Spot,
   rest: MoreSpots,
   quotes: Quotes,
   buy: Dollars,
 ) {
-  job = job_with_sites([first] + rest, quotes, buy)
+  job = job_of([first] + rest, buy, quotes)
   svg = draw(job)
   (words, numbers) = (texts_of(svg, "cell start"), texts_of(svg, "cell end"))
   expect words.count(((word, _)) => word is "pit" | "tip") == job.plan.sites.size
@@ -774,14 +774,4 @@ test "the rows of sites, dumps and purchases add up to the heading, and keep cle
 
     expect texts_of(svg, "note")[0].0.contains("+ {total} yd³ {done}")
   }
-
-  var lines = ["note", "bold end", "cell start"]
-    .flat_map(class => texts_of(svg, class).map(((_, at)) => whole(at.y)))
-    .filter(y => y >= hauls_top)
-    .sorted()
-  lines.dedup()
-  site_lines = job.plan.sites.size + min(job.plan.sites.size, 1)
-  expect lines.size == 2 + job.plan.hauls.size + site_lines + listed_runs(svg).size
-  for at in 1..lines.size { expect lines[at] - lines[at - 1] >= 20 }
-  expect F64(lines[lines.size - 1] + 20) < shapes_of(svg, "paper")[0][2].y
 }

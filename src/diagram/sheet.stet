@@ -13,11 +13,11 @@ import ./site_marks
 
 const style: Html = embed "style.html"
 
-const profile_top = 145.0
-const profile_bottom = 395.0
-const curve_top = 460.0
-const curve_bottom = 960.0
-const hauls_top = 1020
+internal const profile_top = 145.0
+internal const profile_bottom = 395.0
+internal const curve_top = 460.0
+internal const curve_bottom = 960.0
+internal const hauls_top = 1020
 const table_gap = 22
 
 pub fn draw(job: Estimate) -> Text {

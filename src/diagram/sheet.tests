@@ -1,37 +1,14 @@
 import ../model {
-  Dollars, Fractions, Quote, Quotes, Spot, Spots, route_of, sites_of, with_fractions, yards,
+  Dollars, Fractions, Quotes, Spot, Spots, route_of, sites_of, with_fractions, yards,
 }
 import ../prices { Prices }
 import ../route { ExactVolume }
-import ./axes { Scale }
 import ../hauls
-
-// This has a dump, a haul ahead, a purchase and a haul back.
-const two_hauls = "station,cut,fill\n0,900,0\n100,0,300\n200,0,200\n900,0,600\n950,90,0\n"
-
-fn sheet_of(rows: Str) -> Text {
-  draw(Estimate(route.parse(rows), 0, Prices { haul: 0.01, dump: 2, buy: 3 }))
+import ./samples {
+  MoreSpots, job_of, quarry_road, quarry_sites, sheet_of, sheet_with_sites, two_hauls,
 }
-
-// Returns the points of each shape that has this class.
-fn shapes_of(svg: Str, class: Str) -> List<List<Point>> {
-  svg.lines().filter_map(line => {
-    points = try line.cut_text("class='{class}' points='").1
-    points.cut('\'').0.words().map(pair => {
-      numbers = pair.split(',').map(number => number.to_float() else panic("that's a coordinate"))
-      Point(numbers[0], numbers[1])
-    })
-  })
-}
-
-fn area_of(points: [Point]) -> F64 {
-  var twice = 0.0
-  for at, point in points {
-    next = points[(at + 1) % points.size]
-    twice += point.x * next.y - next.x * point.y
-  }
-
-  twice.abs() / 2.0
+import ./svg {
+  Ruler, area_of, labeled_volumes, listed_runs, number, shapes_of, texts_of, whole, words_of,
 }
 
 test "hauls ahead are shaded above their balance lines, and hauls back below" {
@@ -84,13 +61,6 @@ test "the curve stays in its panel" (volumes: List<(route.Volume, route.Volume)>
   for point in shapes_of(svg, "curve")[0] {
     expect left < point.x < right and curve_top < point.y < curve_bottom
   }
-}
-
-// Returns all the sheet's words, with a bar after each piece of text.
-fn words_of(svg: Str) -> Text {
-  svg.lines()
-    .filter_map(line => "{try (try line.strip_suffix("</text>")).cut_last('>').1}|")
-    .join("")
 }
 
 test "each haul has an arrow, a volume and an average distance" {
@@ -169,55 +139,6 @@ test "a label isn't put between the curve and a balance line" {
   [label] = shapes_of(svg, "backing") else panic("only the dump's label is outside the curve")
   [foot, top, ..] = shapes_of(svg, "haul ahead")[0] else panic("a haul has corners")
   expect not label.any(corner => corner.x > foot.x and top.y < corner.y < foot.y)
-}
-
-// Returns each piece of text that has this class, and where it is.
-fn texts_of(svg: Str, class: Str) -> List<(Text, Point)> {
-  svg.lines().filter_map(line => {
-    [x, _, y, words] = (try line.cut_text("<text class='{class}' x='").1).split('\'').list()
-      else panic("a text has two coordinates")
-    (Text(words.trim_prefix(">").trim_suffix("</text>")), Point(number(x), number(y)))
-  })
-}
-
-fn number(words: Str) -> F64 {
-  words.trim_suffix(" yd").replace(",", "").to_float() else panic("that's a number")
-}
-
-// Turns pixels back into stations and volumes, by the numbers that are printed on the lower panel.
-data Ruler { across: Scale, up: Scale }
-
-fn Ruler.new(svg: Str) -> Ruler {
-  stations = texts_of(svg, "muted middle").filter(((_, at)) => at.y > curve_top)
-  volumes = texts_of(svg, "muted end").filter(((_, at)) => at.y > curve_top)
-  Ruler {
-    across: scale_through(stations.map(((words, at)) => (at.x, number(words)))),
-    up: scale_through(volumes.map(((words, at)) => (at.y - 4.0, number(words)))),
-  }
-}
-
-fn scale_through(ticks: [(F64, F64)]) -> Scale {
-  (first, last) = (ticks[0], ticks[ticks.size - 1])
-  Scale { low: first.0, high: last.0, start: first.1, end: last.1 }
-}
-
-fn Ruler.station(self, point: Point) -> Int { whole(@across.at(point.x)) }
-
-// Returns the corners of the shapes that have this class, apart from the legend's and the tables'.
-fn Ruler.measure(self, svg: Str, class: Str) -> List<List<(Int, Int)>> {
-  shapes_of(svg, class)
-    .filter(shape => curve_top < shape[0].y < curve_bottom)
-    .map(shape => shape.map(point => (@station(point), whole(@up.at(point.y)))))
-}
-
-fn whole(value: F64) -> Int { value.round().to_int() else panic("a scale is finite") }
-
-// With so few, a yard and a cubic yard are each more than a pixel.
-type MoreSpots = List<Spot> where it.size <= 30
-
-fn job_of(spots: [Spot], buy: Dollars, quotes: [Quote] = []) -> Estimate {
-  road = route_of(spots)
-  Estimate(road, 0, Prices { haul: 1, dump: 3, buy: prices.Price(buy) }, sites_of(quotes, road))
 }
 
 test "read against its own axes, the curve is the running surplus" (
@@ -493,12 +414,6 @@ test "long names at both ends of the road are on the profile" {
   }
 }
 
-// Returns the volume on each label that begins with `action`.
-fn labeled_volumes(svg: Str, action: Str) -> List<Int> {
-  panels = svg.cut_text("y='{hauls_top}'").0
-  words_of(panels).split_text("|{action}|").list()[1..].map(rest => whole(number(rest.cut(' ').0)))
-}
-
 test "on an uncrowded sheet, all that's hauled, dumped and bought has a label" (
   volumes: [(u16, u16); 3],
 ) {
@@ -516,22 +431,6 @@ test "on an uncrowded sheet, all that's hauled, dumped and bought has a label" (
   expect svg.count(">avg ") == job.plan.hauls.size
   expect labeled_volumes(svg, "Dump").sum() == job.totals.dumped
   expect labeled_volumes(svg, "Buy").sum() == job.totals.bought
-}
-
-data ListedRun { action: Text, from: Int, to: Int, volume: Int }
-
-// Reads the table of dumps and purchases.
-fn listed_runs(svg: Str) -> List<ListedRun> {
-  numbers = texts_of(svg, "cell end")
-  texts_of(svg, "cell start")
-    .filter(((words, _)) => words is "Dump" | "Buy")
-    .map(((action, start)) => {
-      [from, to, volume] = numbers
-          .filter(((_, at)) => at.y == start.y)
-          .map(((words, _)) => whole(number(words.trim_suffix(" yd³"))))
-        else panic("a row has three numbers")
-      ListedRun { action, from, to, volume }
-    })
 }
 
 test "however crowded the sheet is, each station's dump or purchase is in just one row" (
@@ -632,15 +531,6 @@ test "an axis of any size has numbers that fit, at the right heights" (leading: 
     expect (panel.up.at(number(words)) - (at.y - 4.0)).abs() < 0.1
   }
 }
-
-fn sheet_with_sites(rows: Str, quotes: Str) -> Text {
-  road = route.parse("station,cut,fill\n{rows}")
-  quoted = sites.parse("name,kind,station,price,capacity\n{quotes}", road)
-  draw(Estimate(road, 10, Prices { haul: 0.01, dump: 4, buy: 8 }, quoted))
-}
-
-const quarry_road = "0,500,0\n100,0,0\n200,0,700\n3000,1000,0\n3100,0,0\n3200,0,500"
-const quarry_sites = "Old Quarry,tip,3100,0.3335,\nGravel Lane,pit,100,2.0015,1200\nDear,pit,0,9,"
 
 test "the curve counts a pit's soil as cut and a tip's as fill" {
   svg = sheet_with_sites(quarry_road, quarry_sites)

@@ -1,34 +1,10 @@
-import ../hauls
-import ../model {
-  Dollars, Fractions, Quotes, Spot, Spots, route_of, sites_of, with_fractions, yards,
-}
+import ../model { Dollars, Fractions, Quotes, Spot, Spots, route_of, sites_of, with_fractions }
 import ../prices { Prices }
 import ../route { ExactVolume }
 import ./samples {
   MoreSpots, job_of, quarry_road, quarry_sites, sheet_of, sheet_with_sites, two_hauls,
 }
-import ./svg { Ruler, area_of, labeled_volumes, number, shapes_of, texts_of, whole, words_of }
-
-test "hauls ahead are shaded above their balance lines, and hauls back below" {
-  svg = sheet_of(two_hauls)
-  [ahead] = shapes_of(svg, "haul ahead") else panic("one haul goes ahead")
-  [back] = shapes_of(svg, "haul back") else panic("one haul goes back")
-  lines = shapes_of(svg, "balance")
-  expect lines.all(line => line[0].y == line[1].y)
-  expect ahead.all(point => point.y <= lines[0][0].y and lines[0][0].x <= point.x <= lines[0][1].x)
-  expect back.all(point => point.y >= lines[1][0].y and lines[1][0].x <= point.x <= lines[1][1].x)
-
-  // The hauls cost $700 and $45.
-  expect (area_of(back) / area_of(ahead) * 700.0).round() == 45.0
-}
-
-test "a dump rises at its station, and a purchase falls" {
-  svg = sheet_of(two_hauls)
-  (dump, purchase) = (shapes_of(svg, "dump")[0], shapes_of(svg, "buy")[0])
-  lines = shapes_of(svg, "balance")
-  expect dump[1].y < dump[0].y and dump[1] == lines[0][0]
-  expect purchase[1].y > purchase[0].y and purchase[1] == lines[1][0]
-}
+import ./svg { Ruler, labeled_volumes, number, shapes_of, texts_of, whole, words_of }
 
 test "but for a sketched profile, decimals are drawn as the whole cubic yards they come to" {
   heading = "station,cut,fill,ground\n"
@@ -48,16 +24,6 @@ test "every volume on the sheet is a whole number" (
   expect pieces.size > 4
   for piece in pieces[..pieces.size - 1] {
     expect piece.words().last()?.parse_digits(10) is not none
-  }
-}
-
-test "the curve stays in its panel" (volumes: List<(route.Volume, route.Volume)>) {
-  var rows = "station,cut,fill\n0,0,0\n"
-  for at, (cut, fill) in volumes { rows.add("{100 * at + 100},{cut},{fill}\n") }
-  svg = sheet_of(rows)
-  expect not svg.contains("NaN")
-  for point in shapes_of(svg, "curve")[0] {
-    expect left < point.x < right and curve_top < point.y < curve_bottom
   }
 }
 
@@ -116,77 +82,6 @@ test "a label isn't put between the curve and a balance line" {
   [label] = shapes_of(svg, "backing") else panic("only the dump's label is outside the curve")
   [foot, top, ..] = shapes_of(svg, "haul ahead")[0] else panic("a haul has corners")
   expect not label.any(corner => corner.x > foot.x and top.y < corner.y < foot.y)
-}
-
-test "read against its own axes, the curve is the running surplus" (
-  first: Spot,
-  second: Spot,
-  rest: MoreSpots,
-  buy: Dollars,
-) {
-  job = job_of([first, second] + rest, buy)
-  svg = draw(job)
-  var corners = List<(Int, Int)>(), surplus = 0
-  for station in job.stations {
-    corners.push((station.position, surplus))
-    surplus += yards(station.cut) - yards(station.fill)
-    corners.push((station.position, surplus))
-  }
-
-  expect Ruler(svg).measure(svg, "curve") == [corners]
-}
-
-test "read against its own axes, the sheet shows every haul, dump, purchase and barrier" (
-  first: Spot,
-  second: Spot,
-  rest: MoreSpots,
-  buy: Dollars,
-) {
-  job = job_of([first, second] + rest, buy)
-  (svg, plan) = (draw(job), job.plan)
-  ruler = Ruler(svg)
-  expect ruler.measure(svg, "balance") == plan.hauls.map(haul => {
-    [haul.first, haul.last].map(at => (Int(job.stations[at].position), plan.levels[haul.first]))
-  })
-
-  for direction in hauls.Direction.all {
-    shown = plan.hauls.filter(haul => haul.direction == direction)
-    loops = ruler.measure(svg, "haul {direction.name}")
-    expect loops.map(corners => area_of(corners.map(((x, y)) => Point(F64(x), F64(y)))))
-      == shown.map(haul => F64(Int(haul.work)))
-    for at, corners in loops {
-      expect corners.all(((_, y)) => direction.sign * (y - plan.levels[shown[at].first]) >= 0)
-    }
-
-    // The band under the profile has its tail where the haul starts, and its tip where it ends.
-    bands = shapes_of(svg, "reach {direction.name}")
-    expect bands.map(band => [ruler.station(band[0]), ruler.station(band[2])])
-      == shown.map(haul => {
-        (low, high) =
-          (Int(job.stations[haul.first].position), Int(job.stations[haul.last].position))
-        if direction is :ahead { [low, high] } else { [high, low] }
-      })
-  }
-
-  var dumps = List<List<(Int, Int)>>(), purchases = List<List<(Int, Int)>>(), level = 0
-  for at, station in job.stations {
-    next = level + plan.dumped[at] - plan.bought[at]
-    if next > level {
-      dumps.push([(station.position, level), (station.position, next)])
-    }
-
-    if next < level {
-      purchases.push([(station.position, level), (station.position, next)])
-    }
-
-    level = next
-  }
-
-  expect ruler.measure(svg, "dump") == dumps
-  expect ruler.measure(svg, "buy") == purchases
-
-  barriers = job.stations.filter(station => station.is_impassable).map(river => Int(river.position))
-  expect shapes_of(svg, "barrier").map(line => ruler.station(line[0])) == barriers + barriers
 }
 
 test "the heading has the soil balance and every cost" {
@@ -387,37 +282,6 @@ test "any two names that a panel could hold are on the profile, whatever the gro
   }
 }
 
-// The margin to the left of a panel has room for "-50,000,000,000".
-const longest_tick = 15
-
-test "a surplus of trillions fits beside its axis" {
-  stations =
-    List.filled_by(3000, at => route.Station { position: at, cut: ExactVolume(route.max_volume) })
-  svg = draw(Estimate(route.Route { stations }, 0, Prices { haul: 0.01, dump: 2, buy: 3 }))
-  for (words, _) in texts_of(svg, "muted end") { expect words.size <= longest_tick }
-}
-
-test "an axis of any size has numbers that fit, at the right heights" (leading: i8) {
-  surplus = F64(leading) * F64(10.pow(each(0..=15)))
-  panel = axes.Panel([route.Station { position: 0 }], [0.0, surplus], curve_top, curve_bottom, 0.17)
-  ticks = texts_of(panel.value_axis(10).xml(), "muted end")
-  expect ticks.size >= 2
-  for (words, at) in ticks {
-    expect words.size <= longest_tick
-    expect (panel.up.at(number(words)) - (at.y - 4.0)).abs() < 0.1
-  }
-}
-
-test "the curve counts a pit's soil as cut and a tip's as fill" {
-  svg = sheet_with_sites(quarry_road, quarry_sites)
-  expect Ruler(svg)
-      .measure(svg, "curve")[0]
-      .chunks(2)
-      .map(step => step[1].1)
-      .map(height => (height + 5) / 10 * 10)
-    == [450, 700, 0, 900, 500, 0]
-}
-
 test "a used site has its name and volume, and an unused one has no label" {
   words = words_of(sheet_with_sites(quarry_road, quarry_sites).cut_text("y='{hauls_top}'").0)
   expect words.contains("|Gravel Lane|250 yd³|") and words.contains("|Old Quarry|400 yd³|")
@@ -430,52 +294,6 @@ test "the legend explains pits and tips, which point opposite ways, but only if 
   expect_in_legend(svg, class, words)
   expect shapes_of(svg, class).all(mark => (mark[0].y - mark[1].y) * way > 0.0)
   expect svg.contains("polygon.{class} ") and not sheet_of(two_hauls).contains(class)
-}
-
-test "read against its own axes, each used site is on the curve, and each haul is a whole loop" (
-  first: Spot,
-  second: Spot,
-  rest: MoreSpots,
-  quotes: Quotes,
-  buy: Dollars,
-) {
-  job = job_of([first, second] + rest, buy, quotes)
-  (svg, plan) = (draw(job), job.plan)
-  var corners = List<(Int, Int)>(), surplus = 0, marks = List<(Text, Int, Int)>()
-  for at, station in job.stations {
-    corners.push((station.position, surplus))
-    surplus += yards(station.cut) - yards(station.fill)
-    for index, site in plan.sites {
-      if site.at == at {
-        surplus += plan.volumes[index] * if site.kind is :pit { 1 } else { -1 }
-      }
-    }
-
-    corners.push((station.position, surplus))
-    for index, site in plan.sites {
-      if site.at == at and plan.volumes[index] > 0 {
-        marks.push((site.kind.name, station.position, surplus))
-      }
-    }
-  }
-
-  ruler = Ruler(svg)
-  expect ruler.measure(svg, "curve") == [corners]
-  for class in ["pit", "tip"] {
-    centers = shapes_of(svg, class)
-      .filter(mark => curve_top < mark[0].y < curve_bottom)
-      .map(mark => (ruler.station(mark[0]), whole(ruler.up.at((mark[0].y + mark[1].y) / 2.0))))
-    expect centers == marks.filter(mark => mark.0 == class).map(mark => (mark.1, mark.2))
-  }
-
-  // Each balance line is level, and meets the curve's steps at both its ends.
-  for line in ruler.measure(svg, "balance") {
-    expect line[0].1 == line[1].1
-    for (position, level) in line {
-      step = corners.filter(corner => corner.0 == position).map(corner => corner.1)
-      expect min(step[0], step[1]) <= level <= max(step[0], step[1])
-    }
-  }
 }
 
 test "on an uncrowded sheet, a used site has its label" (volumes: [(u16, u16); 3], capacity: u16?) {

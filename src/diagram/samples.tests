@@ -31,3 +31,6 @@ pub fn job_of(spots: [Spot], buy: Dollars, quotes: [Quote] = []) -> Estimate {
   road = route_of(spots)
   Estimate(road, 0, Prices { haul: 1, dump: 3, buy: prices.Price(buy) }, sites_of(quotes, road))
 }
+
+// A panel is wide enough for 189 characters.
+pub type NameSize = Int where 1 <= it <= 189

@@ -2,7 +2,7 @@ import ../model { Dollars, Fractions, Quotes, Spot, Spots, route_of, sites_of, w
 import ../prices { Prices }
 import ../route { ExactVolume }
 import ./samples {
-  MoreSpots, job_of, quarry_road, quarry_sites, sheet_of, sheet_with_sites, two_hauls,
+  MoreSpots, NameSize, job_of, quarry_road, quarry_sites, sheet_of, sheet_with_sites, two_hauls,
 }
 import ./svg { Ruler, labeled_volumes, number, shapes_of, texts_of, whole, words_of }
 
@@ -36,38 +36,10 @@ test "each haul has an arrow, a volume and an average distance" {
   )
 }
 
-test "the ground is drawn above the curve, at the same stations" {
-  svg = sheet_of("station,cut,fill,ground,grade\n0,9,0,12,10\n50,0,0,,\n100,0,9,8,10")
-  (ground, grade) = (shapes_of(svg, "ground")[0], shapes_of(svg, "grade")[0])
-  expect ground[0].y < grade[0].y and grade[1].y < ground[1].y < curve_top
-  expect ground.map(point => point.x) == shapes_of(svg, "balance")[0].map(point => point.x)
-  expect not svg.contains("sketched")
-}
-
-test "with no heights, the ground is sketched with its cuts above the road" {
-  svg = sheet_of(two_hauls)
-  road = shapes_of(svg, "grade")[0][0].y
-  expect shapes_of(svg, "ground")[0].map(point => point.y < road)
-    == [true, false, false, false, true]
-  expect svg.contains("sketched from the volumes")
-}
-
 test "a barrier crosses both panels, and its name is escaped" {
   svg = sheet_of("station,cut,fill,impassable,name\n0,9,0,,\n50,0,0,yes,<B&O>\u{1}\n100,0,9,,")
   expect shapes_of(svg, "barrier").map(line => line[0].x) == [730.0, 730.0]
   expect words_of(svg).contains("&lt;B&amp;O&gt;\u{fffd}|impassable|")
-}
-
-test "any heights, names and barriers can be drawn" (
-  first: route.Station,
-  rest: List<route.Station>,
-) {
-  var stations = ([first] + rest).sorted_by(station => station.position)
-  stations.dedup_by(station => station.position)
-  svg = draw(Estimate(route.Route { stations }, 10, Prices { haul: 0.01, dump: 2, buy: 3 }))
-  for point in shapes_of(svg, "ground")[0] + shapes_of(svg, "grade")[0] {
-    expect left < point.x < right and profile_top < point.y < profile_bottom
-  }
 }
 
 test "a dump's label keeps off the haul beside it" {
@@ -172,53 +144,9 @@ test "a label has the volume at the stations that it names, or else where it poi
   }
 }
 
-test "a cut is shaded between the road and the ground above it, and a fill below it" {
-  svg = sheet_of("station,cut,fill,ground,grade\n0,9,0,12,10\n100,0,9,8,10")
-  expect shapes_of(svg, "cut")[0][0].y == profile_top
-  expect shapes_of(svg, "fill")[0][0].y == profile_bottom
-  expect shapes_of(svg, "").map(clip => clip[0].y) == [profile_bottom, profile_top]
-  expect svg.contains("<g class='underground'><polygon class='cut'")
-  expect svg.contains("<g class='sky'><polygon class='fill'")
-}
-
-test "one height isn't enough for a profile" {
-  expect sheet_of("station,cut,fill,ground\n0,9,0,12\n100,0,9,").contains("sketched")
-}
-
 test "a tall dump and a tall purchase have their labels" {
   words = words_of(sheet_of("station,cut,fill\n0,1000,0\n1000,0,1000"))
   expect words.contains("|Dump|1,000 yd³|") and words.contains("|Buy|1,000 yd³|")
-}
-
-test "a river at the bottom of a valley has its name" {
-  rows = "station,cut,fill,ground,impassable,name\n0,,,120,,\n500,,,90,yes,Mill Creek\n1000,,,118,,"
-  expect words_of(sheet_of(rows)).contains("|Mill Creek|impassable|")
-}
-
-// Checks that the name is inside the profile, with a line from its station's `x` to its edge.
-fn expect_in_profile(svg: Str, name: Str, x: F64) {
-  expect svg.contains(">{name}</text>")
-  before = svg.cut_text(">{name}</text>").0
-  box = shapes_of(before, "backing").last() else panic("a name has a backing")
-  line = shapes_of(before, "leader").last() else panic("a name has a line")
-  expect box.all(corner => left < corner.x < right and profile_top < corner.y < profile_bottom)
-  expect line[0].x == x and box[0].x <= line[1].x <= box[2].x and box[0].y <= line[1].y <= box[2].y
-}
-
-test "long names at both ends of the road are on the profile" {
-  (first, last) =
-    ("Junction with State Route 9 at Millbrook", "Junction with County Road 12 at Fairview")
-  svg = sheet_of(
-    [
-      "station,cut,fill,ground,grade,name",
-      "0,500,0,102,100,{first}",
-      "100,0,300,99,100,\"Culvert\nwest\"",
-      "200,0,200,99,100,{last}",
-    ].join("\n")
-  )
-  for at, name in [first, "Culvert\nwest", last] {
-    expect_in_profile(svg, name, shapes_of(svg, "ground")[0][at].x)
-  }
 }
 
 test "on an uncrowded sheet, all that's hauled, dumped and bought has a label" (
@@ -238,48 +166,6 @@ test "on an uncrowded sheet, all that's hauled, dumped and bought has a label" (
   expect svg.count(">avg ") == job.plan.hauls.size
   expect labeled_volumes(svg, "Dump").sum() == job.totals.dumped
   expect labeled_volumes(svg, "Buy").sum() == job.totals.bought
-}
-
-data Survey { cut: u8, fill: u8, ground: u8?, grade: u8? }
-
-test "a profile's only name is shown, whatever the shape of the ground" (surveys: [Survey; 5]) {
-  var stations = List.filled_by(5, at => route.Station {
-    position: 100 * at,
-    cut: ExactVolume(surveys[at].cut),
-    fill: ExactVolume(surveys[at].fill),
-    ground: surveys[at].ground.map(height => route.Elevation(F64(height))),
-    grade: surveys[at].grade.map(height => route.Elevation(F64(height))),
-  })
-
-  river = each(0..5)
-  stations[river].name = "Mill Creek"
-  stations[river].is_impassable = true
-  svg = draw(Estimate(route.Route { stations }, 0, Prices { haul: 0.01, dump: 2, buy: 3 }))
-  expect words_of(svg).contains("|Mill Creek|impassable|")
-  expect shapes_of(svg, "leader")[0][0].x == shapes_of(svg, "barrier")[0][0].x
-}
-
-// A panel is wide enough for 189 characters.
-type NameSize = Int where 1 <= it <= 189
-data NamedSpot { gap: u8, ground: u8 }
-
-test "any two names that a panel could hold are on the profile, whatever the ground is like" (
-  spots: [NamedSpot; 4],
-  sizes: (NameSize, NameSize),
-) {
-  var stations = List<route.Station>(), position = 0
-  for spot in spots {
-    position += 1 + Int(spot.gap)
-    stations.push(route.Station { position, ground: route.Elevation(F64(spot.ground)) })
-  }
-
-  (first, second) = each((0, 3), (0, 1), (1, 2), (2, 3))
-  stations[first].name = "a".repeat(sizes.0)
-  stations[second].name = "b".repeat(sizes.1)
-  svg = draw(Estimate(route.Route { stations }, 0, Prices { haul: 0.01, dump: 2, buy: 3 }))
-  for at in [first, second] {
-    expect_in_profile(svg, stations[at].name, shapes_of(svg, "ground")[0][at].x)
-  }
 }
 
 test "a used site has its name and volume, and an unused one has no label" {

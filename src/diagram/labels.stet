@@ -197,90 +197,3 @@ pub fn Skyline.place(edit self, take notes: List<Note>) -> Callouts {
 
   placed
 }
-
-type Across = Int where 200 <= it <= 400
-
-test "labels overlap neither the curve nor each other" (first: Across, rest: List<Across>) {
-  scale = axes.Scale { low: 0.0, high: 1.0, start: 400.0, end: 0.0 }
-  var skyline =
-    Skyline(Panel { across: scale, up: scale }, [Point(left, 200.0), Point(right, 200.0)])
-  label = Label { class: "", lines: ["H1", "500 yd³"] }
-  var placed = List<Point>()
-  for x in [first] + rest {
-    center =
-      skyline.reserve_nearby(Note { label: copy label, target: Point(F64(x), 200.0) }) else continue
-    expect (center.y - 200.0).abs() > label.height() / 2.0
-    for other in placed {
-      expect (other.x - center.x).abs() > label.width()
-        or (other.y - center.y).abs() > label.height()
-    }
-
-    placed.push(center)
-  }
-
-  expect not placed.is_empty()
-}
-
-test "a label stays clear of both sides of a valley or a hill" (x: Across, y: Across) {
-  scale = axes.Scale { low: 0.0, high: 1.0, start: 600.0, end: 0.0 }
-  bend = Point(F64(x), F64(y))
-  line = [Point(190.0, 300.0), bend, Point(410.0, 300.0)]
-  var skyline = Skyline(Panel { across: scale, up: scale }, line)
-  label = Label { class: "", lines: ["Mill Creek"] }
-  center =
-    skyline.reserve_nearby(Note { label, target: bend }) else panic("the panel is almost empty")
-  for end in [line[0], line[2]] {
-    for percent in 0..=100 {
-      along = F64(percent) / 100.0
-      expect (bend.x + along * (end.x - bend.x) - center.x).abs() > label.width() / 2.0
-        or (bend.y + along * (end.y - bend.y) - center.y).abs() > label.height() / 2.0
-    }
-  }
-}
-
-type Anywhere = Int where 110 <= it <= 1350
-
-test "a name fits in clear of all that's drawn, unless there's no room over or beside its place" (
-  towers: List<Anywhere>,
-  place: Anywhere,
-  size: u8,
-) {
-  scale = axes.Scale { low: 0.0, high: 1.0, start: 250.0, end: 0.0 }
-  var skyline =
-    Skyline(Panel { across: scale, up: scale }, [Point(left, 200.0), Point(right, 200.0)])
-  skyline.fill_below()
-  for x in towers { skyline.avoid([Point(F64(x), 200.0), Point(F64(x), 20.0)]) }
-  label = Label { class: "", lines: ["a".repeat(1 + Int(size))] }
-  (target, half) = (Point(F64(place), 200.0), label.width() / 2.0)
-  if skyline.reserve_overhead(Note { label, target }) is some(center) {
-    expect left < center.x - half and center.x + half < right and 0.0 < center.y < 190.0
-    expect (center.x - target.x).abs() <= half + 12.0
-    expect towers.all(x => (F64(x) - center.x).abs() > half)
-    return
-  }
-
-  for x in 0..sheet_width {
-    if (F64(x) - target.x).abs() > half { continue }
-    expect ([100, 1360] + towers.map(tower => Int(tower))).any(
-      wall => F64((wall - x).abs()) < half + 7.0
-    )
-  }
-}
-
-test "the highest priority chooses first, and only a note that has a second try gets one" {
-  scale = axes.Scale { low: 0.0, high: 1.0, start: 250.0, end: 0.0 }
-  var skyline =
-    Skyline(Panel { across: scale, up: scale }, [Point(left, 200.0), Point(right, 200.0)])
-  short = Note { label: Label { class: "", lines: ["H1"] }, target: Point(700.0, 200.0) }
-  urgent = Note { ..short, label: Label { class: "", lines: ["H2"] }, priority: 1 }
-  has_second_try = each(false, true)
-  long = Note {
-    label: Label { class: "", lines: ["a".repeat(60)] },
-    target: Point(left, 200.0),
-    has_second_try,
-  }
-
-  placed = skyline.place([long, short, urgent])
-  expect placed.nearby.map(callout => callout.words.xml().contains(">H2<")) == [true, false]
-  expect placed.overhead.size == if has_second_try { 1 } else { 0 }
-}

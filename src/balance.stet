@@ -45,7 +45,7 @@ pub spec fn change(totals: [Int], at: Int) -> Int {
 }
 
 // No soil appears or vanishes at the station.
-pub spec fn is_balanced(job: Job, flow: Flow, at: Int) -> Bool {
+pub spec fn conserves_soil(job: Job, flow: Flow, at: Int) -> Bool {
   change(job.surplus, at) + traded_at(job.sites, flow.volumes, :pit, at)
     == change(flow.loads, at)
       + (flow.rises.get(at) else 0)
@@ -61,7 +61,7 @@ pub spec fn fits(job: Job, flow: Flow) -> Bool {
 pub spec fn is_complete(job: Job, flow: Flow) -> Bool {
   fits(job, flow)
     and are_within_capacity(job.sites, flow.volumes)
-    and every at in 0..job.surplus.size { is_balanced(job, flow, at) }
+    and every at in 0..job.surplus.size { conserves_soil(job, flow, at) }
 }
 
 // The cost of raising the level by dumping, or of lowering it by buying.

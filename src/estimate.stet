@@ -7,7 +7,7 @@ import ./hauls { Haul }
 import ./planning { Plan }
 import ./prices { Price, Prices }
 import ./route { Route, Station }
-import ./shrinkage { Shrinkage, is_nearest, whole_yards }
+import ./rounding { Shrinkage, is_nearest, whole_yards }
 import ./sites { Kind, Site, Sites, roadside_price, traded }
 
 // Whole cubic yards over all the route. All but `cut` are packed. Pits count as bought, and tips as

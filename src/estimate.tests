@@ -22,8 +22,8 @@ test "the totals are the nearest whole cubic yards, and digging is paid on those
 test "sites never make a job dearer" (spots: Spots, quotes: Quotes, dump: Dollars, buy: Dollars) {
   (road, loss) = (route_of(spots), each(0, 30))
   rates = Prices { dig: 1, haul: 1, dump: Price(dump), buy: Price(buy) }
-  expect Estimate(road, shrinkage.Shrinkage(loss), rates, sites_of(quotes, road))
+  expect Estimate(road, rounding.Shrinkage(loss), rates, sites_of(quotes, road))
       .costs()
       .total().cents
-    <= Estimate(road, shrinkage.Shrinkage(loss), rates).costs().total().cents
+    <= Estimate(road, rounding.Shrinkage(loss), rates).costs().total().cents
 }

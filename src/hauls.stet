@@ -4,7 +4,7 @@ part proofs/hauls
 
 import ./route { Route, Station }
 
-const max_volume = 1 << 58
+const max_picked_up = 1 << 58
 
 // Ahead is toward the higher stations.
 pub table Direction | sign: Int {
@@ -97,7 +97,7 @@ pub spec fn picked_up(loads: [Int], count: Int) -> Int {
 }
 
 // No more is picked up than any route could dig and buy. That keeps a haul's volume in range.
-pub spec fn are_limited(loads: [Int]) -> Bool { picked_up(loads, loads.size + 1) <= max_volume }
+pub spec fn are_limited(loads: [Int]) -> Bool { picked_up(loads, loads.size + 1) <= max_picked_up }
 
 // `loads` has what's carried from each station to the next, which is negative if it goes back.
 pub fn find(road: Route, loads: [Int]) -> List<Haul> {

@@ -7,7 +7,7 @@ import ./estimate { Estimate }
 import ./prices { HaulPrice, Price, Prices }
 import ./report
 import ./route { Route }
-import ./shrinkage { Shrinkage }
+import ./rounding { Shrinkage }
 import ./sites { Sites }
 
 // Plans the cheapest way to move soil along a road.

@@ -7,7 +7,7 @@ import ./cost_curve { Fee, Toll }
 import ./hauls { Haul }
 import ./prices { Prices }
 import ./route { Route, Station, Volume }
-import ./shrinkage { Shrinkage, WholeYards, whole_yards }
+import ./rounding { Shrinkage, WholeYards, whole_yards }
 import ./sites { Site, Sites, are_within_capacity, roadside_price, traded, traded_at }
 
 // More than any route's hauls could add up to. At the highest price, it still fits in an i128.

@@ -376,7 +376,7 @@ spec fn is_settled(job: Job, flow: Flow, at: Int, count: Int) -> Bool {
     and (every i in 0..at + 1 { flow.rises[i] == 0 })
     and (every k in 0..count { flow.volumes[k] == 0 })
     and every i in at + 1..job.surplus.size {
-      is_balanced(job, flow, i) and not (imports(job, flow, i) and exports(job, flow, i))
+      conserves_soil(job, flow, i) and not (imports(job, flow, i) and exports(job, flow, i))
     }
 }
 
@@ -465,7 +465,7 @@ proof fn stretch_is_traced(
   one_rise_changes(job, earlier.rises, flow.rises, at + 1, job.surplus.size)
   sites.trade_has_a_site(job.sites, flow.volumes, :pit, at)
   sites.trade_has_a_site(job.sites, flow.volumes, :tip, at)
-  prove is_balanced(job, flow, at + 1)
+  prove conserves_soil(job, flow, at + 1)
   prove not (imports(job, flow, at + 1) and exports(job, flow, at + 1))
   prove is_settled(job, flow, at, count)
   prove cost_at(job, notes, at, count, from) + cost(job, flow) == least_cost(job, notes)

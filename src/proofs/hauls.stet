@@ -66,7 +66,7 @@ proof fn rises_are_accounted_for(loads: [Int], first: Int, last: Int) {
 
 proof fn rises_are_limited(loads: [Int], first: Int, last: Int) {
   require 0 <= first < last <= loads.size, are_limited(loads)
-  claim rises(loads, first, last) <= max_volume and loads[last - 1].abs() <= max_volume
+  claim rises(loads, first, last) <= max_picked_up and loads[last - 1].abs() <= max_picked_up
 
   rises_are_accounted_for(loads, first, last)
   accounts_only_grow(loads, last, loads.size + 1)

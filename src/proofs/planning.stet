@@ -386,7 +386,7 @@ proof fn flow_prices_the_plan(job: Job, road: Route, rates: Prices, flow: Flow, 
   tolls_price_the_loads(job, road, rates, plan, plan.loads.size)
   fees_price_the_sites(job, road, rates, plan, plan.sites.size)
   fees_price_the_rest(job, flow, plan, road.stations.size)
-  prove every i in 0..road.stations.size { balance.is_balanced(job, flow, i) }
+  prove every i in 0..road.stations.size { balance.conserves_soil(job, flow, i) }
 }
 
 proof fn no_plan_is_cheaper(job: Job, road: Route, rates: Prices, flow: Flow, plan: Plan) {

@@ -109,7 +109,7 @@ proof fn one_yard_less_saves(job: Job, flow: Flow, from: Int, to: Int) {
   tolls_are_saved(job, flow.loads, other.loads, min(from, to), max(from, to), job.tolls.size)
   one_rise_changes(job, flow.rises, dumped, from, job.surplus.size)
   one_rise_changes(job, dumped, rises, to, job.surplus.size)
-  prove every at in 0..job.surplus.size { is_balanced(job, other, at) }
+  prove every at in 0..job.surplus.size { conserves_soil(job, other, at) }
 }
 
 spec fn used_site(job: Job, flow: Flow, kind: Kind, at: Int) -> Int? {
@@ -151,8 +151,8 @@ proof fn flat_price_is_enough(job: Job, flow: Flow, kind: Kind, at: Int) {
     one_rise_changes(job, flow.rises, other.rises, at, job.surplus.size)
     one_volume_changes(job, flow.volumes, other.volumes, k, job.sites.size)
     sites.one_trade_changes(job.sites, flow.volumes, other.volumes, k)
-    prove every i in 0..job.surplus.size { is_balanced(job, other, i) } by {
-      prove is_balanced(job, flow, i)
+    prove every i in 0..job.surplus.size { conserves_soil(job, other, i) } by {
+      prove conserves_soil(job, flow, i)
     }
   }
 }

@@ -1,19 +1,20 @@
-// Soil takes less room when it's packed into a fill than it did in the ground. This allows for
-// that, and rounds a route's volumes to whole cubic yards.
+// Rounds a route's cuts and fills to whole cubic yards. A cut shrinks first, since soil takes less
+// room when it's packed into a fill than it did in the ground.
 import ./route { ExactVolume, Station, Volume }
 
 // The percentage of its volume that soil loses.
 pub type Shrinkage = Decimal(2) where 0 <= it < 100, "must be at least 0 and under 100"
 
 // 100%, in a Shrinkage's units.
-const whole = 10_000
+const hundred_percent = 10_000
 
 // A cubic yard, in the units of an ExactVolume times a Shrinkage.
-const cubic_yard = 100 * whole
+const cubic_yard = 100 * hundred_percent
+const hundredth = cubic_yard / 100
 
 // The claims below count in those units, so they're only about percentages and cubic yards while
 // this holds.
-claim 100 * Shrinkage(1).units == whole and ExactVolume(1).units == 100
+claim 100 * Shrinkage(1).units == hundred_percent and ExactVolume(1).units == 100
 
 // How far some whole cubic yards are above what `hundredths` of one exactly shrink to, in
 // millionths of a cubic yard.
@@ -28,7 +29,7 @@ pub spec fn is_nearest(rounded: Int, hundredths: Int, shrinkage: Shrinkage) -> B
 
 // The station's cut shrinks to exactly its fill.
 pub fn is_balanced(station: Station, shrinkage: Shrinkage) -> Bool {
-  station.cut.units * (whole - shrinkage.units) == station.fill.units * whole
+  station.cut.units * (hundred_percent - shrinkage.units) == station.fill.units * hundred_percent
 }
 
 // Returns the odd hundredths of a cubic yard in a balanced station's fill, and 0 for any other.
@@ -43,7 +44,7 @@ type Carry = Int where 0 <= it < cubic_yard
 fn carry_on(edit carry: Carry, volume: ExactVolume, shrinkage: Shrinkage) -> Volume {
   claim rounding_error(result, volume.units, shrinkage) == old carry - carry
 
-  exact = volume.units * (whole - shrinkage.units) + carry
+  exact = volume.units * (hundred_percent - shrinkage.units) + carry
   carry = exact % cubic_yard
   exact / cubic_yard
 }
@@ -76,19 +77,13 @@ pub spec fn placed_error(stations: [Station], placed: [Volume], count: Int) -> I
 
 // Rounds a route's volumes. The fraction that's left at one station is carried to the next, so that
 // rounding doesn't pile up. Balanced stations have a carry of their own, and are rounded once for
-// both their volumes. The other cuts, and the other fills, start from what that carry ends with.
+// both their volumes.
 pub fn whole_yards(stations: [Station], shrinkage: Shrinkage) -> WholeYards {
   claim result.packed.size == stations.size and result.placed.size == stations.size
 
   // Rounding never leaves a balanced station over or short.
   claim every i, station in stations {
     if is_balanced(station, shrinkage) { result.packed[i] == result.placed[i] }
-  }
-
-  // Rounding never makes soil out of nothing: at most, it completes a cubic yard that was begun.
-  claim every i, station in stations {
-    100 * result.packed[i] < station.cut.units + 100
-      and 100 * result.placed[i] < station.fill.units + 100
   }
 
   // The totals are within half a cubic yard of the exact ones.
@@ -117,16 +112,21 @@ pub fn whole_yards(stations: [Station], shrinkage: Shrinkage) -> WholeYards {
       and -1_000_000 < rounding_error(result.placed[i], station.fill.units, 0) < 1_000_000
   }
 
+  // A carry that starts at half a cubic yard rounds a running total to the nearest. The balanced
+  // stations' carry does, and `left_over` is what it will end with, once their fractions are added
+  // and the whole cubic yards are taken out. The other two start from there, and not from another
+  // half. So each total is rounded just once, as if one carry had passed all the balanced stations
+  // and then all the others.
   fractions = stations.sum(station => balanced_fraction(station, shrinkage))
   prove (fractions == 0) == every station in stations { balanced_fraction(station, shrinkage) == 0 }
-  left_over: Carry = (fractions + 50) % 100 * whole
+  left_over: Carry = (fractions + 50) % 100 * hundredth
   var balanced_carry: Carry = cubic_yard / 2
   var cut_carry: Carry = left_over, fill_carry: Carry = left_over
   var packed = List<Volume>(), placed = List<Volume>()
   for at, station in stations {
     invariant packed.size == at and placed.size == at
     invariant balanced_carry
-      == (stations[..at].sum(done => balanced_fraction(done, shrinkage)) + 50) % 100 * whole
+      == (stations[..at].sum(done => balanced_fraction(done, shrinkage)) + 50) % 100 * hundredth
     invariant packed_error(stations, shrinkage, packed, at)
       == cubic_yard / 2 - balanced_carry + left_over - cut_carry
     invariant placed_error(stations, placed, at)

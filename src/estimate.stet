@@ -7,7 +7,7 @@ import ./hauls { Haul }
 import ./planning { Plan }
 import ./prices { Price, Prices }
 import ./route { Route, Station }
-import ./rounding { Shrinkage, is_nearest, whole_yards }
+import ./rounding { Shrinkage, is_nearest }
 import ./sites { Kind, Site, Sites, roadside_price, traded }
 
 // Whole cubic yards over all the route. All but `cut` are packed. Pits count as bought, and tips as
@@ -60,7 +60,7 @@ pub fn Estimate.new(road: Route, loss: Shrinkage, rates: Prices, sites: Sites = 
   proof route.stations_are_few(road)
   proof totals_fit(road, plan)
   totals = Totals {
-    cut: whole_yards(road.stations, 0).packed.sum(),
+    cut: rounding.cut_in_ground(road),
     dug: plan.packed.sum(),
     bought: add_up(plan.bought) + volume_traded(plan, :pit),
     placed: plan.placed.sum(),

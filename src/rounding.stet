@@ -1,6 +1,6 @@
 // Rounds a route's cuts and fills to whole cubic yards. A cut shrinks first, since soil takes less
 // room when it's packed into a fill than it did in the ground.
-import ./route { ExactVolume, Station, Volume }
+import ./route { ExactVolume, Route, Station, Volume }
 
 // The percentage of its volume that soil loses.
 pub type Shrinkage = Decimal(2) where 0 <= it < 100, "must be at least 0 and under 100"
@@ -155,4 +155,16 @@ pub fn whole_yards(stations: [Station], shrinkage: Shrinkage) -> WholeYards {
   }
 
   WholeYards { packed, placed }
+}
+
+// Returns all the cut as it lies in the ground, to the nearest cubic yard.
+pub fn cut_in_ground(road: Route) -> Int {
+  claim never panics
+  claim is_nearest(result, road.stations.sum(station => station.cut.units), 0)
+
+  proof route.stations_are_few(road)
+
+  // The longest route's hundredths wouldn't fit in an Int.
+  hundredths = road.stations.sum(station => i128(station.cut.units))
+  Int((hundredths + 50) / 100)
 }

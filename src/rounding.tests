@@ -46,3 +46,10 @@ test "a balanced station's volumes round together, and the others make up the to
   expect whole_yards([even, even, even, even], 20)
     == WholeYards { packed: [0, 1, 0, 1], placed: [0, 1, 0, 1] }
 }
+
+test "the cut in the ground is rounded once, with a half going up" {
+  (last, total) = each((ExactVolume(0.69), 1), (ExactVolume(0.7), 2))
+  cuts: [ExactVolume] = [0.4, 0.4, last]
+  stations = List.filled_by(3, at => Station { position: at, cut: cuts[at] })
+  expect cut_in_ground(Route { stations }) == total
+}

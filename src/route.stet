@@ -1,5 +1,6 @@
 // The surveyed route, and how it's read from CSV.
 import csv
+import ./figures { Hundredths }
 import ./spreadsheet
 
 // These ranges are far beyond any road's, and keep every total exact.
@@ -11,8 +12,6 @@ pub type Position = Int where 0 <= it <= max_position
 
 // Whole cubic yards at one station.
 pub type Volume = Int where 0 <= it <= max_volume
-
-pub type Hundredths = Decimal(2)
 
 // Cubic yards at one station, as the route gives them.
 pub type ExactVolume = Hundredths where 0 <= it <= 1_000_000_000
@@ -70,28 +69,7 @@ Figure is Shown {
 Figure is FromText {
   misfit = "must be a number with up to two decimal places"
 
-  // Stricter than a Decimal's own, since 5.000 may mean five thousand, and a spreadsheet drops
-  // digits when it writes 1.25E+03.
-  fn read(text: Str) -> Figure? {
-    value = try Hundredths.read(text)
-    is_clear = if text.has('e') or text.has('E') {
-      is_whole_number(text)
-    } else {
-      text.cut('.').1?.size is not some(0 | 3)
-    }
-
-    if is_clear { Figure { value } } else { none }
-  }
-}
-
-data WholeNumber { value: Int }
-
-WholeNumber is csv.Csv
-
-// Says whether a column of whole numbers would take this one, as it takes 1e+05.
-fn is_whole_number(number: Str) -> Bool {
-  _ = csv.decode<WholeNumber>("value\n{number}", ',') catch _ { return false }
-  true
+  fn read(text: Str) -> Figure? { Figure { value: try figures.read(text) } }
 }
 
 type VolumeCell = Figure where 0 <= it.value <= 1_000_000_000, "must be 0 to 1000000000"

@@ -1,5 +1,6 @@
 // The surveyed route, and how it's read from CSV.
 import csv
+import format
 import ./figures { Hundredths }
 import ./spreadsheet
 
@@ -14,7 +15,7 @@ pub type Position = Int where 0 <= it <= max_position
 pub type Volume = Int where 0 <= it <= max_volume
 
 // Cubic yards at one station, as the route gives them.
-pub type ExactVolume = Hundredths where 0 <= it <= 1_000_000_000
+pub type ExactVolume = Hundredths where 0 <= it <= max_volume
 
 // A height in any unit, which is only drawn.
 pub type Elevation = F64 where -1e9 <= it <= 1e9, "must be within a billion of 0"
@@ -59,20 +60,21 @@ pub Problem is Shown {
   }
 }
 
-// A number as takeoff software writes it.
-data Figure { value: Hundredths }
+// A cut or a fill. It has its own reader, since there's one message for how it's written and
+// another for its range.
+data VolumeCell { volume: ExactVolume }
 
-Figure is Shown {
-  fn text(self) -> Text { @value.text() }
+const volume_range = "must be 0 to {max_volume}"
+
+VolumeCell is csv.Csv {
+  fn put_to(self, edit out: csv.Out, _: format.Levels) { out.put_text("{@volume}") }
+
+  fn get_from<I: format.Reader of csv.In>(edit input: I, _: format.Levels) -> VolumeCell? {
+    figure = figures.read(try input.text_to_read())
+    number = try input.read_or_unfit(figure, "must be a number with up to two decimal places")
+    VolumeCell { volume: try input.read_or_unfit(ExactVolume.of(number), volume_range) }
+  }
 }
-
-Figure is FromText {
-  misfit = "must be a number with up to two decimal places"
-
-  fn read(text: Str) -> Figure? { Figure { value: try figures.read(text) } }
-}
-
-type VolumeCell = Figure where 0 <= it.value <= 1_000_000_000, "must be 0 to 1000000000"
 
 data Row {
   station: Position,
@@ -95,8 +97,8 @@ const columns = spreadsheet.Columns {
 fn Row.to_station(self) -> Station {
   Station {
     position: @station,
-    cut: @cut?.value else 0,
-    fill: @fill?.value else 0,
+    cut: @cut?.volume else 0,
+    fill: @fill?.volume else 0,
     ground: @ground,
     grade: @grade,
     is_impassable: @impassable else false,

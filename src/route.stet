@@ -41,19 +41,13 @@ pub proof fn stations_are_few(road: Route) {
   prove every i in 0..road.stations.size { road.stations[i].position >= i }
 }
 
-pub type Problem =
-  | not_text
-  | no_stations
-  | unknown_column(Text)
-  | out_of_order(line: Int, position: Int, previous: Int)
+pub type Problem = not_text | no_stations | out_of_order(line: Int, position: Int, previous: Int)
 
 pub Problem is Shown {
   fn text(self) -> Text {
     match self {
       :not_text => "the route isn't UTF-8 text"
       :no_stations => "the route has no stations"
-      :unknown_column(name) =>
-        "unknown column \"{name}\" (the columns are {csv.column_names<Row>().join(", ")})"
       :out_of_order(line, position, previous) =>
         "line {line}: stations must increase, but {position} follows {previous}"
     }
@@ -107,21 +101,16 @@ fn Row.to_station(self) -> Station {
 }
 
 pub fn parse(input: [u8]) -> Route {
-  text = spreadsheet.clear_blanks(input.utf8() else fail Problem.not_text)
-  var reader = spreadsheet.open(text)
-
-  // If unknown columns were ignored, a heading of "impassible" would send trucks across a river.
-  if spreadsheet.unknown_heading<Row>(reader) is some(name) { fail Problem.unknown_column(name) }
-
+  text = input.utf8() else fail Problem.not_text
   var stations = List<Station>()
-  while spreadsheet.next_row<Row>(edit reader, columns) is some(row) {
+  spreadsheet.each_row(text, columns, (row: Row, line: Int) => {
     station = row.to_station()
     if stations.last() is some(previous) and previous.position >= station.position {
-      fail Problem.out_of_order(reader.line, station.position, previous.position)
+      fail Problem.out_of_order(line, station.position, previous.position)
     }
 
     stations.push(station)
-  }
+  })
 
   if stations.is_empty() { fail Problem.no_stations }
   Route { stations }

@@ -56,7 +56,8 @@ test "a line inside a quoted name isn't a blank row" {
 }
 
 test "a misspelled barrier is refused, and not ignored" {
-  expect parse("station,cut,fill,impassible\n0,0,0,yes") fails Problem.unknown_column("impassible")
+  expect complaint("station,cut,fill,impassible\n0,0,0,yes")
+    == "unknown column \"impassible\" (the columns are station, cut, fill, ground, grade, impassable, name)"
   expect complaint("station,cut,fill,impassable\n0,0,0,river")
     == "impassable: must be true or false, on line 2"
 }

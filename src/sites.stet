@@ -71,8 +71,7 @@ pub data Mistake { line: Int, problem: Problem }
 
 pub type Problem =
   | not_text
-  | unknown_column(Text)
-  | missing_column(Text)
+  | bad_heading(spreadsheet.BadHeading)
   | too_many
   | blank_name
   | wrapped_name
@@ -85,9 +84,7 @@ pub Mistake is Shown {
   fn text(self) -> Text {
     "line {@line}: " + match @problem {
       :not_text => "this isn't UTF-8 text"
-      :unknown_column(name) =>
-        "unknown column \"{name}\" (the columns are {csv.column_names<Row>().join(", ")})"
-      :missing_column(name) => "there's no \"{name}\" column"
+      :bad_heading(heading) => "{heading}"
       :too_many => "there can't be more than {max_sites} sites"
       :blank_name => "a site needs a name"
       :wrapped_name => "a site's name must be on one line"
@@ -113,6 +110,7 @@ Row is csv.Csv
 const columns = spreadsheet.Columns {
   optional: ["capacity", "offset"],
   numbers: ["station", "price", "capacity", "offset"],
+  always_needs_headings: true,
 }
 
 // A valid row, whose station hasn't been looked up.
@@ -124,18 +122,6 @@ fn text_of(input: [u8]) -> Str {
   index = input.split('\n').list().find_where(line => line.utf8() is none)
     else panic("no character runs over two lines")
   fail Mistake { line: index + 1, problem: :not_text }
-}
-
-fn heading_problem(reader: csv.Reader) -> Problem? {
-  if spreadsheet.unknown_heading<Row>(reader) is some(name) { return :unknown_column(name) }
-
-  for name in csv.column_names<Row>() {
-    if not reader.names.has(name) and not columns.optional.has(name) {
-      return :missing_column(name)
-    }
-  }
-
-  none
 }
 
 fn name_problem(name: Str, earlier: [Listing]) -> Problem? {
@@ -150,16 +136,15 @@ fn name_problem(name: Str, earlier: [Listing]) -> Problem? {
 }
 
 fn read_listings(input: [u8]) -> List<Listing> {
-  text = spreadsheet.clear_blanks(text_of(input))
-  var reader = spreadsheet.open(text), listings = List<Listing>()
-  if heading_problem(reader) is some(problem) { fail Mistake { line: reader.line, problem } }
-
-  while spreadsheet.next_row<Row>(edit reader, columns) is some(row) {
-    (line, name) = (reader.line, unicode.trim(row.name))
+  var listings = List<Listing>()
+  spreadsheet.each_row(text_of(input), columns, (row: Row, line: Int) => {
+    name = unicode.trim(row.name)
     if listings.size == max_sites { fail Mistake { line, problem: :too_many } }
     if name_problem(name, listings) is some(problem) { fail Mistake { line, problem } }
     kind = Kind.from_name(row.kind.lower_ascii()) else fail Mistake { line, problem: :unknown_kind }
     listings.push(Listing { line, name, kind, row })
+  }) catch spreadsheet.BadHeading(heading) {
+    fail Mistake { line: heading.line, problem: :bad_heading(heading) }
   }
 
   listings

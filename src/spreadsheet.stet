@@ -19,34 +19,61 @@ pub Problem is Shown {
   }
 }
 
-// The columns that a file may leave out, and those that may have thousands separators.
-pub data Columns { optional: [Str], numbers: [Str] }
+// Its text leaves out the line, which only some callers give.
+pub data BadHeading { line: Int, problem: HeadingProblem }
 
-// Returns the text to give to `open`.
-pub fn clear_blanks(text: Str) -> Text { clear_blank_headings(clear_blank_lines(text)) }
+pub type HeadingProblem = unknown(name: Text, known: Text) | missing(Text)
 
-// Reads the headings, which may be in any case.
-pub fn open(text: Str) -> csv.Reader {
-  var reader = csv.named_reader(text, ',')
+pub BadHeading is Shown {
+  fn text(self) -> Text {
+    match @problem {
+      :unknown(name, known) => "unknown column \"{name}\" (the columns are {known})"
+      :missing(name) => "there's no \"{name}\" column"
+    }
+  }
+}
+
+pub data Columns {
+  optional: [Str],  // Those that a file may leave out.
+  numbers: [Str],   // Those that may have thousands separators.
+  // The others need their headings even in a file with no rows. Without this, a missing one is a
+  // mistake in the first row.
+  always_needs_headings: Bool = false,
+}
+
+// Passes each row that isn't blank to `handle`, with the line where it begins. Headings may be in
+// any order or case.
+pub fn each_row<Row: csv.Csv + Owned, E>(
+  text: Str,
+  columns: Columns,
+  handle: fn(Row, Int) fails E,
+) {
+  lines = clear_blank_lines(text)
+  check_wrapped_headings(lines)
+  cleared = clear_blank_headings(lines)
+  var reader = csv.named_reader(cleared, ',')
   reader.rename_columns(name => name.trim().lower_ascii())
-  reader
-}
+  if heading_problem<Row>(reader.names, columns) is some(problem) {
+    fail BadHeading { line: reader.line, problem }
+  }
 
-// Returns the first heading that's neither blank nor one of a row's fields.
-pub fn unknown_heading<Row: csv.Csv>(reader: csv.Reader) -> Text? {
-  reader.names.first_where(name => not name.is_empty() and not csv.column_names<Row>().has(name))
-}
-
-// Returns the next row that isn't blank, and leaves the reader at its line.
-pub fn next_row<Row: csv.Csv + Owned>(edit reader: csv.Reader, columns: Columns) -> Row? {
   while reader.next() {
     if reader.row.all(cell => cell.is_blank()) { continue }
     check_wrapped_cells(reader)
     check_empty_columns(reader)
-    return decode_row<Row>(reader, columns)
+    handle(decode_row<Row>(reader, columns), reader.line)
+  }
+}
+
+// If unknown columns were ignored, a heading of "impassible" would send trucks across a river.
+fn heading_problem<Row: csv.Csv>(headings: [Text], columns: Columns) -> HeadingProblem? {
+  known = csv.column_names<Row>()
+  if headings.first_where(name => not name.is_empty() and not known.has(name)) is some(name) {
+    return :unknown(name, known.join(", "))
   }
 
-  none
+  if not columns.always_needs_headings { return none }
+  :missing(try known.first_where(name => not headings.has(name) and not columns.optional.has(name)))
 }
 
 fn is_blank_row(line: Str) -> Bool {
@@ -74,7 +101,6 @@ fn clear_blank_lines(text: Str) -> Text {
 fn clear_blank_headings(take text: Text) -> Text {
   var reader = csv.reader(text, ','), changes = List<csv.Change>(), line_breaks = 0
   if not reader.next() { return text }
-  check_wrapped_cells(reader)  // Only here are the headings still on the line where they began.
   for column, heading in reader.row {
     if heading.is_empty() or not heading.is_blank() { continue }
     changes.push(:set(reader.row_number, column, ""))
@@ -91,6 +117,12 @@ fn check_wrapped_cells(reader: csv.Reader) {
   if reader.row.any(cell => cell.has(',') and (cell.has('\n') or cell.has('\r'))) {
     fail Problem.wrapped_comma(reader.line)
   }
+}
+
+// This comes before blank headings are cleared, which may move the others to a later line.
+fn check_wrapped_headings(text: Str) {
+  var reader = csv.reader(text, ',')
+  if reader.next() { check_wrapped_cells(reader) }
 }
 
 // Anything under a blank heading might be a barrier that lost its own.

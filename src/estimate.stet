@@ -4,6 +4,7 @@ part proofs/estimate
 import sorted
 import ./balance { max_surplus }
 import ./hauls { Haul }
+import ./money { Money, charge, nearest_cent }
 import ./planning { Plan }
 import ./prices { Price, Prices }
 import ./route { Route, Station }
@@ -95,34 +96,6 @@ fn volume_traded(plan: Plan, kind: Kind) -> Int {
   total
 }
 
-// A Decimal would be too narrow for the largest volumes at the highest prices.
-pub data Money { cents: i128 } where cents >= 0
-
-pub Money is Shown {
-  fn text(self) -> Text {
-    "${(@cents / 100).text().with_commas()}.{Int(@cents % 100).zero_pad(2)}"
-  }
-}
-
-// The claims about costs count in a price's units, so they're only about dollars while this holds.
-claim Price(1).units == 10_000
-
-// An exact cost is in a price's units, which are hundredths of a cent. Half a cent goes up.
-pub spec fn nearest_cent(exact: Int) -> Int {
-  claim -50 < 100 * result - exact <= 50
-
-  exact.floor_div(100) + if exact.floor_mod(100) >= 50 { 1 } else { 0 }
-}
-
-fn charge(quantity: i128, price: Price) -> Money {
-  require quantity >= 0
-  claim result.cents == nearest_cent(quantity * price.units)
-
-  rounded(quantity * price.units)
-}
-
-fn rounded(exact: i128) -> Money { Money { cents: (exact + 50) / 100 } }
-
 pub data Costs { digging: Money, hauling: Money, dumping: Money, buying: Money }
 
 pub fn Costs.total(self) -> Money {
@@ -134,7 +107,7 @@ pub fn Costs.total(self) -> Money {
 pub fn Estimate.haul_cost(self, haul: Haul) -> Money {
   claim result.cents == nearest_cent(haul.work * @rates.haul.units)
 
-  charge(haul.work, @rates.haul)
+  charge(haul.work, @rates.haul.units)
 }
 
 // Far more than a site could cost, and far less than would overflow.
@@ -152,7 +125,7 @@ pub fn Estimate.site_cost(self, index: Size) -> Money {
   claim never panics
   claim result.cents == site_cents(self, index) and result.cents <= max_site_cents
 
-  rounded(i128(@plan.volumes[index]) * @plan.sites[index].fee(@rates.haul))
+  charge(@plan.volumes[index], @plan.sites[index].fee(@rates.haul))
 }
 
 // What the sites of one kind cost, among the first `count`.
@@ -171,7 +144,7 @@ fn Estimate.trade_cost(self, kind: Kind, flat_volume: Int, flat_price: Price) ->
     == nearest_cent(flat_volume * flat_price.units) + cents_at_sites(self, kind, @plan.sites.size)
   claim result.cents <= (sites.max_sites + 1) * max_site_cents
 
-  var cents = charge(flat_volume, flat_price).cents
+  var cents = charge(flat_volume, flat_price.units).cents
   for index, site in @plan.sites {
     invariant 0 <= cents <= (index + 1) * max_site_cents
 
@@ -227,13 +200,9 @@ pub fn Estimate.costs(self) -> Costs {
 
   proof sites_are_rounded(self, @plan.sites.size)
   Costs {
-    digging: charge(@totals.cut, @rates.dig),
+    digging: charge(@totals.cut, @rates.dig.units),
     hauling: Money { cents: hauling },
     dumping: @trade_cost(:tip, @plan.dumped.sum(), @rates.dump),
     buying: @trade_cost(:pit, @plan.bought.sum(), @rates.buy),
   }
 }
-
-expect charge(123_456_789, 0.01).text() == "$1,234,567.89"
-expect charge(49, 0.0001).text() == "$0.00"
-expect charge(50, 0.0001).text() == "$0.01"

@@ -1,15 +1,13 @@
-// Adds up a plan's volumes and what they cost.
+// A route's cheapest plan, with its total volumes.
 part proofs/estimate
 
 import sorted
 import ./balance { max_surplus }
-import ./hauls { Haul }
-import ./money { Money, charge, nearest_cent }
 import ./planning { Plan }
-import ./prices { Price, Prices }
+import ./prices { Prices }
 import ./route { Route, Station }
 import ./rounding { Shrinkage, is_nearest }
-import ./sites { Kind, Site, Sites, roadside_price, traded }
+import ./sites { Kind, Sites, traded }
 
 // Whole cubic yards over all the route. All but `cut` are packed. Pits count as bought, and tips as
 // dumped.
@@ -94,115 +92,4 @@ fn volume_traded(plan: Plan, kind: Kind) -> Int {
   }
 
   total
-}
-
-pub data Costs { digging: Money, hauling: Money, dumping: Money, buying: Money }
-
-pub fn Costs.total(self) -> Money {
-  claim result.cents == @digging.cents + @hauling.cents + @dumping.cents + @buying.cents
-
-  Money { cents: @digging.cents + @hauling.cents + @dumping.cents + @buying.cents }
-}
-
-pub fn Estimate.haul_cost(self, haul: Haul) -> Money {
-  claim result.cents == nearest_cent(haul.work * @rates.haul.units)
-
-  charge(haul.work, @rates.haul.units)
-}
-
-// Far more than a site could cost, and far less than would overflow.
-const max_site_cents: i128 = 1 << 110
-
-// A site's volume at its price, and along its track at the haul price.
-pub spec fn site_cents(job: Estimate, index: Int) -> Int {
-  require 0 <= index < job.plan.sites.size
-
-  nearest_cent(job.plan.volumes[index] * roadside_price(job.plan.sites[index], job.rates.haul))
-}
-
-pub fn Estimate.site_cost(self, index: Size) -> Money {
-  require index < @plan.sites.size
-  claim never panics
-  claim result.cents == site_cents(self, index) and result.cents <= max_site_cents
-
-  charge(@plan.volumes[index], @plan.sites[index].fee(@rates.haul))
-}
-
-// What the sites of one kind cost, among the first `count`.
-pub spec fn cents_at_sites(job: Estimate, kind: Kind, count: Int) -> Int {
-  require 0 <= count <= job.plan.sites.size
-
-  if count == 0 { return 0 }
-  cents_at_sites(job, kind, count - 1)
-    + if job.plan.sites[count - 1].kind == kind { site_cents(job, count - 1) } else { 0 }
-}
-
-// What it costs to dump, for a tip, or to buy, for a pit, at the flat price and at all the sites.
-fn Estimate.trade_cost(self, kind: Kind, flat_volume: Int, flat_price: Price) -> Money {
-  require flat_volume >= 0
-  claim result.cents
-    == nearest_cent(flat_volume * flat_price.units) + cents_at_sites(self, kind, @plan.sites.size)
-  claim result.cents <= (sites.max_sites + 1) * max_site_cents
-
-  var cents = charge(flat_volume, flat_price.units).cents
-  for index, site in @plan.sites {
-    invariant 0 <= cents <= (index + 1) * max_site_cents
-
-    if site.kind == kind { cents += @site_cost(index).cents }
-  }
-
-  Money { cents }
-}
-
-// What a plan for this estimate's route costs in all, before any cost is rounded.
-pub spec fn exact_cost(job: Estimate, plan: Plan) -> Int {
-  require planning.is_consistent(job.stations, plan)
-
-  job.totals.cut * job.rates.dig.units + planning.moving_cost(job.stations, job.rates, plan)
-}
-
-// Half a cent for each haul and each site, and for each of digging, dumping and buying.
-pub spec fn rounding_allowance(job: Estimate) -> Int {
-  50 * (job.plan.hauls.size + job.plan.sites.size + 3)
-}
-
-// Each haul and each site is rounded before it's added, so that the printed costs add up.
-pub fn Estimate.costs(self) -> Costs {
-  claim never panics
-  claim terminates
-  claim result.total() returns _
-  claim result.digging.cents == nearest_cent(@totals.cut * @rates.dig.units)
-  claim result.dumping.cents
-    == nearest_cent(@plan.dumped.sum() * @rates.dump.units)
-      + cents_at_sites(self, :tip, @plan.sites.size)
-  claim result.buying.cents
-    == nearest_cent(@plan.bought.sum() * @rates.buy.units)
-      + cents_at_sites(self, :pit, @plan.sites.size)
-  claim result.hauling.cents == @plan.hauls.sum(haul => nearest_cent(haul.work * @rates.haul.units))
-
-  // Apart from that rounding, the total is what the plan costs.
-  claim (100 * result.total().cents - exact_cost(self, @plan)).abs() <= rounding_allowance(self)
-
-  // So no other way of moving the soil would beat the total that an estimator reads by any more.
-  claim every other: Plan {
-    if planning.is_alternative(@stations, @plan, other) {
-      100 * result.total().cents <= exact_cost(self, other) + rounding_allowance(self)
-    }
-  }
-
-  var hauling: i128 = 0
-  for at, haul in @plan.hauls {
-    invariant (100 * hauling - @plan.hauls[..at].sum(done => done.work) * @rates.haul.units).abs()
-      <= 50 * at
-
-    hauling += @haul_cost(haul).cents
-  }
-
-  proof sites_are_rounded(self, @plan.sites.size)
-  Costs {
-    digging: charge(@totals.cut, @rates.dig.units),
-    hauling: Money { cents: hauling },
-    dumping: @trade_cost(:tip, @plan.dumped.sum(), @rates.dump),
-    buying: @trade_cost(:pit, @plan.bought.sum(), @rates.buy),
-  }
 }

@@ -1,5 +1,6 @@
 // Writes an estimate as plain text.
 import unicode
+import ./costs { Costs, haul_cost, site_cost }
 import ./estimate { Estimate }
 
 pub fn write(job: Estimate) -> Text {
@@ -23,7 +24,7 @@ pub fn haul_cells(job: Estimate, index: Size) -> List<Text> {
     job.stations[haul.destination()].position.with_commas(),
     cubic_yards(haul.volume),
     "{haul.average_distance().with_commas()} yd",
-    "{job.haul_cost(haul)}",
+    "{haul_cost(job, haul)}",
   ]
 }
 
@@ -45,7 +46,7 @@ pub fn site_cells(job: Estimate, index: Size) -> List<Text> {
     job.stations[site.at].position.with_commas(),
     cubic_yards(job.plan.volumes[index]),
     site.capacity.map(most => cubic_yards(most)) else "unlimited",
-    "{job.site_cost(index)}",
+    "{site_cost(job, index)}",
   ]
 }
 
@@ -83,13 +84,13 @@ fn soil_balance(job: Estimate) -> Text {
 }
 
 fn cost_table(job: Estimate) -> Text {
-  costs = job.costs()
+  bill = Costs(job)
   rows: List<List<Text>> = [
-    ["Digging", "{costs.digging}"],
-    ["Hauling", "{costs.hauling}"],
-    ["Dumping", "{costs.dumping}"],
-    ["Buying", "{costs.buying}"],
-    ["Total", "{costs.total()}"],
+    ["Digging", "{bill.digging}"],
+    ["Hauling", "{bill.hauling}"],
+    ["Dumping", "{bill.dumping}"],
+    ["Buying", "{bill.buying}"],
+    ["Total", "{bill.total()}"],
   ]
 
   unicode.format_table(rows, [:left, :right])

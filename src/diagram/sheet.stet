@@ -1,5 +1,6 @@
 // Draws an estimate as one SVG sheet.
 import markup
+import ../costs { Costs }
 import ../estimate { Estimate }
 import ../report
 import ../runs
@@ -52,9 +53,9 @@ pub fn draw(job: Estimate) -> Text {
 }
 
 fn header(job: Estimate) -> Html {
-  costs = job.costs()
-  moving = "Digging {costs.digging} · Hauling {costs.hauling}"
-  trading = "Dumping {costs.dumping} · Buying {costs.buying}"
+  bill = Costs(job)
+  moving = "Digging {bill.digging} · Hauling {bill.hauling}"
+  trading = "Dumping {bill.dumping} · Buying {bill.buying}"
   limit = "hauling pays for up to {job.rates.longest_haul().with_commas()} yd"
   Html.join([
     shapes.text("title", Point(left, 52.0), "Earth hauling diagram"),
@@ -64,7 +65,7 @@ fn header(job: Estimate) -> Html {
       Point(left, 98.0),
       "Soil shrinks by {report.shrinkage_percent(job)}, and {limit}",
     ),
-    shapes.text("title end", Point(right, 52.0), "{costs.total()}"),
+    shapes.text("title end", Point(right, 52.0), "{bill.total()}"),
     shapes.text("note end", Point(right, 78.0), moving),
     shapes.text("note end", Point(right, 98.0), trading),
   ])

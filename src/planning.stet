@@ -282,7 +282,7 @@ pub fn cheapest_plan(road: Route, loss: Shrinkage, rates: Prices, sites: Sites =
   levels = List.filled_by(stations.size, i => surplus[i] - (flow.loads.get(i) else 0))
   spec best = flow
   Flow { loads, volumes, .. } = take flow
-  spec draft = Plan {
+  var plan = Plan {
     packed,
     placed,
     dumped,
@@ -295,21 +295,11 @@ pub fn cheapest_plan(road: Route, loss: Shrinkage, rates: Prices, sites: Sites =
     volumes,
   }
 
-  proof flow_makes_plan(job, road, rates, best, draft)
-  proof loads_are_limited(job, road, rates, best, draft)
-  found = hauls.find(road, loads)
-  plan = Plan {
-    packed,
-    placed,
-    dumped,
-    bought,
-    surplus,
-    levels,
-    loads,
-    hauls: found,
-    sites,
-    volumes,
-  }
+  // The hauls are added last. Finding them needs a limit on the loads, and that's proved from the
+  // rest of the plan.
+  proof flow_makes_plan(job, road, rates, best, plan)
+  proof loads_are_limited(job, road, rates, best, plan)
+  plan.hauls = hauls.find(road, plan.loads)
 
   proof flow_makes_plan(job, road, rates, best, plan)
   proof totals_balance(job, road, rates, best, plan)

@@ -1,11 +1,51 @@
 # masshaul
 
-Plans the cheapest way to move soil along a road. It prints what's hauled, dumped and bought, and
-what that costs. It also draws a mass-haul diagram as SVG: the ground profile, and under it the
-running surplus, with its balance lines and shaded hauls.
+masshaul is a command for road estimators, who have to price a road's earthwork. Building a road means
+digging soil out of the high ground, which is called *cut*, and packing it into the low ground, which is
+called *fill*. You give masshaul the cut and the fill at each station along the road, and your prices. It
+works out the cheapest plan, and prints what's hauled, dumped and bought, and what that costs. It can also
+draw the plan as a mass-haul diagram.
+
+## A first estimate
+
+Run these commands in this folder. They build the program, save a route of five stations and price it.
 
     stet build
+    printf 'station,cut,fill\n0,1000,0\n100,0,300\n200,0,200\n900,0,600\n950,100,0\n' > tmp/road.csv
+    tmp/main tmp/road.csv --haul 0.01 --dump 2 --buy 3 --dig 4 --shrink 10
+
+The last one prints this report:
+
+    Hauling pays for up to 500 yd.
+
+    Haul  Direction  From   To   Volume  Average     Cost
+    H1    ahead         0  200  500 yd³   140 yd  $700.00
+    H2    back        950  900   90 yd³    50 yd   $45.00
+
+          Station   Volume
+    Dump        0  400 yd³
+    Buy       900  510 yd³
+
+    1,100 yd³ of cut shrinks by 10% when it's packed.
+    990 yd³ dug + 510 yd³ bought = 1,100 yd³ placed + 400 yd³ dumped
+
+    Digging  $4,400.00
+    Hauling    $745.00
+    Dumping    $800.00
+    Buying   $1,530.00
+    Total    $7,475.00
+
+The 1,000 yd³ that are dug at station 0 pack down to 900, and the next two fills take 500 of them. The
+fill at station 900 needs soil too, but carrying it there would cost $9 a cubic yard, and dumping it and
+buying more costs $5. So the other 400 yd³ are dumped. That fill gets 90 yd³ from the cut at station 950,
+and the rest is bought.
+
+Add `--svg` to save the diagram, which opens in a browser. This command draws a longer road, with a creek
+that trucks can't cross:
+
     tmp/main examples/mill-creek.csv --shrink 12 --dig 3.50 --haul 0.02 --dump 3 --buy 8 --svg tmp/road.svg
+
+## Options
 
 | Option | Meaning |
 |-|-|
@@ -21,11 +61,12 @@ An option that's given twice exits with 2, and the message names it. So pits and
 `--svg` replaces a file only if it's empty or begins with `<svg`. For any other file, the command says
 that it would overwrite it, leaves it alone, prints no report and exits with 2.
 
+The command exits with 1 for a mistake in the route or the sites, 2 for a bad option or an unreadable file,
+and 3 if it can't write its output.
+
 ## The route
 
-The route is a CSV file, or standard input, with a row for each station.
-
-    printf 'station,cut,fill\n0,500,0\n100,0,300\n900,0,200\n' | tmp/main --haul 0.01 --dump 2 --buy 3
+The route is a CSV file with a row for each station. If you name no file, it's read from standard input.
 
 | Column | Meaning |
 |-|-|
@@ -53,9 +94,6 @@ A station is *balanced* if its cut, after shrinkage and before any rounding, exa
 then has nothing over or short in the plan, and the other stations make up its fraction. The totals of
 cut, soil dug and soil placed are the nearest whole cubic yard, with a half going up. Each station's packed
 cut and fill are less than a cubic yard from exact, and totals partway along the road are within two.
-
-It exits with 1 for a mistake in the route or the sites, 2 for a bad option or an unreadable file, and 3 if it
-can't write its output.
 
 ## Pits and tips
 
@@ -108,9 +146,12 @@ With its 50 yards of track, the farm's soil costs $2.00 at the road. The fill at
 100 yd³ with no haul. It costs $3.00 at station 300, which takes 200, and $4.00 at station 0, which
 gets the last 200. The other 150 yd³ are bought at the flat $8.00. Buying is $1,000 + $1,200.
 
-For a longer example, add `--sites examples/mill-creek-sites.csv` to the first command on this page.
+For a longer example, add `--sites examples/mill-creek-sites.csv` to the Mill Creek command above.
 
 ## Reading the diagram
+
+The upper panel is the ground profile. The lower one is the running surplus, which is all the soil dug so
+far along the road, less all that's been placed.
 
 The running surplus steps up at each cut and down at each fill. Each loop between it and a balance
 line is one haul: blue above the line goes ahead, to higher stations, and amber below it goes back.
@@ -130,8 +171,24 @@ prices, in order along the road. Neighboring stations that all dump, or all buy,
   aren't affected.
 - A very long site name in capitals may be printed over its kind in the sheet's table, and run out of its
   label. Widths are estimated, so a station's name in capitals may overrun its label and the profile too.
+- Time and memory grow with the route. A million stations take about a second and 400 MB. With `--svg`,
+  they took up to seven seconds and 1.7 GB, on routes that were made to have long tables. With 100 sites,
+  100,000 stations took up to a second and a half, and a million up to 30 seconds, on routes that were
+  made to be slow.
 
 ## What's proved
+
+Stet's compiler proves these four rules for every route, with or without sites:
+
+- After shrinkage, soil dug plus soil bought equals soil placed plus soil dumped, in whole cubic
+  yards, with pits counted as bought and tips as dumped. Those totals are the plan's own. No soil
+  appears or vanishes at any one station, either.
+- No haul crosses an impassable station, starts at one or ends at one.
+- No soil is carried so far that dumping it and buying more, at the flat prices, would be cheaper.
+  "Hauling pays for up to" gives the longest distance, in whole yards, that keeps this rule.
+- No other plan for the same rounded volumes costs less, if it keeps within the sites' capacities and
+  carries nothing to, from or past an impassable station. That compares exact costs. Rounding them to
+  cents moves the total by at most half a cent for each haul and each site, and a cent and a half more.
 
 The proofs start from the stations, sites, prices and shrinkage as they were read, and end at the numbers
 that are handed to the report and the drawing.
@@ -142,13 +199,10 @@ fractions are carried along the whole road, even past an impassable station. So 
 yard over or short, and the plan pays to haul, dump or buy that yard. No limit is proved on what those
 yards add to the cost.
 
-For every route, with or without sites:
+These are proved for every route too:
 
 - There's a plan, with totals and costs. Working them out ends, and nothing overflows. It could
   still run out of memory.
-- After shrinkage, soil dug plus soil bought equals soil placed plus soil dumped, in whole cubic
-  yards, with pits counted as bought and tips as dumped. Those totals are the plan's own. No soil
-  appears or vanishes at any one station, either.
 - No pit gives, and no tip takes, more than its capacity.
 - A balanced station has nothing over or short. Nothing is dumped or bought there at the flat prices, and
   the load that passes it only changes by what its own pits and tips give or take.
@@ -158,9 +212,6 @@ For every route, with or without sites:
   some balanced station has a fraction in its fill.
 - The total cut in the ground is the nearest whole cubic yard too, and digging is paid on that. It's
   never less than the soil dug, and with no shrinkage they're the same.
-- No haul crosses an impassable station, starts at one or ends at one.
-- No soil is carried so far that dumping it and buying more, at the flat prices, would be cheaper.
-  "Hauling pays for up to" gives the longest distance, in whole yards, that keeps this rule.
 - Wherever soil is carried, just one haul shows it, and points the way that it goes. Each haul is a
   whole loop, on a level balance line.
 - A pit's soil only goes into fills, and a tip only takes soil from cuts: nothing that's bought has a
@@ -175,33 +226,33 @@ For every route, with or without sites:
 - Each haul's cost, each site's with its track, the digging, and the dumping and buying at the flat
   prices are exact amounts rounded half up to a cent. Tips are added to Dumping, and pits to Buying.
   The total is the sum of them all.
-- No other plan for the same rounded volumes costs less, if it keeps within the sites' capacities and
-  carries nothing to, from or past an impassable station. That compares exact costs. Rounding them to
-  cents moves the total by at most half a cent for each haul and each site, and a cent and a half more.
 
 It's also proved that the command writes no file but the diagram, and only after a check that it's safe to
 save. What that check allows is only tested.
 
 ## What's only tested
 
-- **Reading the route, the sites and the options,** and passing them to the planner. That includes
-  finding each site's station, refusing an impassable one, and the sites' order. Generated routes are
-  read the same with thousands separators and empty columns as without, and generated volumes are read
-  back to the hundredth. Generated rows with stray quotation marks and missing cells are all read, or
-  else refused.
-- **The report's text,** including which end of a haul is From. The whole command is run on routes
-  that were worked out by hand, and on small generated ones, with and without decimals, whose printed
-  totals are compared with a brute-force model's.
-- **The drawing.** Generated diagrams are measured against their own axes, for the curve, the
+- **Reading the input is only tested.** That covers the route, the sites and the options, and passing them
+  to the planner. It includes finding each site's station, refusing an impassable one, and the sites' order.
+  Generated routes are read the same with thousands separators and empty columns as without, and
+  generated volumes are read back to the hundredth. Generated rows with stray quotation marks and missing
+  cells are all read, or else refused.
+- **The report's text is only tested,** including which end of a haul is From. The whole command is run on
+  routes that were worked out by hand, and on small generated ones, with and without decimals, whose
+  printed totals are compared with a brute-force model's.
+- **The drawing is only tested.** Generated diagrams are measured against their own axes, for the curve, the
   shading, the balance lines, the dumps, the purchases, their labels, the sites' marks and the
   barriers. Uncrowded ones must have their labels. Their sites, dumps and purchases are read back from
   the tables, and compared with the heading. The hauls' labels, the heading, the table of hauls and
   the sites' other cells are read on examples. With decimals, generated sheets show only whole volumes.
   Any two names of up to 189 characters must be inside a generated profile, with lines to their stations.
-- **The exit codes,** and which files `--svg` replaces. That's tried on generated files, written before
-  the run or during it.
+- **The exit codes are only tested,** and so is which files `--svg` replaces. That's tried on generated
+  files, written before the run or during it.
 
 In that code, and in dividing out an average distance, overflow and indexes are checked at run time.
-A million stations take about a second and 400 MB. With `--svg`, they took up to seven seconds and
-1.7 GB, on routes that were made to have long tables. With 100 sites, 100,000 stations took up to a
-second and a half, and a million up to 30 seconds, on routes that were made to be slow.
+
+## Changing it
+
+`stet prove` checks the proofs, and `stet test --scripts` runs the tests. Each module's tests are beside it
+in src/, and those of the whole command are in src/main.tests and src/command/. NOTES.md has the rules that
+a change must keep, and the smaller ones that this page leaves out.
